@@ -1,0 +1,160 @@
+// The closing index, which lists the sections on a drive and says where the dive goes next.
+//
+// Its fields have fixed widths, so that its size is known long before it's written.
+import cursor { Cursor }
+import ./labels { DriveName, Tag }
+import ./records { Metres, Position, Record, RecordNumber }
+
+// Describes a run of records. A vehicle may turn back, so `low` and `high` needn't be at its ends.
+pub data Span { first: Position, last: Position, count: Int, low: Metres, high: Metres }
+
+// A drive's part of a pipe section. `offset` is that of the batch that has its first record. The
+// name is empty for records that came before the dive's first marker.
+pub data Section { name: Text, offset: Size, span: Span }
+
+pub type Ending = finished | handoff(next: Tag)
+
+pub data Index { sections: List<Section>, ending: Ending }
+
+pub const section_overhead = 72
+pub const max_ending_size = 17 + labels.max_name_size
+
+pub fn Span.of(at: Position) -> Span {
+  Span { first: at, last: at, count: 1, low: at.distance, high: at.distance }
+}
+
+pub fn joined(earlier: Span?, later: Span) -> Span {
+  span = earlier else return later
+  Span {
+    first: span.first,
+    last: later.last,
+    count: span.count + later.count,
+    low: min(span.low, later.low),
+    high: max(span.high, later.high),
+  }
+}
+
+pub Span is Shown {
+  fn text(self) -> Text {
+    "records {@first.number} to {@last.number}, {@low} m to {@high} m"
+  }
+}
+
+// Returns the span of all these sections, or none if there aren't any.
+pub fn span_of(sections: [Section]) -> Span? {
+  var whole: Span? = none
+  for section in sections { whole = joined(whole, section.span) }
+  whole
+}
+
+// Returns the name of the entry that this record would add, or none if it belongs to the last one.
+// `carried` names the section that the drive began in.
+pub fn new_entry(sections: [Section], record: Record, carried: Str) -> Text? {
+  if record.event is :section(name) { name } else if sections.is_empty() { carried } else { none }
+}
+
+// Enters a record that's in the batch at `offset`.
+pub fn enter(edit sections: List<Section>, record: Record, carried: Str, offset: Size) {
+  span = Span.of(record.at)
+  if new_entry(sections, record, carried) is some(name) {
+    sections.push(Section { name, offset, span })
+  } else {
+    edit latest = sections[sections.size - 1]
+    latest.span = joined(latest.span, span)
+  }
+}
+
+pub fn Index.encode(self) -> List<u8> {
+  claim result.size <= max_ending_size + @sections.sum(each => section_overhead + each.name.size)
+
+  var out = List<u8>()
+  match @ending {
+    :finished => out.push(0)
+    :handoff(next) => {
+      out.push(1)
+      out.put_le64(next.id)
+      put_text(edit out, next.name)
+    }
+  }
+
+  for i, section in @sections {
+    invariant out.size
+      <= max_ending_size + @sections[..i].sum(each => section_overhead + each.name.size)
+
+    put_section(edit out, section)
+  }
+
+  out
+}
+
+fn put_section(edit out: List<u8>, section: Section) {
+  claim out.size == old out.size + section_overhead + section.name.size
+
+  put_text(edit out, section.name)
+  put_int(edit out, section.offset)
+  put_position(edit out, section.span.first)
+  put_position(edit out, section.span.last)
+  put_int(edit out, section.span.count)
+  put_int(edit out, section.span.low.units)
+  put_int(edit out, section.span.high.units)
+}
+
+fn put_position(edit out: List<u8>, at: Position) {
+  put_int(edit out, at.number)
+  put_int(edit out, at.distance.units)
+}
+
+fn put_text(edit out: List<u8>, text: Str) {
+  put_int(edit out, text.size)
+  out.extend(text)
+}
+
+fn put_int(edit out: List<u8>, value: Int) { out.put_le64(u64.wrap(value)) }
+
+type InvalidField {}
+
+pub fn decode(bytes: [u8]) -> Index? {
+  var input = cursor.new(bytes)
+  take_index(edit input) catch _ { return none }
+}
+
+fn take_index(edit input: Cursor) -> Index {
+  ending: Ending = match input.u8() {
+    0 => :finished
+    1 => {
+      id = input.le64()
+      :handoff(Tag { id, name: DriveName.of(take_text(edit input)) else fail InvalidField {} })
+    }
+    else => fail InvalidField {}
+  }
+
+  var sections = List<Section>()
+  while not input.is_at_end() { sections.push(take_section(edit input)) }
+  Index { sections, ending }
+}
+
+fn take_section(edit input: Cursor) -> Section {
+  Section {
+    name: take_text(edit input),
+    offset: Size.of(take_int(edit input)) else fail InvalidField {},
+    span: Span {
+      first: take_position(edit input),
+      last: take_position(edit input),
+      count: take_int(edit input),
+      low: Metres.units(take_int(edit input)),
+      high: Metres.units(take_int(edit input)),
+    },
+  }
+}
+
+fn take_position(edit input: Cursor) -> Position {
+  number = RecordNumber.of(take_int(edit input)) else fail InvalidField {}
+  Position { number, distance: Metres.units(take_int(edit input)) }
+}
+
+fn take_text(edit input: Cursor) -> Text {
+  size = take_int(edit input)
+  input.bytes(size).utf8() else fail InvalidField {}
+}
+
+fn take_int(edit input: Cursor) -> Int { Int.wrap(input.le64()) }
