@@ -1,0 +1,96 @@
+// Decides what fits on a drive, and where in its file each frame goes.
+import ./frames
+import ./indexes { Ending, Index, Section }
+import ./records { Record }
+
+// A closed file ends with the offset of its index.
+pub const trailer_size = 8
+
+const empty_index_room = frames.header_size + indexes.max_ending_size + trailer_size
+
+pub data Write { at: Size, bytes: List<u8> }
+
+pub type Space {
+  pub readonly capacity: Size,
+  pub readonly end: Size,        // where the next frame goes
+  pub readonly batch: List<u8>,  // the lines that have been admitted, and aren't in a frame yet
+  pub readonly sections: List<Section>,
+  pub readonly index_room: Int,
+}
+  claim @index_room
+    == empty_index_room + @sections.sum(each => indexes.section_overhead + each.name.size)
+
+  // Room for the closing index is always held back.
+  claim @end + framed_size(@batch) + @index_room <= @capacity
+
+fn framed_size(batch: [u8]) -> Int {
+  if batch.is_empty() { 0 } else { frames.header_size + batch.size }
+}
+
+// Returns the space of a file whose frames reach `end`, or none if its index wouldn't fit.
+pub fn Space.of(capacity: Size, end: Size, take sections: List<Section> = []) -> Space? {
+  index_room = empty_index_room + sections.sum(each => indexes.section_overhead + each.name.size)
+  if end + index_room > capacity { return none }
+  Space { capacity, end, batch: [], sections, index_room }
+}
+
+// The bytes that are neither used nor held back.
+pub fn Space.free(self) -> Int { @capacity - @end - framed_size(@batch) - @index_room }
+
+// The bytes that this record would take, with any that it adds to the index. `carried` names the
+// section that the drive began in.
+pub fn Space.cost(self, record: Record, carried: Str) -> Int {
+  header = if @batch.is_empty() { frames.header_size } else { 0 }
+  entry = if indexes.new_entry(@sections, record, carried) is some(name) {
+    indexes.section_overhead + name.size
+  } else {
+    0
+  }
+
+  header + record.line.size + 1 + entry
+}
+
+// Adds the record to the batch. Returns false, and changes nothing, if it doesn't fit.
+pub fn Space.admit(edit self, record: Record, carried: Str) -> Bool {
+  claim result == ((old self).cost(record, carried) <= (old self).free())
+  claim if result { @batch == old @batch + record.line.bytes + ['\n'] }
+  claim if not result { identical(self, old self) }
+
+  if @cost(record, carried) > @free() { return false }
+  if indexes.new_entry(@sections, record, carried) is some(name) {
+    @index_room += indexes.section_overhead + name.size
+  }
+
+  indexes.enter(edit @sections, record, carried, @end)
+  @batch.extend(record.line)
+  @batch.push('\n')
+  true
+}
+
+// Returns the frame that holds the batch, and begins another. Returns none if the batch is empty.
+pub fn Space.take_batch(edit self, key: u64) -> Write? {
+  claim (result is none) == (old @batch).is_empty() and @batch.is_empty()
+
+  // A batch follows the frames before it, and stays out of the index's room.
+  claim if result is some(write) {
+    write.at == old @end and write.at + write.bytes.size == @end and @end + @index_room <= @capacity
+  }
+
+  if @batch.is_empty() { return none }
+  write = Write { at: @end, bytes: frames.encode(:batch, key, @end, @batch) }
+  @end += write.bytes.size
+  @batch.clear()
+  write
+}
+
+// Returns the index and the trailer, which end the file.
+pub fn Space.closing(self, key: u64, ending: Ending) -> Write {
+  require @batch.is_empty()
+
+  // However the drive ends, its index fits.
+  claim result.at == @end and result.at + result.bytes.size <= @capacity
+
+  var bytes = frames.encode(:index, key, @end, Index { sections: @sections, ending }.encode())
+  bytes.put_le64(u64(@end))
+  Write { at: @end, bytes }
+}
