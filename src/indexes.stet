@@ -1,6 +1,7 @@
 // The closing index, which lists the sections on a drive and says where the dive goes next.
 //
 // Its fields have fixed widths, so that its size is known long before it's written.
+import bytes { Bytes }
 import cursor { Cursor }
 import ./labels { DriveName, Tag }
 import ./records { Metres, Position, Record, RecordNumber }
@@ -33,6 +34,8 @@ pub fn joined(earlier: Span?, later: Span) -> Span {
     high: max(span.high, later.high),
   }
 }
+
+pub Span is Bytes
 
 pub Span is Shown {
   fn text(self) -> Text {
@@ -113,8 +116,8 @@ fn put_int(edit out: List<u8>, value: Int) { out.put_le64(u64.wrap(value)) }
 
 type InvalidField {}
 
-pub fn decode(bytes: [u8]) -> Index? {
-  var input = cursor.new(bytes)
+pub fn decode(saved: [u8]) -> Index? {
+  var input = cursor.new(saved)
   take_index(edit input) catch _ { return none }
 }
 

@@ -1,10 +1,10 @@
 test "an index reads back" (index: Index) { expect decode(index.encode()) == index }
 
 test "other bytes are refused, or are exactly an index" (index: Index, at: u8, byte: u8?) {
-  var bytes = index.encode()
-  position = Int(at) % bytes.size
-  if byte is some(changed) { bytes[position] = changed } else { bytes.truncate(position) }
-  if decode(bytes) is some(found) { expect found.encode() == bytes }
+  var saved = index.encode()
+  position = Int(at) % saved.size
+  if byte is some(changed) { saved[position] = changed } else { saved.truncate(position) }
+  if decode(saved) is some(found) { expect found.encode() == saved }
 }
 
 test "a drive that begins in mid-section lists that section first" {
