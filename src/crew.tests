@@ -1,0 +1,33 @@
+// Steps for the tests that run the real program on a simulated machine.
+import server/scenarios { CommandResult, main_host, read_file_bytes, run_command }
+import ./main
+
+pub fn on_vessel(scene: fn()) { scenarios.run(main.main, autostart: false, scene) }
+
+// Runs a command that has to succeed without a warning, and returns what it printed.
+pub fn run(arguments: Str, input: Str = "") -> Text {
+  result = run_command(arguments, input)
+  expect (result.exit_code, result.stderr) == (0, "")
+  result.stdout
+}
+
+pub fn refusal(message: Str) -> CommandResult {
+  CommandResult { exit_code: 2, stderr: "dive: {message}\n" }
+}
+
+// Each letter of `names` is a drive.
+pub fn prepare(names: Str, size: Int) {
+  for name in names.chars { _ = run("prepare bay/{name} --size {size}") }
+}
+
+pub fn start_dive(names: Str, size: Int) {
+  prepare(names, size)
+  _ = run("start bay line-7 --overlap 2")
+}
+
+pub fn contents(path: Str) -> List<u8> { read_file_bytes(path) else panic("there's no {path}") }
+
+// The fake disk also keeps files that have been removed, under keys that aren't paths.
+pub fn file_names() -> List<Text> {
+  main_host().edit_disk(disk => disk.files.keys().filter(key => not key.has(0)).sorted())
+}

@@ -1,0 +1,83 @@
+// Reads drives. A drive is a folder with one file, whose name says what stage the drive is at:
+//
+//     dive.blank    label
+//     dive.open     label, opening, batch, batch, … and zeros up to the drive's size
+//     dive.sealed   label, opening, batch, batch, …, index, trailer
+import bytes
+import io
+import ./frames
+import ./indexes { Index }
+import ./labels { Label }
+import ./messages { Refused }
+import ./openings { Opening }
+import ./space
+
+pub table Stage | file_name: Str {
+  sealed        | "dive.sealed"
+  open          | "dive.open"
+  blank         | "dive.blank"
+}
+
+// Returns none if the folder isn't a drive. One that has a sealed file is sealed, whatever else has
+// been put there.
+pub fn stage_of(folder: io.Folder) -> Stage? {
+  for stage in Stage.all {
+    if folder.exists(stage.file_name) { return stage }
+  }
+
+  none
+}
+
+// A drive that's part of a dive.
+pub type Drive {
+  file: io.File,
+  pub readonly place: Text,
+  pub readonly is_sealed: Bool,
+  pub readonly label: Label,
+  pub readonly opening: Opening,
+  pub readonly first_batch: Size,
+
+  // An open drive has an index just before it's sealed, and a sealed one lacks it if it's damaged.
+  pub readonly index: Index?,
+}
+
+// Reads all of a drive but its records.
+pub fn load(folder: io.Folder) -> Drive {
+  stage = stage_of(folder) else fail Refused { message: "{folder.name} isn't a drive" }
+  if stage is :blank { fail Refused { message: "{folder.name} is blank" } }
+  file = folder.open(stage.file_name)
+  (label, label_end) = read_label(file)
+  payload =
+    frames.read_at(file, :opening, label.tag.id, label_end) else fail damaged(file, "its opening")
+  opening = bytes.try_decode<Opening>(payload) else fail damaged(file, "its opening")
+  index = read_index(file, label)
+  first_batch = label_end + frames.header_size + payload.size
+  Drive {
+    file,
+    place: folder.name,
+    is_sealed: stage is :sealed,
+    label,
+    opening,
+    first_batch,
+    index,
+  }
+}
+
+// Returns the label, and where its frame ends.
+pub fn read_label(file: io.File) -> (Label, Size) {
+  labels.read_from(file) else fail damaged(file, "its label")
+}
+
+fn read_index(file: io.File, label: Label) -> Index? {
+  trailer = try file.read_exact(file.size() - space.trailer_size, space.trailer_size)
+  at = try Size.of(try trailer.le64(0))
+  indexes.decode(try frames.read_at(file, :index, label.tag.id, at))
+}
+
+fn damaged(file: io.File, what: Str) -> Refused {
+  Refused { message: "{file.name} is damaged: {what} can't be read" }
+}
+
+pub fn title(number: Int, tag: labels.Tag) -> Text { "drive {number} ({tag.name})" }
+
+pub fn Drive.title(self) -> Text { title(@opening.number, @label.tag) }

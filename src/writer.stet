@@ -1,0 +1,127 @@
+// Every change to a drive is made here. A drive goes from blank to open to sealed, and each step is
+// one rename of its file, after the bytes that it stands for are on the disk.
+import bytes
+import io
+import system { Disk }
+import ./drives { Stage }
+import ./frames
+import ./labels { Label }
+import ./messages { Refused }
+import ./openings { Opening }
+import ./space { Space, Write }
+import ./records { Record }
+
+const unfinished_name = "dive.new"
+
+// A drive that has just become blank is still locked for a moment by the run that prepared it.
+const lock_wait = 2s
+
+// Makes an empty folder into a blank drive, or gives a blank drive a new label.
+pub fn prepare(path: Path, label: Label) {
+  frame = label.frame()
+  if Space.of(label.capacity, frame.size) is none {
+    fail Refused { message: "{label.capacity} bytes can't hold even a label and an index" }
+  }
+
+  folder = io.Folder.open_or_create(path)
+  _lock = folder.lock(lock_wait)
+  for name in folder.list_names() {
+    if not [Stage.blank.file_name, unfinished_name, "lost+found"].has(name) {
+      fail Refused { message: "{folder.name} isn't empty: it has {name}" }
+    }
+  }
+
+  folder.remove(Stage.blank.file_name)
+  folder.remove(unfinished_name)
+  file = folder.create_new(unfinished_name, replacing: none)
+  {
+    reserve(file, label.capacity)
+    file.write_at(0, frame)
+    folder.rename(unfinished_name, Stage.blank.file_name)
+  } catch e {
+    folder.remove(unfinished_name)
+    fail e
+  }
+}
+
+// Has the file system set aside the drive's whole size, so that nothing else on that disk can take
+// the index's room. One that can't do so is still held to the size by `Space`.
+fn reserve(file: io.File, capacity: Size) {
+  match Disk.reserve(file.handle, 0, capacity) {
+    :done | :failed(:unsupported) => {}
+    :failed(reason) => fail file.error(reason)
+  }
+}
+
+// Adds to the frames of a file, all of which are on the disk, and waits until this is too.
+fn write_durably(file: io.File, write: Write) {
+  claim if succeeds { io.File.sync returned _ }
+  claim before io.File.sync(_) { io.File.write_at returned _ }
+
+  file.write_at(write.at, write.bytes)
+  file.sync() catch e {
+    // Linux still serves these bytes from its cache, so the next run would take them for saved.
+    _ = Disk.truncate_and_reopen(file.handle, write.at)
+    fail e
+  }
+}
+
+// A drive that this run alone may change.
+type Held { folder: io.Folder, lock: io.Lock, file: io.File }
+
+fn hold(path: Path, stage: Stage) -> Held {
+  proved require stage is not :sealed
+
+  folder = io.Folder.open_to_edit(path)
+  lock = folder.lock(lock_wait)
+  if drives.stage_of(folder) != stage {
+    fail Refused { message: "{folder.name} is no longer {stage.name}" }
+  }
+
+  file = folder.open_to_write(stage.file_name, create: false)
+  Held { folder, lock, file }
+}
+
+// A drive that has its opening, but is still blank, so that nothing depends on it yet.
+pub type Draft { drive: Writer }
+
+// Writes an opening to a blank drive. `opening_for` is given the drive's size. The drive is refused
+// if `first`, the record that's waiting for it, wouldn't fit as well.
+pub fn draft(path: Path, first: read Record?, opening_for: fn(Size) -> Opening) -> Draft {
+  held = hold(path, :blank)
+  (label, label_end) = drives.read_label(held.file)
+  opening = opening_for(label.capacity)
+  carried = copy opening.current().section_name()
+  frame = frames.encode(:opening, label.tag.id, label_end, bytes.encode(opening))
+  space = Space.of(label.capacity, label_end + frame.size)
+    else fail Refused { message: "it's too small for an opening of {frame.size} bytes" }
+
+  if first is some(record) and space.cost(record, carried) > space.free() {
+    needed = label.capacity + space.cost(record, carried) - space.free()
+    fail Refused { message: "record {record.at.number} needs a drive of {needed} bytes" }
+  }
+
+  held.file.resize(label_end)  // An earlier draft may have been abandoned here.
+  reserve(held.file, label.capacity)
+  write_durably(held.file, Write { at: label_end, bytes: frame })
+  Draft { drive: Writer { held, label, opening, space, carried } }
+}
+
+pub fn Draft.tag(self) -> labels.Tag { @drive.label.tag }
+
+// Makes the drive part of its dive. From here on, it owns every record after its overlap.
+pub fn Draft.commit(take self) -> Writer {
+  @drive.held.folder.rename(Stage.blank.file_name, Stage.open.file_name)
+  take @drive
+}
+
+// The open drive.
+pub type Writer {
+  held: Held,
+  pub readonly label: Label,
+  pub readonly opening: Opening,
+  pub readonly space: Space,
+  carried: Text,  // the section that the drive began in
+}
+
+pub fn Writer.title(self) -> Text { drives.title(@opening.number, @label.tag) }
