@@ -31,3 +31,11 @@ pub fn contents(path: Str) -> List<u8> { read_file_bytes(path) else panic("there
 pub fn file_names() -> List<Text> {
   main_host().edit_disk(disk => disk.files.keys().filter(key => not key.has(0)).sorted())
 }
+
+// Changes the first byte of `text` in the file, as a failing disk might.
+pub fn corrupt(path: Str, text: Str) {
+  var damaged = contents(path)
+  at = damaged.find_bytes(text) else panic("{path} doesn't have {text}")
+  damaged[at] ^= 1
+  main_host().edit_disk(disk => disk.write_file(path, damaged))
+}

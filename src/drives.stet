@@ -10,6 +10,7 @@ import ./indexes { Index }
 import ./labels { Label }
 import ./messages { Refused }
 import ./openings { Opening }
+import ./records { Record }
 import ./space
 
 pub table Stage | file_name: Str {
@@ -81,3 +82,45 @@ fn damaged(file: io.File, what: Str) -> Refused {
 pub fn title(number: Int, tag: labels.Tag) -> Text { "drive {number} ({tag.name})" }
 
 pub fn Drive.title(self) -> Text { title(@opening.number, @label.tag) }
+
+// What a scan comes across. `batch` is the offset of the record's frame.
+pub type Found = record(Record, batch: Size) | damage
+
+// Visits the drive's own records in order, from the batch at `from` to the one at `through`, and
+// returns where the last whole batch ends. Damage is only reported if a whole batch follows it,
+// since a crash can leave an open drive's last batch torn.
+pub fn Drive.scan<E>(
+  self,
+  from: Size,
+  through: Size,
+  visit: fn(take Found) fails E | io.Error | Refused,
+) -> Size {
+  key = @label.tag.id
+  var at = from
+  while at <= through {
+    if frames.read_at(@file, :batch, key, at) is some(payload) {
+      lines = payload.strip_suffix("\n") else fail damaged(@file, "a batch")
+      for line in lines.split('\n') {
+        record = records.parse(line) catch _ { fail damaged(@file, "a record") }
+        visit(:record(record, at))
+      }
+
+      at += frames.header_size + payload.size
+      continue
+    }
+
+    next = frames.find(@file, :batch, key, at) else break
+
+    // A running recorder may have written both batches since the first look.
+    if frames.read_at(@file, :batch, key, at) is none {
+      visit(:damage)
+      at = next
+    }
+  }
+
+  at
+}
+
+pub fn Drive.scan_all<E>(self, visit: fn(take Found) fails E | io.Error | Refused) -> Size {
+  @scan(@first_batch, @label.capacity, visit)
+}

@@ -4,13 +4,15 @@ import ./bays { Bay }
 import ./labels { DriveName, Label, Tag }
 import ./messages { Refused }
 import ./openings { Dive, OverlapCount }
-import ./recorder
+import ./recorder { Recorder }
+import ./session { Session }
 import ./writer
 
 // Records one inspection dive across many small drives.
 type Command =
   | prepare(drive: cli.File, Prepare)        // make an empty folder into a blank drive
   | start(bay: cli.File, name: Text, Start)  // begin a dive on the bay's first blank drive
+  | record(bay: cli.File)                    // add the records on standard input to the bay's dive
 
 data Prepare {
   size: Text,         // the most that the drive may hold, as in 4096, 64K or 2G
@@ -25,6 +27,7 @@ Command is cli.Cli
 
 table Outcome | exit_code: u8 {
   done        | 0
+  flawed      | 1
   failed      | 2
 }
 
@@ -44,6 +47,12 @@ fn name_of_folder(path: Str) -> DriveName? {
   if name is "." | ".." { none } else { DriveName.of(name) }
 }
 
+fn record(bay: Path) -> Outcome {
+  var session = Session(Recorder.resume(Bay.open(bay)))
+  session.run()
+  if session.refused > 0 { :flawed } else { :done }
+}
+
 fn run(command: Command) -> Outcome {
   match command {
     :prepare(drive, options) => prepare(drive.path(), drive.text(), options)
@@ -51,6 +60,7 @@ fn run(command: Command) -> Outcome {
       var bay = Bay.open(folder.path())
       recorder.start(edit bay, Dive { id: labels.random_id(), name, overlap: options.overlap })
     }
+    :record(bay) => return record(bay.path())
   }
 
   :done

@@ -1,7 +1,9 @@
 // Takes a dive from drive to drive.
 import ./bays { Bay }
 import ./messages { Refused, announce }
-import ./openings { Dive, Opening }
+import ./openings { Arrival, Dive, Opening }
+import ./records { Record, RecordNumber }
+import ./writer { Writer }
 
 // Opens the first drive of a new dive. Recording never does so by itself, since it couldn't tell a
 // new dive from one whose open drive has been pulled out.
@@ -15,4 +17,37 @@ pub fn start(edit bay: Bay, dive: Dive) {
   draft = bay.draft(none, _ => Opening { dive, number: 1 })
     else fail Refused { message: "the bay has no blank drive to start on" }
   announce("opened {draft.commit().title()}")
+}
+
+pub type Recorder { bay: Bay, drive: Writer, acknowledged: RecordNumber? = none }
+
+// Goes on with the bay's open drive.
+pub fn Recorder.resume(take bay: Bay) -> Recorder {
+  (name, _) = bay.drives().first_where(each => each.1 is :open)
+    else fail Refused { message: "the bay has no open drive" }
+  drive = writer.resume(bay.path_of(name))
+  announce("recording on {drive.title()}")
+  var recorder = Recorder { bay, drive }
+  recorder.save()
+  recorder
+}
+
+pub fn Recorder.classify(self, record: Record) -> Arrival { @drive.tail.classify(record) }
+pub fn Recorder.last_number(self) -> RecordNumber? { @drive.tail.last_number() }
+
+pub fn Recorder.add(edit self, record: Record) {
+  require @classify(record) is :fresh
+
+  if not @drive.admit(record) { fail Refused { message: "{@drive.title()} is full" } }
+}
+
+// Puts every record so far on the disk, and only then tells the source that it may forget them.
+pub fn Recorder.save(edit self) {
+  claim before announce(_) { Writer.flush returned _ }
+
+  @drive.flush()
+  if @last_number() is some(last) and @acknowledged != last {
+    announce("saved {last}")
+    @acknowledged = last
+  }
 }

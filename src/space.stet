@@ -37,6 +37,9 @@ pub fn Space.of(capacity: Size, end: Size, take sections: List<Section> = []) ->
 // The bytes that are neither used nor held back.
 pub fn Space.free(self) -> Int { @capacity - @end - framed_size(@batch) - @index_room }
 
+// Makes the drive full, as when its disk turns out to have less room than its label says.
+pub fn Space.give_up_free(edit self) { @capacity -= @free() }
+
 // The bytes that this record would take, with any that it adds to the index. `carried` names the
 // section that the drive began in.
 pub fn Space.cost(self, record: Record, carried: Str) -> Int {

@@ -5,9 +5,10 @@ import io
 import system { Disk }
 import ./drives { Stage }
 import ./frames
+import ./indexes { Section }
 import ./labels { Label }
 import ./messages { Refused }
-import ./openings { Opening }
+import ./openings { Opening, Tail }
 import ./space { Space, Write }
 import ./records { Record }
 
@@ -104,7 +105,7 @@ pub fn draft(path: Path, first: read Record?, opening_for: fn(Size) -> Opening) 
   held.file.resize(label_end)  // An earlier draft may have been abandoned here.
   reserve(held.file, label.capacity)
   write_durably(held.file, Write { at: label_end, bytes: frame })
-  Draft { drive: Writer { held, label, opening, space, carried } }
+  Draft { drive: Writer { held, label, tail: opening.tail(), opening, space, carried } }
 }
 
 pub fn Draft.tag(self) -> labels.Tag { @drive.label.tag }
@@ -121,7 +122,49 @@ pub type Writer {
   pub readonly label: Label,
   pub readonly opening: Opening,
   pub readonly space: Space,
+  pub readonly tail: Tail,
   carried: Text,  // the section that the drive began in
 }
 
 pub fn Writer.title(self) -> Text { drives.title(@opening.number, @label.tag) }
+
+// Takes up an open drive where an earlier run left it, however that run ended. When this returns,
+// all the records that it found are on the disk, and so is the drive's being open.
+pub fn resume(path: Path) -> Writer {
+  held = hold(path, :open)
+  drive = drives.load(held.folder)
+  carried = copy drive.opening.current().section_name()
+  var sections = List<Section>(), tail = drive.opening.tail()
+  end = drive.scan_all(found => match take found {
+    :record(record, batch) => {
+      indexes.enter(edit sections, record, carried, batch)
+      tail.push(record)
+    }
+    :damage => fail Refused { message: "{drive.title()} is damaged, so it's left as it is" }
+  })
+
+  var space = Space.of(drive.label.capacity, end, sections)
+    else fail Refused { message: "{drive.title()} holds more than its label allows" }
+
+  // What follows the last batch is erased, without ever giving up the blocks that the index needs.
+  held.file.resize(end + space.index_room)
+  held.file.write_at(end, List.filled(space.index_room, u8(0)))
+  reserve(held.file, space.capacity) catch io.Error { reason: :full, .. } { space.give_up_free() }
+  held.file.sync()
+  held.folder.sync()
+  Writer { held, label: drive.label, opening: drive.opening, space, tail, carried }
+}
+
+// Takes a record, which the next `flush` saves. Returns false if the drive has no room for it.
+pub fn Writer.admit(edit self, record: Record) -> Bool {
+  if not @space.admit(record, @carried) { return false }
+  @tail.push(record)
+  true
+}
+
+// After a failure, the drive has to be resumed before it's used again.
+pub fn Writer.flush(edit self) {
+  claim if succeeds and not (old @space.batch).is_empty() { io.File.sync returned _ }
+
+  if @space.take_batch(@label.tag.id) is some(write) { write_durably(@held.file, write) }
+}
