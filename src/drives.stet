@@ -6,10 +6,10 @@
 import bytes
 import io
 import ./frames
-import ./indexes { Index }
+import ./indexes { Index, Stored }
 import ./labels { Label }
 import ./messages { Refused }
-import ./openings { Opening }
+import ./openings { Opening, Summary }
 import ./records { Record }
 import ./space
 
@@ -81,10 +81,15 @@ fn damaged(file: io.File, what: Str) -> Refused {
 
 pub fn title(number: Int, tag: labels.Tag) -> Text { "drive {number} ({tag.name})" }
 
+pub fn describe(drive: Summary) -> Text {
+  contents = if drive.span is some(span) { "{span}" } else { "no records" }
+  "{title(drive.number, drive.tag)}: {contents}"
+}
+
 pub fn Drive.title(self) -> Text { title(@opening.number, @label.tag) }
 
-// What a scan comes across. `batch` is the offset of the record's frame.
-pub type Found = record(Record, batch: Size) | damage
+// What a scan comes across.
+pub type Found = record(Record, Stored) | damage
 
 // Visits the drive's own records in order, from the batch at `from` to the one at `through`, and
 // returns where the last whole batch ends. Damage is only reported if a whole batch follows it,
@@ -100,9 +105,11 @@ pub fn Drive.scan<E>(
   while at <= through {
     if frames.read_at(@file, :batch, key, at) is some(payload) {
       lines = payload.strip_suffix("\n") else fail damaged(@file, "a batch")
+      var header = frames.header_size
       for line in lines.split('\n') {
         record = records.parse(line) catch _ { fail damaged(@file, "a record") }
-        visit(:record(record, at))
+        visit(:record(record, Stored { offset: at, size: header + line.size + 1 }))
+        header = 0
       }
 
       at += frames.header_size + payload.size

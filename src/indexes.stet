@@ -9,15 +9,16 @@ import ./records { Metres, Position, Record, RecordNumber }
 // Describes a run of records. A vehicle may turn back, so `low` and `high` needn't be at its ends.
 pub data Span { first: Position, last: Position, count: Int, low: Metres, high: Metres }
 
-// A drive's part of a pipe section. `offset` is that of the batch that has its first record. The
-// name is empty for records that came before the dive's first marker.
-pub data Section { name: Text, offset: Size, span: Span }
+// A drive's part of a pipe section. `offset` is that of the batch that has its first record, and
+// `size` is the bytes that it takes. The name is empty for records that came before the dive's
+// first marker.
+pub data Section { name: Text, offset: Size, size: Int, span: Span }
 
 pub type Ending = finished | handoff(next: Tag)
 
 pub data Index { sections: List<Section>, ending: Ending }
 
-pub const section_overhead = 72
+pub const section_overhead = 80
 pub const max_ending_size = 17 + labels.max_name_size
 
 pub fn Span.of(at: Position) -> Span {
@@ -56,13 +57,17 @@ pub fn new_entry(sections: [Section], record: Record, carried: Str) -> Text? {
   if record.event is :section(name) { name } else if sections.is_empty() { carried } else { none }
 }
 
-// Enters a record that's in the batch at `offset`.
-pub fn enter(edit sections: List<Section>, record: Record, carried: Str, offset: Size) {
+// Where a record is stored: the offset of its batch, and the bytes that it takes there. A batch's
+// header counts as part of its first record.
+pub data Stored { offset: Size, size: Int }
+
+pub fn enter(edit sections: List<Section>, record: Record, carried: Str, stored: Stored) {
   span = Span.of(record.at)
   if new_entry(sections, record, carried) is some(name) {
-    sections.push(Section { name, offset, span })
+    sections.push(Section { name, offset: stored.offset, size: stored.size, span })
   } else {
     edit latest = sections[sections.size - 1]
+    latest.size += stored.size
     latest.span = joined(latest.span, span)
   }
 }
@@ -95,6 +100,7 @@ fn put_section(edit out: List<u8>, section: Section) {
 
   put_text(edit out, section.name)
   put_int(edit out, section.offset)
+  put_int(edit out, section.size)
   put_position(edit out, section.span.first)
   put_position(edit out, section.span.last)
   put_int(edit out, section.span.count)
@@ -140,6 +146,7 @@ fn take_section(edit input: Cursor) -> Section {
   Section {
     name: take_text(edit input),
     offset: Size.of(take_int(edit input)) else fail InvalidField {},
+    size: take_int(edit input),
     span: Span {
       first: take_position(edit input),
       last: take_position(edit input),

@@ -13,6 +13,7 @@ type Command =
   | prepare(drive: cli.File, Prepare)        // make an empty folder into a blank drive
   | start(bay: cli.File, name: Text, Start)  // begin a dive on the bay's first blank drive
   | record(bay: cli.File)                    // add the records on standard input to the bay's dive
+  | finish(bay: cli.File)                    // seal the open drive as the last of its dive
 
 data Prepare {
   size: Text,         // the most that the drive may hold, as in 4096, 64K or 2G
@@ -61,6 +62,7 @@ fn run(command: Command) -> Outcome {
       recorder.start(edit bay, Dive { id: labels.random_id(), name, overlap: options.overlap })
     }
     :record(bay) => return record(bay.path())
+    :finish(bay) => Recorder.resume(Bay.open(bay.path())).finish()
   }
 
   :done

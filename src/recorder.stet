@@ -1,5 +1,6 @@
 // Takes a dive from drive to drive.
 import ./bays { Bay }
+import ./drives
 import ./messages { Refused, announce }
 import ./openings { Arrival, Dive, Opening }
 import ./records { Record, RecordNumber }
@@ -38,7 +39,29 @@ pub fn Recorder.last_number(self) -> RecordNumber? { @drive.tail.last_number() }
 pub fn Recorder.add(edit self, record: Record) {
   require @classify(record) is :fresh
 
-  if not @drive.admit(record) { fail Refused { message: "{@drive.title()} is full" } }
+  if record.event is :section(_) and @drive.space.prefers_change() { _ = @change_drive(record) }
+  while not @drive.admit(record) {
+    if not @change_drive(record) { fail Refused { message: "{@drive.title()} is full" } }
+  }
+}
+
+// Hands over to a blank drive that has room for `first`. Returns false if the bay has none.
+fn Recorder.change_drive(edit self, first: Record) -> Bool {
+  ended = @drive.summary()
+  next = @bay.draft(first, capacity => @drive.opening.next(ended, @drive.tail, capacity))
+    else return false
+  @save()
+  @drive.hand_over(next)
+  announce("sealed {drives.describe(ended)}")
+  announce("recording on {@drive.title()}")
+  true
+}
+
+// Ends the dive.
+pub fn Recorder.finish(take self) {
+  ended = @drive.summary()
+  (take @drive).finish()
+  announce("sealed {drives.describe(ended)}")
 }
 
 // Puts every record so far on the disk, and only then tells the source that it may forget them.

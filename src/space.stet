@@ -1,6 +1,6 @@
 // Decides what fits on a drive, and where in its file each frame goes.
 import ./frames
-import ./indexes { Ending, Index, Section }
+import ./indexes { Ending, Index, Section, Stored }
 import ./records { Record }
 
 // A closed file ends with the offset of its index.
@@ -16,6 +16,7 @@ pub type Space {
   pub readonly batch: List<u8>,  // the lines that have been admitted, and aren't in a frame yet
   pub readonly sections: List<Section>,
   pub readonly index_room: Int,
+  largest_section: Int,  // the size of the largest of `sections`
 }
   claim @index_room
     == empty_index_room + @sections.sum(each => indexes.section_overhead + each.name.size)
@@ -31,7 +32,8 @@ fn framed_size(batch: [u8]) -> Int {
 pub fn Space.of(capacity: Size, end: Size, take sections: List<Section> = []) -> Space? {
   index_room = empty_index_room + sections.sum(each => indexes.section_overhead + each.name.size)
   if end + index_room > capacity { return none }
-  Space { capacity, end, batch: [], sections, index_room }
+  largest_section = sections.map(each => each.size).max() else 0
+  Space { capacity, end, batch: [], sections, index_room, largest_section }
 }
 
 // The bytes that are neither used nor held back.
@@ -43,14 +45,18 @@ pub fn Space.give_up_free(edit self) { @capacity -= @free() }
 // The bytes that this record would take, with any that it adds to the index. `carried` names the
 // section that the drive began in.
 pub fn Space.cost(self, record: Record, carried: Str) -> Int {
-  header = if @batch.is_empty() { frames.header_size } else { 0 }
   entry = if indexes.new_entry(@sections, record, carried) is some(name) {
     indexes.section_overhead + name.size
   } else {
     0
   }
 
-  header + record.line.size + 1 + entry
+  @place_for(record).size + entry
+}
+
+fn Space.place_for(self, record: Record) -> Stored {
+  header = if @batch.is_empty() { frames.header_size } else { 0 }
+  Stored { offset: @end, size: header + record.line.size + 1 }
 }
 
 // Adds the record to the batch. Returns false, and changes nothing, if it doesn't fit.
@@ -60,11 +66,13 @@ pub fn Space.admit(edit self, record: Record, carried: Str) -> Bool {
   claim if not result { identical(self, old self) }
 
   if @cost(record, carried) > @free() { return false }
+  stored = @place_for(record)
   if indexes.new_entry(@sections, record, carried) is some(name) {
     @index_room += indexes.section_overhead + name.size
   }
 
-  indexes.enter(edit @sections, record, carried, @end)
+  indexes.enter(edit @sections, record, carried, stored)
+  @largest_section = max(@largest_section, @sections[@sections.size - 1].size)
   @batch.extend(record.line)
   @batch.push('\n')
   true
@@ -96,4 +104,14 @@ pub fn Space.closing(self, key: u64, ending: Ending) -> Write {
   var bytes = frames.encode(:index, key, @end, Index { sections: @sections, ending }.encode())
   bytes.put_le64(u64(@end))
   Write { at: @end, bytes }
+}
+
+// At a section marker, says whether to change drives now so as not to split the new section. Its
+// size isn't known yet, so it's taken to be a quarter larger than any on this drive.
+pub fn Space.prefers_change(self) -> Bool {
+  // However large its sections are, no drive goes ashore early while it's half empty.
+  claim if result { 2 * @free() < @capacity }
+
+  expected = @largest_section + @largest_section / 4 + indexes.section_overhead
+  @free() < min(expected, @capacity / 2)
 }

@@ -23,7 +23,7 @@ test "a drive is filled without a gap, and the largest index takes just its room
 
 test "a record is admitted down to the last byte" {
   record = records.parse("1 0 section J1")
-  needed = 109 + (20 + 15) + (72 + 2)
+  needed = 109 + (20 + 15) + (80 + 2)
   spare = each(-1, 0)
   var space = Space.of(needed + spare, 0) else panic("an empty index fits")
   expect space.admit(record, "") == (spare == 0)

@@ -32,3 +32,25 @@ pub fn lines_of(steps: [Step]) -> List<Text> {
 pub fn records_of(steps: [Step]) -> List<Record> {
   lines_of(steps).map(line => records.parse(line))
 }
+
+// Records `first` to `last` of a plain survey. It begins with a calibration and an observation that
+// stays open, and from record 3 on it has a marker every `section_length` records. Record n is at n
+// metres.
+pub fn survey(first: Int, last: Int, section_length: Int = 10) -> Text {
+  var text = ""
+  for n in first..=last {
+    event = if n == 1 {
+      "calibrate cp 2 1 mV"
+    } else if n == 2 {
+      "open span-1 free span"
+    } else if (n - 3) % section_length == 0 {
+      "section J{(n - 3) / section_length + 1}"
+    } else {
+      "reading cp {n}"
+    }
+
+    text.add("{n} {n} {event}\n")
+  }
+
+  text
+}

@@ -1,14 +1,15 @@
 // Every change to a drive is made here. A drive goes from blank to open to sealed, and each step is
 // one rename of its file, after the bytes that it stands for are on the disk.
 import bytes
+import file_details
 import io
 import system { Disk }
 import ./drives { Stage }
 import ./frames
-import ./indexes { Section }
+import ./indexes { Ending, Section }
 import ./labels { Label }
 import ./messages { Refused }
-import ./openings { Opening, Tail }
+import ./openings { Opening, Summary, Tail }
 import ./space { Space, Write }
 import ./records { Record }
 
@@ -136,8 +137,8 @@ pub fn resume(path: Path) -> Writer {
   carried = copy drive.opening.current().section_name()
   var sections = List<Section>(), tail = drive.opening.tail()
   end = drive.scan_all(found => match take found {
-    :record(record, batch) => {
-      indexes.enter(edit sections, record, carried, batch)
+    :record(record, stored) => {
+      indexes.enter(edit sections, record, carried, stored)
       tail.push(record)
     }
     :damage => fail Refused { message: "{drive.title()} is damaged, so it's left as it is" }
@@ -167,4 +168,46 @@ pub fn Writer.flush(edit self) {
   claim if succeeds and not (old @space.batch).is_empty() { io.File.sync returned _ }
 
   if @space.take_batch(@label.tag.id) is some(write) { write_durably(@held.file, write) }
+}
+
+pub fn Writer.summary(self) -> Summary {
+  Summary { number: @opening.number, tag: @label.tag, span: indexes.span_of(@space.sections) }
+}
+
+// Seals this drive, and becomes the writer of the next. The commit decides the handoff: a crash
+// before it leaves the stream with this drive, and one after it with the next.
+pub fn Writer.hand_over(edit self, take next: Draft) {
+  // Two drives are never both able to take records.
+  claim before Draft.commit(_) { Writer.close returned _ }
+
+  // A drive can't go ashore until the next one has all that it needs to carry on.
+  claim before seal(_) { Draft.commit returned _ }
+
+  @close(:handoff(next.tag()))
+  previous = replace(edit self, next.commit())
+  seal(previous.held.folder)
+}
+
+// Seals this drive as the last of its dive.
+pub fn Writer.finish(take self) {
+  claim before seal(_) { Writer.close returned _ }
+
+  @close(:finished)
+  seal(@held.folder)
+}
+
+fn Writer.close(edit self, ending: Ending) {
+  @flush()
+  write = @space.closing(@label.tag.id, ending)
+  @held.file.resize(write.at + write.bytes.size)
+  write_durably(@held.file, write)
+}
+
+// The rename comes last, so that nothing at all is done to a sealed file.
+fn seal(folder: io.Folder) {
+  file_details.set_metadata(folder, Stage.open.file_name, mode: 0o444) catch e {
+    if e.reason is not (:unsupported | :denied) { fail e }  // FAT has no modes.
+  }
+
+  folder.rename(Stage.open.file_name, Stage.sealed.file_name)
 }
