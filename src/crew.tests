@@ -1,6 +1,7 @@
 // Steps for the tests that run the real program on a simulated machine.
 import server/scenarios { CommandResult, main_host, read_file_bytes, run_command }
 import ./main
+import ./streams
 
 pub fn on_vessel(scene: fn()) { scenarios.run(main.main, autostart: false, scene) }
 
@@ -38,4 +39,14 @@ pub fn corrupt(path: Str, text: Str) {
   at = damaged.find_bytes(text) else panic("{path} doesn't have {text}")
   damaged[at] ^= 1
   main_host().edit_disk(disk => disk.write_file(path, damaged))
+}
+
+// Records a survey of 60 records on drives A to C, a section at a time, and finishes it.
+pub fn record_three_drives() {
+  start_dive("ABC", 1250)
+  for (first, last) in [(1, 12), (13, 22), (23, 32), (33, 42), (43, 52), (53, 60)] {
+    _ = run("record bay", streams.survey(first, last))
+  }
+
+  _ = run("finish bay")
 }

@@ -36,7 +36,7 @@ pub type Drive {
   pub readonly is_sealed: Bool,
   pub readonly label: Label,
   pub readonly opening: Opening,
-  pub readonly first_batch: Size,
+  first_batch: Size,
 
   // An open drive has an index just before it's sealed, and a sealed one lacks it if it's damaged.
   pub readonly index: Index?,
@@ -91,18 +91,13 @@ pub fn Drive.title(self) -> Text { title(@opening.number, @label.tag) }
 // What a scan comes across.
 pub type Found = record(Record, Stored) | damage
 
-// Visits the drive's own records in order, from the batch at `from` to the one at `through`, and
-// returns where the last whole batch ends. Damage is only reported if a whole batch follows it,
-// since a crash can leave an open drive's last batch torn.
-pub fn Drive.scan<E>(
-  self,
-  from: Size,
-  through: Size,
-  visit: fn(take Found) fails E | io.Error | Refused,
-) -> Size {
+// Visits the drive's own records in order, and returns where the last whole batch ends. Damage is
+// only reported if a whole batch follows it, since a crash can leave an open drive's last batch
+// torn.
+pub fn Drive.scan<E>(self, visit: fn(take Found) fails E | io.Error | Refused) -> Size {
   key = @label.tag.id
-  var at = from
-  while at <= through {
+  var at = @first_batch
+  loop {
     if frames.read_at(@file, :batch, key, at) is some(payload) {
       lines = payload.strip_suffix("\n") else fail damaged(@file, "a batch")
       var header = frames.header_size
@@ -116,7 +111,7 @@ pub fn Drive.scan<E>(
       continue
     }
 
-    next = frames.find(@file, :batch, key, at) else break
+    next = frames.find(@file, :batch, key, at) else return at
 
     // A running recorder may have written both batches since the first look.
     if frames.read_at(@file, :batch, key, at) is none {
@@ -124,10 +119,4 @@ pub fn Drive.scan<E>(
       at = next
     }
   }
-
-  at
-}
-
-pub fn Drive.scan_all<E>(self, visit: fn(take Found) fails E | io.Error | Refused) -> Size {
-  @scan(@first_batch, @label.capacity, visit)
 }

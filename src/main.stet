@@ -1,19 +1,24 @@
 import cli
+import io
 import settings
 import ./bays { Bay }
+import ./drives
 import ./labels { DriveName, Label, Tag }
 import ./messages { Refused }
 import ./openings { Dive, OverlapCount }
 import ./recorder { Recorder }
+import ./reports
 import ./session { Session }
 import ./writer
 
 // Records one inspection dive across many small drives.
 type Command =
-  | prepare(drive: cli.File, Prepare)        // make an empty folder into a blank drive
+  | prepare(drive: cli.File, Prepare)  // make an empty folder into a blank drive
   | start(bay: cli.File, name: Text, Start)  // begin a dive on the bay's first blank drive
-  | record(bay: cli.File)                    // add the records on standard input to the bay's dive
-  | finish(bay: cli.File)                    // seal the open drive as the last of its dive
+  | record(bay: cli.File)  // add the records on standard input to the bay's dive
+  | finish(bay: cli.File)  // seal the open drive as the last of its dive
+  | show(drive: cli.File)  // describe a drive, from its opening and its index
+  | read(drive: cli.File, Read)  // check a drive, and print its records with calibrated values
 
 data Prepare {
   size: Text,         // the most that the drive may hold, as in 4096, 64K or 2G
@@ -22,6 +27,10 @@ data Prepare {
 
 data Start {
   overlap: OverlapCount = 8,  // how many records each drive repeats from the one before
+}
+
+data Read {
+  section: Text?,  // print only this pipe section
 }
 
 Command is cli.Cli
@@ -54,6 +63,11 @@ fn record(bay: Path) -> Outcome {
   if session.refused > 0 { :flawed } else { :done }
 }
 
+fn report_flaws(flaws: [Text]) -> Outcome {
+  for flaw in flaws { messages.warn(flaw) }
+  if flaws.is_empty() { :done } else { :flawed }
+}
+
 fn run(command: Command) -> Outcome {
   match command {
     :prepare(drive, options) => prepare(drive.path(), drive.text(), options)
@@ -63,6 +77,13 @@ fn run(command: Command) -> Outcome {
     }
     :record(bay) => return record(bay.path())
     :finish(bay) => Recorder.resume(Bay.open(bay.path())).finish()
+    :show(drive) => for line in reports.overview(io.Folder.open_to_read(drive.path())) {
+      messages.announce(line)
+    }
+    :read(folder, options) => {
+      drive = drives.load(io.Folder.open_to_read(folder.path()))
+      return report_flaws(reports.print_records(drive, options.section))
+    }
   }
 
   :done

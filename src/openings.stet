@@ -3,7 +3,7 @@ import bytes { Bytes }
 import ./context { Context }
 import ./indexes { Span }
 import ./labels { Tag }
-import ./records { Record, RecordNumber }
+import ./records { Position, Record, RecordNumber }
 
 // How many earlier drives an opening describes. To list them all would in time fill a small drive.
 pub const remembered_drives = 8
@@ -29,6 +29,9 @@ pub Opening is Bytes { is_saved = true }
 
 // What's in force at the drive's first record of its own.
 pub fn Opening.current(self) -> Context { Context.after(@context + @overlap) }
+
+// Where the stream had got to before this drive, unless it hadn't begun.
+pub fn Opening.boundary(self) -> Position? { (try @overlap.last()).at }
 
 pub fn Opening.tail(self) -> Tail {
   var tail = Tail { before: Context.after(@context), recent: Deque(), limit: @dive.overlap }

@@ -1,4 +1,5 @@
 // The records of an inspection stream. Each is one line of text, which is stored as it came.
+import bytes { Bytes }
 
 // A distance along the pipeline, to the millimetre.
 pub type Metres = Decimal(3)
@@ -7,6 +8,12 @@ pub type RecordNumber = Int where it >= 0
 
 // Where a record is, in the stream and on the pipeline.
 pub data Position { number: RecordNumber, distance: Metres }
+
+pub Position is Bytes
+
+pub Position is Shown {
+  fn text(self) -> Text { "record {@number} at {@distance} m" }
+}
 
 // A raw value means `raw * gain + offset`, in `unit`.
 pub data Calibration { gain: F64, offset: F64, unit: Text }

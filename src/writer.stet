@@ -136,7 +136,7 @@ pub fn resume(path: Path) -> Writer {
   drive = drives.load(held.folder)
   carried = copy drive.opening.current().section_name()
   var sections = List<Section>(), tail = drive.opening.tail()
-  end = drive.scan_all(found => match take found {
+  end = drive.scan(found => match take found {
     :record(record, stored) => {
       indexes.enter(edit sections, record, carried, stored)
       tail.push(record)

@@ -1,0 +1,72 @@
+// Interprets one drive, without any other.
+import io
+import printf
+import ./audit
+import ./context { Context }
+import ./drives { Drive, Stage }
+import ./indexes { Index }
+import ./records { Record }
+
+// Describes a drive without reading its records.
+pub fn overview(folder: io.Folder) -> List<Text> {
+  if drives.stage_of(folder) is some(:blank) {
+    (label, _) = drives.read_label(folder.open(Stage.blank.file_name))
+    return ["blank drive {label.tag.name}, for {label.capacity} bytes"]
+  }
+
+  drive = drives.load(folder)
+  opening = drive.opening
+  stage = if drive.is_sealed { "sealed" } else { "open" }
+  var lines: List<Text> = ["{drive.title()} of dive {opening.dive.name}, {stage}"]
+  if opening.earlier.last() is some(previous) { lines.push("follows {drives.describe(previous)}") }
+  for record in opening.current().records() { lines.push("in force: {record.line}") }
+  if opening.overlap.first() is some(first) { lines.push("overlap: from {first.at}") }
+  if drive.index is some(index) { lines += index_lines(index, opening.number) }
+  lines
+}
+
+fn index_lines(index: Index, number: Int) -> List<Text> {
+  var lines = index.sections.map(section => if section.name.is_empty() {
+    "before the first section: {section.span}"
+  } else {
+    "section {section.name}: {section.span}"
+  })
+
+  lines.push(match index.ending {
+    :finished => "the dive ends here"
+    :handoff(next) => "continues on {drives.title(number + 1, next)}"
+  })
+
+  lines
+}
+
+// Prints the records, or the drive's own records of one section, and returns the drive's flaws.
+// Those that belong to earlier drives are marked.
+pub fn print_records(drive: Drive, section: Text?) -> List<Text> {
+  var context = Context.after([]), flaws = List<Text>(), has_printed = false
+  io.with_stdout(add => {
+    for (mark, copies) in [("carried", drive.opening.context), ("overlap", drive.opening.overlap)] {
+      for record in copies {
+        context.apply(record)
+        if section is none { add("{mark}: {interpreted_line(context, record)}") }
+      }
+    }
+
+    flaws = audit.each_record(drive, record => {
+      context.apply(record)
+      if section is some(name) and name != context.section_name() { return }
+      add(interpreted_line(context, record))
+      has_printed = true
+    })
+  })
+
+  if section is some(name) and not has_printed {
+    flaws.push("no record of section {name} was found on {drive.title()}")
+  }
+
+  flaws
+}
+
+fn interpreted_line(context: Context, record: Record) -> Text {
+  "{printf.replace_control_chars(context.interpret(record).replace("\t", " "))}\n"
+}
