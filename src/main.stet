@@ -3,6 +3,7 @@ import io
 import settings
 import ./bays { Bay }
 import ./drives
+import ./join
 import ./labels { DriveName, Label, Tag }
 import ./messages { Refused }
 import ./openings { Dive, OverlapCount }
@@ -19,6 +20,9 @@ type Command =
   | finish(bay: cli.File)  // seal the open drive as the last of its dive
   | show(drive: cli.File)  // describe a drive, from its opening and its index
   | read(drive: cli.File, Read)  // check a drive, and print its records with calibrated values
+  | join(drives: Drives)  // print the whole dive, and name any drives that are missing
+
+type Drives = List<cli.File> where it.size > 0
 
 data Prepare {
   size: Text,         // the most that the drive may hold, as in 4096, 64K or 2G
@@ -84,6 +88,7 @@ fn run(command: Command) -> Outcome {
       drive = drives.load(io.Folder.open_to_read(folder.path()))
       return report_flaws(reports.print_records(drive, options.section))
     }
+    :join(folders) => return report_flaws(join.print_dive(folders.map(each => each.path())))
   }
 
   :done

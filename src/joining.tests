@@ -1,0 +1,131 @@
+import server/scenarios { CommandResult, main_host, run_command, write_file }
+import ./crew { contents, on_vessel, record_three_drives, refusal, run }
+import ./streams { Step, survey }
+
+with scenarios
+
+fn join(names: Str) -> CommandResult {
+  run_command("join {names.char_list().map(name => "bay/{name}").join(" ")}")
+}
+
+fn incomplete(stdout: Str, flaws: [Str]) -> CommandResult {
+  CommandResult { exit_code: 1, stdout, stderr: flaws.map(flaw => "dive: {flaw}\n").join("") }
+}
+
+test "a complete set is joined in any order, and a blank drive is ignored" {
+  on_vessel(() => {
+    record_three_drives()
+    crew.prepare("D", 1000)
+    expect join(each("ABC", "CBA", "BDCA")) == CommandResult { stdout: survey(1, 60) }
+  })
+}
+
+type Pattern = List<Step> where 1 <= it.size <= 40
+
+// A run of the recorder, whose source first goes back `resent` records.
+data Run { resent: u8, fresh: u8 } where fresh <= 60
+
+type Runs = List<Run> where it.size <= 4
+
+test "any stream comes back exactly, however it's split among runs" (pattern: Pattern, runs: Runs) {
+  count = 40 + runs.sum(each => Int(each.fresh))
+  lines =
+    streams.lines_of(List.filled_by(count, i => pattern[i % pattern.size])).map(line => "{line}\n")
+  whole = lines.join("")
+  on_vessel(() => {
+    crew.start_dive("ABCDEFGHIJKL", 2400 + (whole.size + 80 * count) / 8)
+    var sent = 0
+    for part in runs {
+      _ = run("record bay", lines[max(sent - part.resent, 0)..sent + part.fresh].join(""))
+      sent += part.fresh
+    }
+
+    _ = run("record bay", lines[sent..].join("")) + run("finish bay")
+    expect join("LKJIHGFEDCBA") == CommandResult { stdout: whole }
+  })
+}
+
+test "missing drives are named by distance" {
+  on_vessel(() => {
+    record_three_drives()
+    a = "missing drive 1 (A): records 1 to 22, 1.000 m to 22.000 m"
+    b = "missing drive 2 (B): records 23 to 42, 23.000 m to 42.000 m"
+    c = "missing drive 3 (C) and any later ones: everything after record 42 at 42.000 m"
+    expect join("AC") == incomplete(survey(1, 22) + survey(43, 60), [b])
+    expect join("AXC").stderr == "dive: \"bay/X\": no such file or folder\ndive: {b}\n"
+    expect join("BC") == incomplete(survey(23, 60), [a])
+    expect join("AB") == incomplete(survey(1, 42), [c])
+    expect join("B") == incomplete(survey(23, 42), [a, c])
+    expect join("C") == incomplete(survey(43, 60), [a, b])
+    expect join("A") == incomplete(survey(1, 22), [
+      "missing drive 2 (B) and any later ones: everything after record 22 at 22.000 m",
+    ])
+  })
+}
+
+test "the drives in a long gap that none remembers are named as one stretch" {
+  on_vessel(() => {
+    // Each drive has room for one of these, beside the one in its overlap.
+    crew.start_dive("A", 4000)
+    crew.prepare("BCDEFGHIJKL", 8000)
+    input = List.filled_by(12, i => "{i + 1} {i * 10} reading cp 1 {"x".repeat(3000)}\n").join("")
+    _ = run("record bay", input) + run("finish bay")
+
+    flaws = join("AL").stderr
+    expect flaws.lines().size == 9
+    expect flaws.lines()[..2] == [
+      "dive: missing drives 2 to 3: everything after record 1 at 0.000 m and before record 4 at 30.000 m",
+      "dive: missing drive 4 (D): records 4 to 4, 30.000 m to 30.000 m",
+    ]
+  })
+}
+
+test "a dive that isn't finished doesn't pass for complete" {
+  on_vessel(() => {
+    crew.start_dive("AB", 1200)
+    _ = run("record bay", survey(1, 30))
+    expect join("AB") == incomplete(survey(1, 30), [
+      "drive 2 (B) isn't sealed, so the dive may go on after record 30 at 30.000 m",
+    ])
+  })
+}
+
+test "drives that aren't one dive are refused" {
+  on_vessel(() => {
+    record_three_drives()
+    crew.start_dive("DE", 1000)
+    expect join("ABBC") == refusal("bay/B and bay/B are both drive 2")
+    expect join("DBC") == refusal("bay/D and bay/B are from different dives")
+    expect join("E") == refusal("none of these drives holds a dive")
+  })
+}
+
+test "a copy of an open drive that was recorded on elsewhere is refused" {
+  on_vessel(() => {
+    crew.start_dive("AB", 1200)
+    write_file("other/A/dive.open", contents("bay/A/dive.open"))
+    _ = run("prepare other/B --size 1200")
+    for bay in ["bay", "other"] { _ = run("record {bay}", survey(1, 30)) + run("finish {bay}") }
+    expect run_command("join bay/A other/B")
+      == refusal("bay/A and other/B disagree about the handoff between them")
+  })
+}
+
+test "no changed byte or lost end passes for a complete dive" (
+  drive: streams.Name,
+  position: u16,
+  is_cut: Bool,
+) {
+  on_vessel(() => {
+    record_three_drives()
+    path = "bay/{drive.name.upper_ascii()}/dive.sealed"
+    var damaged = contents(path)
+    at = Int(position) % damaged.size
+    if is_cut { damaged.truncate(at) } else { damaged[at] ^= 1 }
+    main_host().edit_disk(disk => disk.write_file(path, damaged))
+
+    result = join("ABC")
+    expect result.exit_code == 1 and result.stderr.contains("is damaged")
+    expect result.stdout.lines().all(line => survey(1, 60).lines().has(line))
+  })
+}
