@@ -49,7 +49,7 @@ pub fn Bay.draft(edit self, first: read Record?, opening_for: fn(Size) -> Openin
 }
 
 // One bad drive mustn't stop a dive. The bay is searched often, so each fault is reported once.
-fn Bay.pass_over(edit self, name: Str, reason: Str) {
+pub fn Bay.pass_over(edit self, name: Str, reason: Str) {
   warning = "passing over {name}: {reason}"
   if @warnings.has(warning) { return }
   messages.warn(warning)

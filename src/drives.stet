@@ -64,6 +64,8 @@ pub fn load(folder: io.Folder) -> Drive {
   }
 }
 
+pub fn blank_label(folder: io.Folder) -> Label { read_label(folder.open(Stage.blank.file_name)).0 }
+
 // Returns the label, and where its frame ends.
 pub fn read_label(file: io.File) -> (Label, Size) {
   labels.read_from(file) else fail damaged(file, "its label")

@@ -16,8 +16,8 @@ import ./writer
 type Command =
   | prepare(drive: cli.File, Prepare)  // make an empty folder into a blank drive
   | start(bay: cli.File, name: Text, Start)  // begin a dive on the bay's first blank drive
-  | record(bay: cli.File)  // add the records on standard input to the bay's dive
-  | finish(bay: cli.File)  // seal the open drive as the last of its dive
+  | record(bay: cli.File, Recover)  // add the records on standard input to the bay's dive
+  | finish(bay: cli.File, Recover)  // seal the open drive as the last of its dive
   | show(drive: cli.File)  // describe a drive, from its opening and its index
   | read(drive: cli.File, Read)  // check a drive, and print its records with calibrated values
   | join(drives: Drives)  // print the whole dive, and name any drives that are missing
@@ -31,6 +31,10 @@ data Prepare {
 
 data Start {
   overlap: OverlapCount = 8,  // how many records each drive repeats from the one before
+}
+
+data Recover {
+  next_is_lost: Bool,  // undo an interrupted handoff whose new drive will never come back
 }
 
 data Read {
@@ -61,8 +65,8 @@ fn name_of_folder(path: Str) -> DriveName? {
   if name is "." | ".." { none } else { DriveName.of(name) }
 }
 
-fn record(bay: Path) -> Outcome {
-  var session = Session(Recorder.resume(Bay.open(bay)))
+fn record(bay: Path, options: Recover) -> Outcome {
+  var session = Session(Recorder.resume(Bay.open(bay), options.next_is_lost))
   session.run()
   if session.refused > 0 { :flawed } else { :done }
 }
@@ -79,8 +83,11 @@ fn run(command: Command) -> Outcome {
       var bay = Bay.open(folder.path())
       recorder.start(edit bay, Dive { id: labels.random_id(), name, overlap: options.overlap })
     }
-    :record(bay) => return record(bay.path())
-    :finish(bay) => Recorder.resume(Bay.open(bay.path())).finish()
+    :record(bay, options) => return record(bay.path(), options)
+    :finish(folder, options) => {
+      var bay = Bay.open(folder.path())
+      recorder.finish(edit bay, options.next_is_lost)
+    }
     :show(drive) => for line in reports.overview(io.Folder.open_to_read(drive.path())) {
       messages.announce(line)
     }

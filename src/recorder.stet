@@ -4,6 +4,7 @@ import ./drives
 import ./messages { Refused, announce }
 import ./openings { Arrival, Dive, Opening }
 import ./records { Record, RecordNumber }
+import ./recovery
 import ./writer { Writer }
 
 // Opens the first drive of a new dive. Recording never does so by itself, since it couldn't tell a
@@ -20,13 +21,20 @@ pub fn start(edit bay: Bay, dive: Dive) {
   announce("opened {draft.commit().title()}")
 }
 
+// Ends the bay's dive.
+pub fn finish(edit bay: Bay, is_next_lost: Bool) {
+  drive = recovery.recover(edit bay, is_next_lost) else return
+  ended = drive.summary()
+  drive.finish()
+  announce("sealed {drives.describe(ended)}")
+}
+
 pub type Recorder { bay: Bay, drive: Writer, acknowledged: RecordNumber? = none }
 
-// Goes on with the bay's open drive.
-pub fn Recorder.resume(take bay: Bay) -> Recorder {
-  (name, _) = bay.drives().first_where(each => each.1 is :open)
-    else fail Refused { message: "the bay has no open drive" }
-  drive = writer.resume(bay.path_of(name))
+// Goes on with the bay's dive, and tells the source how far that has got.
+pub fn Recorder.resume(take bay: Bay, is_next_lost: Bool) -> Recorder {
+  drive = recovery.recover(edit bay, is_next_lost)
+    else fail Refused { message: "the dive is finished" }
   announce("recording on {drive.title()}")
   var recorder = Recorder { bay, drive }
   recorder.save()
@@ -55,13 +63,6 @@ fn Recorder.change_drive(edit self, first: Record) -> Bool {
   announce("sealed {drives.describe(ended)}")
   announce("recording on {@drive.title()}")
   true
-}
-
-// Ends the dive.
-pub fn Recorder.finish(take self) {
-  ended = @drive.summary()
-  (take @drive).finish()
-  announce("sealed {drives.describe(ended)}")
 }
 
 // Puts every record so far on the disk, and only then tells the source that it may forget them.

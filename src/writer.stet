@@ -74,14 +74,19 @@ type Held { folder: io.Folder, lock: io.Lock, file: io.File }
 fn hold(path: Path, stage: Stage) -> Held {
   proved require stage is not :sealed
 
+  (folder, lock) = lock_at(path, stage)
+  file = folder.open_to_write(stage.file_name, create: false)
+  Held { folder, lock, file }
+}
+
+fn lock_at(path: Path, stage: Stage) -> (io.Folder, io.Lock) {
   folder = io.Folder.open_to_edit(path)
   lock = folder.lock(lock_wait)
   if drives.stage_of(folder) != stage {
     fail Refused { message: "{folder.name} is no longer {stage.name}" }
   }
 
-  file = folder.open_to_write(stage.file_name, create: false)
-  Held { folder, lock, file }
+  (folder, lock)
 }
 
 // A drive that has its opening, but is still blank, so that nothing depends on it yet.
@@ -201,6 +206,12 @@ fn Writer.close(edit self, ending: Ending) {
   write = @space.closing(@label.tag.id, ending)
   @held.file.resize(write.at + write.bytes.size)
   write_durably(@held.file, write)
+}
+
+// Seals a drive that an earlier run closed.
+pub fn seal_closed(path: Path) {
+  (folder, _lock) = lock_at(path, :open)
+  seal(folder)
 }
 
 // The rename comes last, so that nothing at all is done to a sealed file.

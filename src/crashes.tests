@@ -1,0 +1,83 @@
+import server/scenarios { CommandResult, main_host, remove_file, run_command, write_file }
+import ./crew { contents, on_vessel, refusal, run, start_dive }
+import ./streams { survey }
+
+with scenarios
+
+fn move_file(from: Str, to: Str) {
+  write_file(to, contents(from))
+  remove_file(from)
+}
+
+// Leaves the bay as a kill would, after A has been closed with records 1 to 22. B has its opening,
+// in a file of this name.
+fn interrupt_handoff(file_of_b: Str) {
+  start_dive("ABC", 1200)
+  _ = run("record bay", survey(1, 23))
+  crew.corrupt("bay/B/dive.open", "DIVB")
+  move_file("bay/A/dive.sealed", "bay/A/dive.open")
+  if file_of_b != "dive.open" { move_file("bay/B/dive.open", "bay/B/{file_of_b}") }
+}
+
+const sealed_a = "sealed drive 1 (A): records 1 to 22, 1.000 m to 22.000 m\n"
+
+test "a handoff that was committed is completed" {
+  on_vessel(() => {
+    interrupt_handoff("dive.open")
+    expect run("record bay") == sealed_a + "recording on drive 2 (B)\nsaved 22\n"
+  })
+}
+
+test "a handoff that wasn't committed is undone, and may end elsewhere the next time" {
+  on_vessel(() => {
+    interrupt_handoff("dive.blank")
+    expect run("record bay") == "undid the handoff to B\nrecording on drive 1 (A)\nsaved 22\n"
+
+    more = "23 23 reading cp 1\n24 24 section J3\n"
+    _ = run("record bay", more) + run("finish bay")
+    expect run("show bay/B").contains("follows drive 1 (A): records 1 to 23")
+    expect run("join bay/A bay/B") == survey(1, 22) + more
+  })
+}
+
+test "a handoff isn't guessed at without its new drive" {
+  on_vessel(() => {
+    interrupt_handoff("dive.open")
+    move_file("bay/B/dive.open", "shelf/B/dive.open")
+    expect run_command("record bay")
+      == refusal("A was handing over to B: put that drive back, or pass --next-is-lost")
+
+    _ = run("record bay --next-is-lost", survey(23, 30))
+
+    // The lost drive turns up after all, and is never taken for part of the dive.
+    move_file("shelf/B/dive.open", "bay/B/dive.open")
+    expect run_command("finish bay") == refusal("B and C are both open: take one out")
+    move_file("bay/B/dive.open", "shelf/B/dive.open")
+    _ = run("finish bay")
+    expect run_command("join bay/A shelf/B")
+      == refusal("bay/A and shelf/B disagree about the handoff between them")
+    expect run("join bay/A bay/C") == survey(1, 30)
+  })
+}
+
+test "a drive that was pulled out before it was sealed is sealed when it comes back" {
+  on_vessel(() => {
+    interrupt_handoff("dive.open")
+    move_file("bay/A/dive.open", "shelf/A/dive.open")
+    _ = run("record bay", survey(23, 50))
+    move_file("bay/B/dive.sealed", "shore/B/dive.sealed")
+    move_file("shelf/A/dive.open", "bay/A/dive.open")
+    expect run("finish bay").starts_with(sealed_a)
+    expect run("join bay/A shore/B bay/C") == survey(1, 50)
+  })
+}
+
+test "a drive is still sealed after something else has filled its disk" {
+  on_vessel(() => {
+    start_dive("A", 20_000)
+    _ = run("record bay", survey(1, 30))
+    main_host().edit_disk(disk => disk.free_bytes = 0)
+    _ = run("finish bay")
+    expect run("join bay/A") == survey(1, 30)
+  })
+}

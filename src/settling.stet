@@ -1,0 +1,58 @@
+// Decides, from the drives alone, what becomes of each drive that a crash has left open.
+import ./indexes { Ending }
+import ./labels { Tag }
+import ./openings { DriveNumber }
+
+// A drive's place in a dive.
+pub data Role { dive_id: u64, number: DriveNumber }
+
+// A drive in the bay. It has no role while it's blank.
+pub data Seen { id: u64, role: Role? }
+
+pub type Verdict =
+  | resume            // The next record is this drive's.
+  | seal              // This drive has had its last record.
+  | needs(next: Tag)  // Only the drive that it was handing over to can tell.
+
+spec fn is_later_in_dive(other: Seen, role: Role) -> Bool {
+  other.role is some(its) and its.dive_id == role.dive_id and its.number > role.number
+}
+
+// `ending` is from the open drive's index, if it has got as far as having one.
+pub fn settle(role: Role, ending: Ending?, bay: [Seen]) -> Verdict {
+  claim if ending is none { result is :resume }
+  claim if ending is some(:finished) { result is :seal }
+
+  // A drive that began a handoff takes no more records unless the next is seen not to have taken
+  // over.
+  claim if ending is some(:handoff(next)) and result is :resume {
+    bay.any(other => other.id == next.id)
+      and not bay.any(other => other.id == next.id and is_later_in_dive(other, role))
+  }
+
+  // Nor is it sealed, which would strand the dive, unless a later drive is seen to have done so.
+  claim if ending is some(:handoff(_)) and result is :seal {
+    bay.any(other => is_later_in_dive(other, role))
+  }
+
+  // With both drives in the bay, a handoff is always settled.
+  claim if ending is some(:handoff(next)) and bay.any(other => other.id == next.id) {
+    result is not :needs(_)
+  }
+
+  next = match ending {
+    none => return :resume
+    some(:finished) => return :seal
+    some(:handoff(tag)) => tag
+  }
+
+  if bay.any(other => shows_takeover(other, role, next)) { return :seal }
+  if bay.any(other => other.id == next.id) { :resume } else { :needs(next) }
+}
+
+// The next drive may itself have gone ashore, and then any drive after it is as good a witness.
+fn shows_takeover(other: Seen, role: Role, next: Tag) -> Bool {
+  its = other.role else return false
+  steps = its.number - role.number
+  its.dive_id == role.dive_id and (steps > 1 or (steps == 1 and other.id == next.id))
+}
