@@ -1,23 +1,8 @@
-import server/scenarios { CommandResult, main_host, remove_file, run_command, write_file }
-import ./crew { contents, on_vessel, refusal, run, start_dive }
+import server/scenarios { main_host, run_command }
+import ./crew { interrupt_handoff, move_file, on_vessel, refusal, run, start_dive }
 import ./streams { survey }
 
 with scenarios
-
-fn move_file(from: Str, to: Str) {
-  write_file(to, contents(from))
-  remove_file(from)
-}
-
-// Leaves the bay as a kill would, after A has been closed with records 1 to 22. B has its opening,
-// in a file of this name.
-fn interrupt_handoff(file_of_b: Str) {
-  start_dive("ABC", 1200)
-  _ = run("record bay", survey(1, 23))
-  crew.corrupt("bay/B/dive.open", "DIVB")
-  move_file("bay/A/dive.sealed", "bay/A/dive.open")
-  if file_of_b != "dive.open" { move_file("bay/B/dive.open", "bay/B/{file_of_b}") }
-}
 
 const sealed_a = "sealed drive 1 (A): records 1 to 22, 1.000 m to 22.000 m\n"
 

@@ -1,5 +1,7 @@
 // Steps for the tests that run the real program on a simulated machine.
-import server/scenarios { CommandResult, main_host, read_file_bytes, run_command }
+import server/scenarios {
+  CommandResult, main_host, read_file_bytes, remove_file, run_command, write_file,
+}
 import ./main
 import ./streams
 
@@ -49,4 +51,19 @@ pub fn record_three_drives() {
   }
 
   _ = run("finish bay")
+}
+
+pub fn move_file(from: Str, to: Str) {
+  write_file(to, contents(from))
+  remove_file(from)
+}
+
+// Leaves the bay as a kill would, after A has been closed with records 1 to 22. B has its opening,
+// in a file of this name.
+pub fn interrupt_handoff(file_of_b: Str) {
+  start_dive("ABC", 1200)
+  _ = run("record bay", streams.survey(1, 23))
+  corrupt("bay/B/dive.open", "DIVB")
+  move_file("bay/A/dive.sealed", "bay/A/dive.open")
+  if file_of_b != "dive.open" { move_file("bay/B/dive.open", "bay/B/{file_of_b}") }
 }

@@ -1,6 +1,4 @@
-import server/scenarios {
-  CommandResult, becomes_true, main_host, power_loss, run_command, start_command, write_file,
-}
+import server/scenarios { CommandResult, becomes_true, power_loss, run_command, start_command }
 import ./crew { contents, on_vessel, refusal, run, start_dive }
 
 with scenarios
