@@ -1,4 +1,4 @@
-import server/scenarios { run_command }
+import server/scenarios { CommandResult, run_command, start_command, wait }
 import ./crew { contents, file_names, on_vessel, run, start_dive }
 import ./streams { survey }
 
@@ -46,5 +46,50 @@ test "a record too large for one blank drive goes to a larger one" {
     result = run_command("record bay", "1 0 open long {"x".repeat(2000)}\n")
     expect result.stdout.ends_with("(A): no records\nrecording on drive 2 (C)\nsaved 1\n")
     expect result.stderr.starts_with("dive: passing over B: record 1 needs a drive of 2")
+  })
+}
+
+const full_warning =
+  "dive: drive 1 (A) is full: a blank drive is needed for record 33 at 33.000 m\n"
+
+test "a full drive waits for a blank one" {
+  on_vessel(() => {
+    start_dive("A", 1200)
+    recorder = start_command("record bay", piped_input: survey(1, 40).bytes)
+    wait(10s)
+    expect recorder.stderr() == full_warning and recorder.stdout().ends_with("saved 32\n")
+
+    crew.prepare("B", 1200)
+    expect recorder.wait_for_exit(1s) == 0
+    _ = run("finish bay")
+    expect run("join bay/A bay/B") == survey(1, 40)
+  })
+}
+
+test "if no blank drive comes, the full one can still be sealed" {
+  on_vessel(() => {
+    start_dive("A", 1200)
+    expect run_command("record bay --wait {each("0s", "5s")}", survey(1, 40)) == CommandResult {
+      exit_code: 3,
+      stdout: "recording on drive 1 (A)\nsaved 32\n",
+      stderr: full_warning,
+    }
+
+    _ = run("finish bay")
+    expect run("join bay/A") == survey(1, 32)
+  })
+}
+
+test "a request to stop never leaves a handoff half done" {
+  on_vessel(() => {
+    start_dive("AB", 1200)
+    recorder = start_command("record bay")
+    recorder.type_text(survey(1, each(30, 100)))  // It ends up waiting for input, or for a drive.
+    wait(2ms * each(0..25))
+    recorder.signal(:term)
+    expect recorder.wait_for_exit(1s) == 143
+    expect file_names().join(" ") is "bay/A/dive.open bay/B/dive.blank"
+      | "bay/A/dive.sealed bay/B/dive.open"
+    expect run("record bay").starts_with("recording on")
   })
 }

@@ -1,6 +1,7 @@
 import cli
 import io
 import settings
+import sockets
 import ./bays { Bay }
 import ./drives
 import ./join
@@ -9,15 +10,15 @@ import ./messages { Refused }
 import ./openings { Dive, OverlapCount }
 import ./recorder { Recorder }
 import ./reports
-import ./session { Session }
+import ./session { Session, Stopped }
 import ./writer
 
 // Records one inspection dive across many small drives.
 type Command =
   | prepare(drive: cli.File, Prepare)  // make an empty folder into a blank drive
   | start(bay: cli.File, name: Text, Start)  // begin a dive on the bay's first blank drive
-  | record(bay: cli.File, Recover)  // add the records on standard input to the bay's dive
-  | finish(bay: cli.File, Recover)  // seal the open drive as the last of its dive
+  | record(bay: cli.File, Record)  // add the records on standard input to the bay's dive
+  | finish(bay: cli.File, Finish)  // seal the open drive as the last of its dive
   | show(drive: cli.File)  // describe a drive, from its opening and its index
   | read(drive: cli.File, Read)  // check a drive, and print its records with calibrated values
   | join(drives: Drives)  // print the whole dive, and name any drives that are missing
@@ -33,7 +34,12 @@ data Start {
   overlap: OverlapCount = 8,  // how many records each drive repeats from the one before
 }
 
-data Recover {
+data Record {
+  wait: Duration?,     // give up if no blank drive has come after this long
+  next_is_lost: Bool,  // undo an interrupted handoff whose new drive will never come back
+}
+
+data Finish {
   next_is_lost: Bool,  // undo an interrupted handoff whose new drive will never come back
 }
 
@@ -43,10 +49,11 @@ data Read {
 
 Command is cli.Cli
 
-table Outcome | exit_code: u8 {
-  done        | 0
-  flawed      | 1
-  failed      | 2
+table Outcome   | exit_code: u8 {
+  done          | 0
+  flawed        | 1
+  failed        | 2
+  out_of_drives | 3
 }
 
 fn prepare(drive: Path, folder_name: Str, options: Prepare) {
@@ -65,10 +72,24 @@ fn name_of_folder(path: Str) -> DriveName? {
   if name is "." | ".." { none } else { DriveName.of(name) }
 }
 
-fn record(bay: Path, options: Recover) -> Outcome {
-  var session = Session(Recorder.resume(Bay.open(bay), options.next_is_lost))
-  session.run()
-  if session.refused > 0 { :flawed } else { :done }
+fn record(bay: Path, options: Record) -> Outcome {
+  sockets.receive_signals([:int, :term], signals => {
+    var session = Session(
+      Recorder.resume(Bay.open(bay), options.next_is_lost),
+      signals,
+      options.wait else forever,
+    )
+    session.run()
+    if session.refused > 0 { Outcome.flawed } else { Outcome.done }
+  }) catch Stopped(reason) {
+    match reason {
+      :out_of_drives => Outcome.out_of_drives
+      :signal(kind) => {
+        Signals.exit_with_signal(kind)
+        Outcome.failed
+      }
+    }
+  }
 }
 
 fn report_flaws(flaws: [Text]) -> Outcome {

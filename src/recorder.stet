@@ -41,16 +41,20 @@ pub fn Recorder.resume(take bay: Bay, is_next_lost: Bool) -> Recorder {
   recorder
 }
 
+pub fn Recorder.drive_title(self) -> Text { @drive.title() }
 pub fn Recorder.classify(self, record: Record) -> Arrival { @drive.tail.classify(record) }
 pub fn Recorder.last_number(self) -> RecordNumber? { @drive.tail.last_number() }
 
-pub fn Recorder.add(edit self, record: Record) {
+// Returns false if the drive is full, and the bay has no other for the record.
+pub fn Recorder.add(edit self, record: Record) -> Bool {
   require @classify(record) is :fresh
 
   if record.event is :section(_) and @drive.space.prefers_change() { _ = @change_drive(record) }
   while not @drive.admit(record) {
-    if not @change_drive(record) { fail Refused { message: "{@drive.title()} is full" } }
+    if not @change_drive(record) { return false }
   }
+
+  true
 }
 
 // Hands over to a blank drive that has room for `first`. Returns false if the bay has none.

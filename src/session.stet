@@ -1,11 +1,24 @@
 // Feeds standard input to the recorder, and tells the source what has been saved.
 import io
+import sockets { SignalQueue }
+import system { Stdin }
+import tasks
+import unix { SignalKind }
 import ./messages { warn }
 import ./recorder { Recorder }
 import ./records { Record }
 
+const chunk_size = 1 << 16
+
+// The bay is polled, because inotify doesn't report a mount.
+const poll_interval = 250ms
+
 pub type Session {
   recorder: Recorder,
+  // These are only looked at between handoffs, so that none cuts one short.
+  signals: read SignalQueue,
+  patience: Duration,  // how long to wait for a blank drive
+  stop_signal: SignalKind? = none,
   unfinished_line: List<u8> = [],
   line_number: Int = 0,
   has_caught_up: Bool = false,  // whether the source has got past what it's sending again
@@ -13,15 +26,30 @@ pub type Session {
   pub readonly refused: Int = 0,
 }
 
-pub fn Session.new(take recorder: Recorder) -> Session { Session { recorder } }
+// Why a session ended before its input did. All that it had taken is saved.
+pub type Stopped = out_of_drives | signal(SignalKind)
+
+pub fn Session.new(take recorder: Recorder, signals: SignalQueue, patience: Duration) -> Session {
+  Session { recorder, signals, patience }
+}
 
 // Records until the input ends. That doesn't end the dive, since the source may only have died.
 // Whatever arrives together is saved together, so a fast source shares each sync among many
 // records.
 pub fn Session.run(edit self) {
-  while io.read_stdin_chunk() is some(chunk) {
-    @take_chunk(chunk)
+  loop {
+    (input, signal) = tasks.race(() => Stdin.read(chunk_size), () => @signals.next())
+    @stop_signal = signal
+    match input {
+      :ok(chunk) => @take_chunk(chunk)
+      :closed => break
+      :timed_out | :canceled => {}
+      :failed(reason) => fail io.Error { path: "standard input", reason }
+      :malformed => fail io.Error { path: "standard input", reason: :other }
+    }
+
     @recorder.save()
+    if signal is some(kind) { fail Stopped.signal(kind) }
   }
 
   // "reading cp 10" may be the start of "reading cp 1032".
@@ -59,7 +87,23 @@ fn Session.store(edit self, take record: Record) {
     warn("the source went from record {last} to record {record.at.number}")
   }
 
-  @recorder.add(record)
+  if not @recorder.add(record) { @wait_to_add(record) }
+}
+
+// No input is read meanwhile, so the source is held up and nothing is dropped.
+fn Session.wait_to_add(edit self, record: Record) {
+  @recorder.save()
+  warn("{@recorder.drive_title()} is full: a blank drive is needed for {record.at}")
+  began = Clock.monotonic()
+  while Clock.monotonic() - began < @patience {
+    if (@stop_signal else @signals.next(wait: poll_interval)) is some(kind) {
+      fail Stopped.signal(kind)
+    }
+
+    if @recorder.add(record) { return }
+  }
+
+  fail Stopped.out_of_drives
 }
 
 fn Session.refuse(edit self, reason: Str) {
