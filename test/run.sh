@@ -1,9 +1,37 @@
 #!/bin/sh
-# Takes the built program, $PROGRAM, through a small dive. It runs in an empty folder.
+# Takes the built program, $PROGRAM, through a large dive. It runs in an empty folder.
 set -e
 
-"$PROGRAM" prepare bay/A --size 1M
-"$PROGRAM" start bay line-7
+awk 'BEGIN {
+  print "1 0 calibrate cp 2 1 mV"
+  for (n = 2; n <= 1000000; n++)
+    printf "%d %.3f %s\n", n, n / 100, (n % 1200 == 2 ? "section J" n : "reading cp " n % 977)
+}' > stream
+
+for name in A B C D E F G H; do "$PROGRAM" prepare "bay/$name" --size 4M; done
+"$PROGRAM" start bay line-7 > log
 
 # The drive's blocks are really allocated, and not a hole.
-test "$(du -k bay/A/dive.open | cut -f1)" -ge 1024
+test "$(du -k bay/A/dive.open | cut -f1)" -ge 4096
+
+"$PROGRAM" record bay --wait 0s < stream >> log
+"$PROGRAM" finish bay >> log
+"$PROGRAM" join bay/* > joined
+cmp stream joined
+
+for file in bay/*/dive.sealed; do
+  test "$(stat -c %s "$file")" -le 4194304
+  test "$(stat -c %a "$file")" = 444
+done
+
+# One drive is enough to interpret, and its own records begin with a section marker.
+mv bay/C ashore
+"$PROGRAM" read ashore > records
+grep -q '^carried: 1 0 calibrate' records
+grep -q 'reading cp 10 => 21 mV$' records
+grep -m 1 '^[0-9]' records | grep -q ' section '
+
+code=0
+"$PROGRAM" join bay/* > joined 2> errors || code=$?
+test "$code" = 1
+grep -Eq '^dive: missing drive 3 \(C\): records [0-9]+ to [0-9]+, [0-9.]+ m to [0-9.]+ m$' errors
