@@ -1,7 +1,9 @@
 import cli
+import file_details
 import io
 import settings
 import sockets
+import system { Disk }
 import ./bays { Bay }
 import ./drives
 import ./join
@@ -12,6 +14,33 @@ import ./recorder { Recorder }
 import ./reports
 import ./session { Session, Stopped }
 import ./writer
+
+// These are the only calls by which the program changes a file.
+claim never uses files except [
+  files.read,
+  io.lock,
+  io.Folder.lock,
+  io.Folder.open_to_edit,
+  io.Folder.open_or_create,
+  io.Folder.sync,
+  io.Folder.open_to_write,
+  io.Folder.create_new,
+  io.Folder.rename,
+  io.Folder.remove,
+  file_details.set_metadata,
+  io.File.write_at,
+  io.File.resize,
+  io.File.sync,
+  Disk.reserve,
+  Disk.truncate_and_reopen,
+]
+
+// A sealed file is never opened for writing, moved, removed or given another mode.
+claim before io.Folder.open_to_write(_, name, _, _, _) { name != "dive.sealed" }
+claim before io.Folder.create_new(_, name, _, _, _) { name != "dive.sealed" }
+claim before io.Folder.rename(_, name, _, _, _) { name != "dive.sealed" }
+claim before io.Folder.remove(_, name, _) { name != "dive.sealed" }
+claim before file_details.set_metadata(_, name, _, _, _, _, _) { name != "dive.sealed" }
 
 // Records one inspection dive across many small drives.
 type Command =
