@@ -66,3 +66,14 @@ test "a drive is still sealed after something else has filled its disk" {
     expect run("join bay/A") == survey(1, 30)
   })
 }
+
+test "a drive whose handoff is undone on a full disk still has room for its index" {
+  on_vessel(() => {
+    interrupt_handoff("dive.blank")
+    main_host().edit_disk(disk => disk.free_bytes = 0)
+
+    // A can't get the rest of its space back, so it counts as full. B's was set aside long ago.
+    expect run("record bay", "23 23 reading cp 1\n")
+      .ends_with(sealed_a + "recording on drive 2 (B)\nsaved 23\n")
+  })
+}

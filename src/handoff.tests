@@ -27,8 +27,8 @@ test "a section that's larger than a drive fills it, and goes on to the next" {
     start_dive("AB", 1200)
     expect sealed_lines(run("record bay", survey(1, 60, section_length: 100))).size == 1
 
-    // All that's unused is less than a record, and the room for a longer name than "B".
-    expect 1200 - 20 - 63 < contents("bay/A/dive.sealed").size <= 1200
+    // All that's unused is less than a record.
+    expect 1200 - 20 < contents("bay/A/dive.sealed").size <= 1200
   })
 }
 

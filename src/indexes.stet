@@ -19,7 +19,7 @@ pub type Ending = finished | handoff(next: Tag)
 pub data Index { sections: List<Section>, ending: Ending }
 
 pub const section_overhead = 80
-pub const max_ending_size = 17 + labels.max_name_size
+pub const ending_size = 17 + labels.max_name_size
 
 pub fn Span.of(at: Position) -> Span {
   Span { first: at, last: at, count: 1, low: at.distance, high: at.distance }
@@ -73,7 +73,7 @@ pub fn enter(edit sections: List<Section>, record: Record, carried: Str, stored:
 }
 
 pub fn Index.encode(self) -> List<u8> {
-  claim result.size <= max_ending_size + @sections.sum(each => section_overhead + each.name.size)
+  claim result.size == ending_size + @sections.sum(each => section_overhead + each.name.size)
 
   var out = List<u8>()
   match @ending {
@@ -85,9 +85,11 @@ pub fn Index.encode(self) -> List<u8> {
     }
   }
 
+  // Every ending takes the same room, so that one can replace another on a disk that's full.
+  out.grow_to(ending_size, 0)
   for i, section in @sections {
     invariant out.size
-      <= max_ending_size + @sections[..i].sum(each => section_overhead + each.name.size)
+      == ending_size + @sections[..i].sum(each => section_overhead + each.name.size)
 
     put_section(edit out, section)
   }
@@ -136,6 +138,9 @@ fn take_index(edit input: Cursor) -> Index {
     }
     else => fail InvalidField {}
   }
+
+  padding = input.bytes(ending_size - input.position())
+  if padding.any(byte => byte != 0) { fail InvalidField {} }
 
   var sections = List<Section>()
   while not input.is_at_end() { sections.push(take_section(edit input)) }

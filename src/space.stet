@@ -6,7 +6,7 @@ import ./records { Record }
 // A closed file ends with the offset of its index.
 pub const trailer_size = 8
 
-const empty_index_room = frames.header_size + indexes.max_ending_size + trailer_size
+const empty_index_room = frames.header_size + indexes.ending_size + trailer_size
 
 pub data Write { at: Size, bytes: List<u8> }
 
@@ -98,7 +98,8 @@ pub fn Space.take_batch(edit self, key: u64) -> Write? {
 pub fn Space.closing(self, key: u64, ending: Ending) -> Write {
   require @batch.is_empty()
 
-  // However the drive ends, its index fits.
+  // However the drive ends, its index fits, and takes just the room that was held back.
+  claim result.bytes.size == @index_room
   claim result.at == @end and result.at + result.bytes.size <= @capacity
 
   var bytes = frames.encode(:index, key, @end, Index { sections: @sections, ending }.encode())
