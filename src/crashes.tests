@@ -77,3 +77,11 @@ test "a drive whose handoff is undone on a full disk still has room for its inde
       .ends_with(sealed_a + "recording on drive 2 (B)\nsaved 23\n")
   })
 }
+
+test "undoing a handoff doesn't erase a damaged last batch" {
+  on_vessel(() => {
+    interrupt_handoff("dive.blank")
+    crew.corrupt("bay/A/dive.open", "22 22")
+    expect run_command("record bay") == refusal("drive 1 (A) is damaged, so it's left as it is")
+  })
+}

@@ -141,13 +141,17 @@ pub fn resume(path: Path) -> Writer {
   drive = drives.load(held.folder)
   carried = copy drive.opening.current().section_name()
   var sections = List<Section>(), tail = drive.opening.tail()
+  damaged = Refused { message: "{drive.title()} is damaged, so it's left as it is" }
   end = drive.scan(found => match take found {
     :record(record, stored) => {
       indexes.enter(edit sections, record, carried, stored)
       tail.push(record)
     }
-    :damage => fail Refused { message: "{drive.title()} is damaged, so it's left as it is" }
+    :damage => fail damaged
   })
+
+  // An index is only written after the last batch is on the disk, so then that can't be torn.
+  if drive.index is some(index) and index.sections != sections { fail damaged }
 
   var space = Space.of(drive.label.capacity, end, sections)
     else fail Refused { message: "{drive.title()} holds more than its label allows" }
