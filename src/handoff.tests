@@ -1,4 +1,4 @@
-import server/scenarios { CommandResult, run_command, start_command, wait }
+import server/scenarios { CommandResult, run_command, start_command, wait, write_file }
 import ./crew { contents, file_names, on_vessel, run, start_dive }
 import ./streams { survey }
 
@@ -91,5 +91,16 @@ test "a request to stop never leaves a handoff half done" {
     expect file_names().join(" ") is "bay/A/dive.open bay/B/dive.blank"
       | "bay/A/dive.sealed bay/B/dive.open"
     expect run("record bay").starts_with("recording on")
+  })
+}
+
+test "a copy of a blank drive isn't used, since a handoff couldn't tell the two apart" {
+  on_vessel(() => {
+    crew.prepare("A", 1200)
+    write_file("bay/B/dive.blank", contents("bay/A/dive.blank"))
+    start_dive("C", 1200)
+    result = run_command("record bay", survey(1, 30))
+    expect result.stdout.contains("recording on drive 2 (C)")
+    expect result.stderr == "dive: passing over B: it's a copy of A, so prepare it again\n"
   })
 }

@@ -98,6 +98,10 @@ pub fn draft(path: Path, first: read Record?, opening_for: fn(Size) -> Opening) 
   held = hold(path, :blank)
   (label, label_end) = drives.read_label(held.file)
   opening = opening_for(label.capacity)
+  if opening.earlier.any(earlier => earlier.tag.id == label.tag.id) {
+    fail Refused { message: "it's a copy of {label.tag.name}, so prepare it again" }
+  }
+
   carried = copy opening.current().section_name()
   frame = frames.encode(:opening, label.tag.id, label_end, bytes.encode(opening))
   space = Space.of(label.capacity, label_end + frame.size)
