@@ -3,7 +3,9 @@
 ## Open questions
 - **Does the source number its records, and can it send them again?** SPEC.md doesn't say. The
   recorder takes it that it does both, since nothing else tells a resent record from a new one after
-  a crash.
+  a crash. So the numbers are trusted. After one that's wrongly high, lower ones are refused. If a
+  source starts counting again with a new run, its records are skipped as resent until they reach
+  the overlap, where they can be compared. Either case needs a new dive.
 - **Are the lengths of sections known in advance?** They're taken to be unknown, so the recorder
   judges the next section by the ones that it has just seen.
 
@@ -16,3 +18,39 @@
 5. There's always room for the closing index, and no drive goes over its size.
 6. Joining a complete set gives every record exactly once, in order.
 7. A set that isn't complete never passes for complete, and what it lacks is named by distance.
+
+## Other rules
+Input:
+- The end of the input doesn't end the dive, since the source may only have died. `finish` does.
+- A line that's malformed, out of order or has no line ending is reported and left out, and
+  recording goes on. `saved N` doesn't cover it. Blank lines are ignored, and CR LF becomes LF.
+- A jump in the numbers is accepted, with a warning.
+- Distances may be negative or fall. Indexes and messages round them to the millimetre.
+- A reading with no calibration is kept, as is the closing of an observation that isn't open.
+- SIGINT and SIGTERM let a handoff complete, and leave the current drive open.
+
+Drives:
+- A drive's size limits its one file. K, M and G are powers of 1,024. A label has at most 64 bytes,
+  since room for the next drive's label is held back too.
+- Only an empty folder or a blank drive can be prepared. No command erases a recording.
+- Blank drives are used in the order of their folders' names. One that's faulty, too small or a copy
+  of a recent one is passed over with a warning. Drives can't be links that lead out of the bay.
+- At a section marker, the recorder changes drives if a blank one is there, this one is over half
+  full, and it lacks room for a section a quarter larger than its largest. Otherwise it changes when
+  a record doesn't fit.
+- With no blank drive, the recorder stops reading and waits, forever unless it has `--wait`.
+- The overlap is 8 records, or what `start --overlap` says. It's shortened, down to one record, so
+  as to take no more than a quarter of the drive.
+- On a file system without `fallocate`, the size is still kept to, but other files can take the room.
+- If a handoff was interrupted and its new drive is gone, the recorder refuses to guess.
+  `--next-is-lost` undoes that handoff, and is only right if nothing was recorded on the new drive.
+- An open drive that's damaged isn't recorded on or sealed. It can still be read and joined.
+
+Ashore:
+- `join` prints what it has even if the dive is incomplete. It never fills a gap from an overlap,
+  which only `read` shows.
+- A drive whose label or opening can't be read counts as missing. Blank drives are ignored. Drives
+  of different dives, or the same drive twice, are refused.
+- Each drive remembers the 8 before it. In a longer gap, the rest are named as one stretch.
+- After damage, `read` goes on with the last calibration and section that it saw, which the lost
+  records may have replaced.
