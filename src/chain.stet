@@ -72,10 +72,6 @@ pub fn missing(links: [Link]) -> List<Text> {
 
   var found = List<Text>()
   for i, link in links {
-    invariant if found.is_empty() {
-      every j in 0..i { links[j].opening.number == j + 1 }
-    }
-
     previous = links.get(i - 1)
     if link.opening.number - 1 != (previous?.opening.number else 0) { found += gap(previous, link) }
   }

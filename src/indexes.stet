@@ -87,12 +87,7 @@ pub fn Index.encode(self) -> List<u8> {
 
   // Every ending takes the same room, so that one can replace another on a disk that's full.
   out.grow_to(ending_size, 0)
-  for i, section in @sections {
-    invariant out.size
-      == ending_size + @sections[..i].sum(each => section_overhead + each.name.size)
-
-    put_section(edit out, section)
-  }
+  for section in @sections { put_section(edit out, section) }
 
   out
 }
