@@ -122,6 +122,10 @@ pub fn Draft.tag(self) -> labels.Tag { @drive.label.tag }
 
 // Makes the drive part of its dive. From here on, it owns every record after its overlap.
 pub fn Draft.commit(take self) -> Writer {
+  claim if succeeds {
+    io.Folder.rename(_, "dive.blank", "dive.open", true, _) returned _
+  }
+
   @drive.held.folder.rename(Stage.blank.file_name, Stage.open.file_name)
   take @drive
 }
@@ -178,7 +182,11 @@ pub fn Writer.admit(edit self, record: Record) -> Bool {
 
 // After a failure, the drive has to be resumed before it's used again.
 pub fn Writer.flush(edit self) {
-  claim if succeeds and not (old @space.batch).is_empty() { io.File.sync returned _ }
+  claim if succeeds and not (old @space.batch).is_empty() {
+    any Space.take_batch(_, _) returned taken {
+      taken is some(batch) and write_durably(_, batch) returned _
+    }
+  }
 
   if @space.take_batch(@label.tag.id) is some(write) { write_durably(@held.file, write) }
 }
@@ -210,6 +218,12 @@ pub fn Writer.finish(take self) {
 }
 
 fn Writer.close(edit self, ending: Ending) {
+  claim if succeeds {
+    any Space.closing(_, _, given) returned index {
+      given == ending and write_durably(_, index) returned _
+    }
+  }
+
   @flush()
   write = @space.closing(@label.tag.id, ending)
   @held.file.resize(write.at + write.bytes.size)
