@@ -1,6 +1,6 @@
 // Tries a kill, a power cut and a failing disk at each of the recorder's file operations.
 import tasks
-import server/scenarios { power_loss, run_command }
+import server/scenarios { main_host, power_loss, run_command }
 import ./crew { contents, file_names, move_file, on_vessel, run, start_dive }
 import ./streams { survey }
 
@@ -17,7 +17,9 @@ fn sealed_files() -> Map<Text, List<u8>> {
 }
 
 fn join_all() -> Text {
-  run("join {file_names().map(path => path.cut_last('/').0).join(" ")}")
+  var folders = file_names().map(path => copy path.cut_last('/').0)
+  folders.dedup()
+  run("join {folders.join(" ")}")
 }
 
 // Goes on as a source would that has forgotten all that was reported as saved, and checks the
@@ -46,6 +48,22 @@ test "whatever fails during a handoff, the dive is whole" {
     before = run("record bay", survey(1, 15))
     during = simulate(() => run_command("record bay", survey(16, 30)).stdout)
     complete_dive(before + during, ships_drives: each(false, true))
+  })
+}
+
+// There, sealing is a link and a removal, as on NFS, or a look and a rename.
+test "whatever fails on a disk whose renames always replace, the dive is whole" {
+  set_time_limit(300s)
+  on_vessel(() => {
+    has_links = each(true, false)
+    main_host().edit_disk(disk => {
+      disk.supports_new_renames = false
+      disk.supports_links = has_links
+    })
+
+    start_dive("ABCDE", drive_size)
+    during = simulate(() => run_command("record bay", survey(1, 30)).stdout)
+    complete_dive(during, ships_drives: false)
   })
 }
 

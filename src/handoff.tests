@@ -104,3 +104,19 @@ test "a copy of a blank drive isn't used, since a handoff couldn't tell the two 
     expect result.stderr == "dive: passing over B: it's a copy of A, so prepare it again\n"
   })
 }
+
+test "a sealed file that's copied onto the open drive isn't replaced when that's sealed" {
+  on_vessel(() => {
+    start_dive("AB", 1200)
+    recorder = start_command("record bay")
+    wait(1s)
+    write_file("bay/A/dive.sealed", "precious")
+    recorder.type_text(survey(1, 30))
+    expect recorder.wait_for_exit(1s) == 2
+    expect contents("bay/A/dive.sealed") == "precious".bytes
+
+    crew.move_file("bay/A/dive.sealed", "shelf/dive.sealed")
+    _ = run("record bay", survey(23, 30)) + run("finish bay")
+    expect run("join bay/A bay/B") == survey(1, 30)
+  })
+}

@@ -26,6 +26,7 @@ claim never uses files except [
   io.Folder.open_to_write,
   io.Folder.create_new,
   io.Folder.rename,
+  io.Folder.rename_new,
   io.Folder.remove,
   file_details.set_metadata,
   io.File.write_at,
@@ -35,12 +36,23 @@ claim never uses files except [
   Disk.truncate_and_reopen,
 ]
 
-// A sealed file is never opened for writing, moved, removed or given another mode.
-claim before io.Folder.open_to_write(_, name, _, _, _) { name != "dive.sealed" }
-claim before io.Folder.create_new(_, name, _, _, _) { name != "dive.sealed" }
-claim before io.Folder.rename(_, name, _, _, _) { name != "dive.sealed" }
-claim before io.Folder.remove(_, name, _) { name != "dive.sealed" }
-claim before file_details.set_metadata(_, name, _, _, _, _, _) { name != "dive.sealed" }
+// These are whole names, so no path that leads to a sealed file is among them.
+spec fn is_unsealed(name: Str) -> Bool {
+  name == "dive.new" or name == "dive.blank" or name == "dive.open"
+}
+
+// A sealed file is never opened for writing, moved, replaced, removed or given another mode.
+claim before io.Folder.open_to_write(_, name, _, _, _) { is_unsealed(name) }
+claim before io.Folder.create_new(_, name, _, _, _) { is_unsealed(name) }
+claim before io.Folder.rename(_, from, to, _, _) { is_unsealed(from) and is_unsealed(to) }
+claim before io.Folder.rename_new(_, from, _, _, _) { is_unsealed(from) }
+claim before io.Folder.remove(_, name, _) { is_unsealed(name) }
+claim before file_details.set_metadata(_, name, _, _, _, _, _) { is_unsealed(name) }
+
+// An open drive's file is never removed, and is only moved by being sealed.
+claim before io.Folder.remove(_, name, _) { name != "dive.open" }
+claim before io.Folder.rename(_, from, _, _, _) { from != "dive.open" }
+claim before io.Folder.rename_new(_, _, to, _, _) { to == "dive.sealed" }
 
 // Records one inspection dive across many small drives.
 type Command =

@@ -203,6 +203,8 @@ pub fn Writer.hand_over(edit self, take next: Draft) {
 
   // A drive can't go ashore until the next one has all that it needs to carry on.
   claim before seal(_) { Draft.commit returned _ }
+  claim before io.File.write_at(_, _, _) { seal never called }
+  claim before io.File.resize(_, _) { seal never called }
 
   @close(:handoff(next.tag()))
   previous = replace(edit self, next.commit())
@@ -212,6 +214,8 @@ pub fn Writer.hand_over(edit self, take next: Draft) {
 // Seals this drive as the last of its dive.
 pub fn Writer.finish(take self) {
   claim before seal(_) { Writer.close returned _ }
+  claim before io.File.write_at(_, _, _) { seal never called }
+  claim before io.File.resize(_, _) { seal never called }
 
   @close(:finished)
   seal(@held.folder)
@@ -238,9 +242,13 @@ pub fn seal_closed(path: Path) {
 
 // The rename comes last, so that nothing at all is done to a sealed file.
 fn seal(folder: io.Folder) {
+  claim if succeeds {
+    io.Folder.rename_new(_, "dive.open", "dive.sealed", true, _) returned _
+  }
+
   file_details.set_metadata(folder, Stage.open.file_name, mode: 0o444) catch e {
     if e.reason is not (:unsupported | :denied) { fail e }  // FAT has no modes.
   }
 
-  folder.rename(Stage.open.file_name, Stage.sealed.file_name)
+  folder.rename_new(Stage.open.file_name, Stage.sealed.file_name)
 }
