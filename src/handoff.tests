@@ -22,6 +22,27 @@ test "drives change between sections" {
   })
 }
 
+type SectionLength = Int where 3 <= it <= 25
+type DriveSize = Int where 1600 <= it <= 3000
+
+test "sections of like size are never split, and no drive is left half empty" (
+  section_length: SectionLength,
+  size: DriveSize,
+) {
+  on_vessel(() => {
+    start_dive("ABCDEFGHIJKL", size)
+    _ = run("record bay", survey(1, 150, section_length))
+    used = file_names().filter(path => not path.ends_with("blank"))
+    expect used.size > 1
+    for i in 1..used.size {
+      expect 2 * contents(used[i - 1]).size > size
+      shown = run_command("read {used[i].cut_last('/').0}").stdout
+      expect shown.lines().first_where(line => line[0].is_digit()) is some(first_owned)
+        and first_owned.contains(" section ")
+    }
+  })
+}
+
 test "a section that's larger than a drive fills it, and goes on to the next" {
   on_vessel(() => {
     start_dive("AB", 1200)

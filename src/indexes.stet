@@ -12,7 +12,7 @@ pub data Span { first: Position, last: Position, count: Int, low: Metres, high: 
 // A drive's part of a pipe section. `offset` is that of the batch that has its first record, and
 // `size` is the bytes that it takes. The name is empty for records that came before the dive's
 // first marker.
-pub data Section { name: Text, offset: Size, size: Int, span: Span }
+pub data Section { name: Text, offset: Size, size: Size, span: Span }
 
 pub type Ending = finished | handoff(next: Tag)
 
@@ -59,7 +59,7 @@ pub fn new_entry(sections: [Section], record: Record, carried: Str) -> Text? {
 
 // Where a record is stored: the offset of its batch, and the bytes that it takes there. A batch's
 // header counts as part of its first record.
-pub data Stored { offset: Size, size: Int }
+pub data Stored { offset: Size, size: Size }
 
 pub fn enter(edit sections: List<Section>, record: Record, carried: Str, stored: Stored) {
   span = Span.of(record.at)
@@ -146,7 +146,7 @@ fn take_section(edit input: Cursor) -> Section {
   Section {
     name: take_text(edit input),
     offset: Size.of(take_int(edit input)) else fail InvalidField {},
-    size: take_int(edit input),
+    size: Size.of(take_int(edit input)) else fail InvalidField {},
     span: Span {
       first: take_position(edit input),
       last: take_position(edit input),

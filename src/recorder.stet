@@ -49,6 +49,15 @@ pub fn Recorder.last_number(self) -> RecordNumber? { @drive.tail.last_number() }
 pub fn Recorder.add(edit self, record: Record) -> Bool {
   require @classify(record) is :fresh
 
+  // Where a change is due at a section marker, it's tried before the marker is taken.
+  spec is_change_due = record.event is :section(_) and (old @drive.space).prefers_change()
+  claim before Writer.admit(_, _) {
+    if is_change_due { Recorder.change_drive returned _ }
+  }
+
+  // Anywhere else, only a drive that has no room for the record is changed.
+  claim before Recorder.change_drive(_, _) { is_change_due or last Writer.admit returned false }
+
   if record.event is :section(_) and @drive.space.prefers_change() { _ = @change_drive(record) }
   while not @drive.admit(record) {
     if not @change_drive(record) { return false }
@@ -59,6 +68,9 @@ pub fn Recorder.add(edit self, record: Record) -> Bool {
 
 // Hands over to a blank drive that has room for `first`. Returns false if the bay has none.
 fn Recorder.change_drive(edit self, first: Record) -> Bool {
+  claim if succeeds and result { Writer.hand_over returned _ }
+  claim if succeeds and not result { Bay.draft returned none }
+
   ended = @drive.summary()
   next = @bay.draft(first, capacity => @drive.opening.next(ended, @drive.tail, capacity))
     else return false

@@ -16,13 +16,16 @@ pub type Space {
   pub readonly batch: List<u8>,  // the lines that have been admitted, and aren't in a frame yet
   pub readonly sections: List<Section>,
   pub readonly index_room: Int,
-  largest_section: Int,  // the size of the largest of `sections`
+  largest_section: Size,
 }
   claim @index_room
     == empty_index_room + @sections.sum(each => indexes.section_overhead + each.name.size)
 
   // Room for the closing index is always held back.
   claim @end + framed_size(@batch) + @index_room <= @capacity
+
+  claim every each in @sections { each.size <= @largest_section }
+  claim @largest_section == 0 or any each in @sections { each.size == @largest_section }
 
 fn framed_size(batch: [u8]) -> Int {
   if batch.is_empty() { 0 } else { frames.header_size + batch.size }
@@ -110,9 +113,23 @@ pub fn Space.closing(self, key: u64, ending: Ending) -> Write {
 // At a section marker, says whether to change drives now so as not to split the new section. Its
 // size isn't known yet, so it's taken to be a quarter larger than any on this drive.
 pub fn Space.prefers_change(self) -> Bool {
+  claim if not @sections.is_empty() {
+    result
+      == (2 * @free() < @capacity
+        and any each in @sections { @free() < each.size * 5 / 4 + indexes.section_overhead })
+  }
+
   // However large its sections are, no drive goes ashore early while it's half empty.
   claim if result { 2 * @free() < @capacity }
 
+  // If the drive stays, a section like any on it won't be split, unless it needs over half a drive.
+  claim if not result {
+    every each in @sections {
+      needed = each.size + indexes.section_overhead
+      needed <= @free() or 2 * needed > @capacity
+    }
+  }
+
   expected = @largest_section + @largest_section / 4 + indexes.section_overhead
-  @free() < min(expected, @capacity / 2)
+  2 * @free() < @capacity and @free() < expected
 }

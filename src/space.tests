@@ -30,3 +30,11 @@ test "a record is admitted down to the last byte" {
 }
 
 expect Space.of(108, 0) is none
+
+test "a drive that's over half full by less than a byte is changed" {
+  record = records.parse("1 0 section J1 {"x".repeat(1774)}")
+  capacity = each(4001, 4002)
+  var space = Space.of(capacity, 0) else panic("an empty index fits")
+  expect space.admit(record, "") and space.free() == capacity - 2001
+  expect space.prefers_change() == (capacity == 4001)
+}
