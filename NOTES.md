@@ -40,7 +40,9 @@ Drives:
   a record doesn't fit.
 - With no blank drive, the recorder stops reading and waits, forever unless it has `--wait`.
 - The overlap is 8 records, or what `start --overlap` says. It's shortened, down to one record, so
-  as to take no more than a quarter of the drive.
+  that its lines take no more than a quarter of the new drive. It also reaches back no further than
+  the drive before does, with that drive's own overlap, so a large drive after a small one may
+  repeat fewer records than it has room for.
 - On a file system without `fallocate`, the size is still kept to, but other files can take the room.
 - If a handoff was interrupted and its new drive is gone, the recorder refuses to guess.
   `--next-is-lost` undoes that handoff, and is only right if nothing was recorded on the new drive.

@@ -29,6 +29,11 @@ pub spec fn stands_for(carried: [Record], stream: [Record]) -> Bool {
   }
 }
 
+pub proof fn still_stands_for(carried: [Record], stream: [Record], later: [Record]) {
+  require stands_for(carried, stream)
+  claim stands_for(carried + later, stream + later)
+}
+
 pub type Context {
   pub readonly section: Record? = none,
   pub readonly calibrations: Map<Text, Record> = Map(),

@@ -70,6 +70,19 @@ test "a record too large for one blank drive goes to a larger one" {
   })
 }
 
+test "an overlap reaches back only as far as the drive before it does" {
+  on_vessel(() => {
+    crew.prepare("AB", 4096)
+    crew.prepare("C", 16_384)
+    _ = run("start bay line-7 --overlap 200") + run("record bay", survey(1, 300))
+
+    // Lines 72 to 122 take just a quarter of B. C has room for earlier ones, but B lacks them.
+    expect run("show bay/B").contains("follows drive 1 (A): records 1 to 122,")
+    expect run("show bay/C").contains("follows drive 2 (B): records 123 to 202,")
+    expect run("show bay/{each("B", "C")}").contains("overlap: from record 72 at")
+  })
+}
+
 const full_warning =
   "dive: drive 1 (A) is full: a blank drive is needed for record 33 at 33.000 m\n"
 

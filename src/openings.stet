@@ -1,6 +1,6 @@
 // What each drive begins with, so that it can be interpreted without the drives before it.
 import bytes { Bytes }
-import ./context { Context }
+import ./context { Context, stands_for }
 import ./indexes { Span }
 import ./labels { Tag }
 import ./records { Position, Record, RecordNumber }
@@ -28,22 +28,67 @@ pub data Opening {
 pub Opening is Bytes { is_saved = true }
 
 // What's in force at the drive's first record of its own.
-pub fn Opening.current(self) -> Context { Context.after(@context + @overlap) }
+pub fn Opening.current(self) -> Context {
+  claim result.follows(@context + @overlap)
+
+  Context.after(@context + @overlap)
+}
 
 // Where the stream had got to before this drive, unless it hadn't begun.
 pub fn Opening.boundary(self) -> Position? { (try @overlap.last()).at }
 
 pub fn Opening.tail(self) -> Tail {
-  var tail = Tail { before: Context.after(@context), recent: Deque(), limit: @dive.overlap }
-  for record in @overlap { tail.push(record) }
+  claim identical(result.stream, @context + @overlap)
+  claim result.limit == @dive.overlap and result.recent.size == min(@overlap.size, @dive.overlap)
+
+  var tail = Tail {
+    before: Context.after(@context),
+    recent: Deque(),
+    limit: @dive.overlap,
+    stream: proof_only(@context),
+  }
+
+  for i, record in @overlap {
+    invariant identical(tail.stream, @context + @overlap[..i])
+    invariant tail.limit == @dive.overlap and tail.recent.size == min(i, @dive.overlap)
+
+    tail.push(record)
+  }
+
   tail
 }
 
 // Returns the opening of the next drive, whose size is `capacity`. `ended` describes this one.
 pub fn Opening.next(self, ended: Summary, take tail: Tail, capacity: Size) -> Opening {
+  claim result.dive == @dive and result.number == @number + 1 and result.earlier.last() == ended
+
+  // The overlap is the end of the stream, and the opening has what was in force before it.
+  spec stream = (old tail).stream
+  spec count = result.overlap.size
+  claim min((old tail).recent.size, 1) <= count <= (old tail).recent.size
+  claim identical(result.overlap, stream[stream.size - count..])
+  claim stands_for(result.context, stream[..stream.size - count])
+
+  // So it has all that's in force at the handoff, and nothing that no longer is.
+  claim stands_for(result.context + result.overlap, stream) by {
+    context.still_stands_for(result.context, stream[..stream.size - count], result.overlap)
+    prove identical(stream[..stream.size - count] + result.overlap, stream)
+  }
+
+  // It's shortened to a quarter of the drive, and no further.
+  claim count <= 1 or text_size(result.overlap) <= capacity / 4
+  claim count == (old tail).recent.size
+    or text_size(stream[stream.size - count - 1..]) > capacity / 4
+
   // Long records would crowd out the drive's own, so the overlap gives way, down to one record.
   var overlap_size = tail.recent.map(record => record.line.size).sum()
   while tail.recent.size > 1 and overlap_size > capacity / 4 {
+    invariant identical(tail.stream, stream)
+    invariant min((old tail).recent.size, 1) <= tail.recent.size <= (old tail).recent.size
+    invariant overlap_size == text_size(tail.recent.items())
+    invariant tail.recent.size == (old tail).recent.size
+      or text_size(stream[stream.size - tail.recent.size - 1..]) > capacity / 4
+
     overlap_size -= tail.recent[0].line.size
     tail.drop_oldest()
   }
@@ -57,12 +102,26 @@ pub fn Opening.next(self, ended: Summary, take tail: Tail, capacity: Size) -> Op
   }
 }
 
-// The latest records of the stream, and what was in force before them.
-pub type Tail { before: Context, recent: Deque<Record>, limit: OverlapCount }
+spec fn text_size(stream: [Record]) -> Int { stream.sum(record => record.line.size) }
+
+// The latest records of a stream, and what was in force before them.
+pub type Tail {
+  before: Context,
+  pub readonly recent: Deque<Record>,
+  pub readonly limit: OverlapCount,
+  pub readonly stream: ProofOnly<List<Record>>,
+}
+  claim @recent.size <= @limit and @recent.size <= @stream.size
+  claim identical(@recent.items(), @stream[@stream.size - @recent.size..])
+  claim @before.follows(@stream[..@stream.size - @recent.size])
 
 pub fn Tail.push(edit self, take record: Record) {
+  claim identical(@stream, old @stream + [old record])
+  claim @limit == old @limit and @recent.size == min(old @recent.size + 1, @limit)
+
+  if @recent.size == @limit { @drop_oldest() }
+  @stream = proof_only(@stream + [record])
   @recent.push_back(record)
-  if @recent.size > @limit { @drop_oldest() }
 }
 
 fn Tail.drop_oldest(edit self) {
@@ -79,6 +138,9 @@ pub type Arrival =
   | older     // It comes before the latest, so it can't be compared.
 
 pub fn Tail.classify(self, record: Record) -> Arrival {
+  claim (result is :fresh)
+    == (@recent.is_empty() or record.at.number > @stream[@stream.size - 1].at.number)
+
   last = @last_number() else return :fresh
   if record.at.number > last { return :fresh }
   if record.at.number < @recent[0].at.number { return :older }
