@@ -19,7 +19,7 @@ pub table Kind | magic: Str {
 }
 
 pub fn encode(kind: Kind, key: u64, at: Size, payload: [u8]) -> List<u8> {
-  claim result.size == header_size + payload.size
+  claim result.size == header_size + payload.size and result[header_size..] == payload
 
   var frame = copy kind.magic.bytes
   frame.put_le64(u64(payload.size))

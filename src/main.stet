@@ -13,6 +13,7 @@ import ./openings { Dive, OverlapCount }
 import ./recorder { Recorder }
 import ./reports
 import ./session { Session, Stopped }
+import ./space { Space }
 import ./writer
 
 // These are the only calls by which the program changes a file.
@@ -53,6 +54,8 @@ claim before file_details.set_metadata(_, name, _, _, _, _, _) { is_unsealed(nam
 claim before io.Folder.remove(_, name, _) { name != "dive.open" }
 claim before io.Folder.rename(_, from, _, _, _) { from != "dive.open" }
 claim before io.Folder.rename_new(_, _, to, _, _) { to == "dive.sealed" }
+
+claim never uses Space.mark_written except [writer.Writer.flush]
 
 // Records one inspection dive across many small drives.
 type Command =

@@ -83,7 +83,20 @@ fn Recorder.change_drive(edit self, first: Record) -> Bool {
 
 // Puts every record so far on the disk, and only then tells the source that it may forget them.
 pub fn Recorder.save(edit self) {
-  claim before announce(_) { Writer.flush returned _ }
+  // The N of `saved N` is the latest record in the drive's file, and no record is still waiting.
+  claim before announce(message) {
+    any Writer.flush(drive) returned _ {
+      drive.space.waiting.is_empty()
+        and drive.last_written() is some(record)
+        and message == "saved {record.at.number}"
+    }
+  }
+
+  // The source is told, unless it knows already.
+  claim if succeeds and @drive.last_written() is some(record) {
+    @acknowledged == record.at.number
+      and (@acknowledged == old @acknowledged or announce returned _)
+  }
 
   @drive.flush()
   if @last_number() is some(last) and @acknowledged != last {

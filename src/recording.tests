@@ -1,4 +1,6 @@
-import server/scenarios { CommandResult, becomes_true, power_loss, run_command, start_command }
+import server/scenarios {
+  CommandResult, becomes_true, main_host, power_loss, run_command, start_command,
+}
 import ./crew { contents, on_vessel, refusal, run, start_dive }
 
 with scenarios
@@ -19,6 +21,26 @@ test "records are saved as they arrive, and outlast a power cut" {
 
     power_loss()
     expect run("record bay") == "recording on drive 1 (A)\nsaved 2\n"
+  })
+}
+
+type Mishap = sync_fails | write_fails | drive_is_moved
+
+test "a record that didn't reach the drive isn't reported as saved" {
+  on_vessel(() => {
+    start_dive("A", 1000)
+    recorder = start_command("record bay")
+    recorder.type_text(readings(1, 1))
+    expect becomes_true(1s, () => recorder.stdout().ends_with("saved 1\n"))
+
+    match each(Mishap.all) {
+      :sync_fails => main_host().edit_disk(disk => disk.failing_syncs = 1)
+      :write_fails => main_host().edit_disk(disk => disk.failing_changes = [0])
+      :drive_is_moved => crew.move_file("bay/A/dive.open", "shelf/A/dive.open")
+    }
+
+    recorder.type_text(readings(2, 2))
+    expect recorder.wait_for_exit(1s) == 2 and recorder.stdout().ends_with("saved 1\n")
   })
 }
 

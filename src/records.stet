@@ -27,6 +27,11 @@ pub type Event =
 
 pub type Record { pub readonly at: Position, pub readonly event: Event, pub readonly line: Text }
 
+// The records as a batch holds them.
+pub spec fn lines_of(stream: [Record]) -> [u8] {
+  stream.flat_map(record => record.line.bytes + ['\n'])
+}
+
 pub table Malformed | message: Str {
   not_text          | "it isn't a line of UTF-8"
   too_short         | "expected NUMBER METRES KIND NAME"

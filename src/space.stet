@@ -17,7 +17,10 @@ pub type Space {
   pub readonly sections: List<Section>,
   pub readonly index_room: Int,
   largest_section: Size,
+  pub readonly written: ProofOnly<List<Record>>,  // the records in the frames before `end`
+  pub readonly waiting: ProofOnly<List<Record>> = proof_only([]),  // those in the batch
 }
+  claim @batch == records.lines_of(@waiting) and @batch.is_empty() == @waiting.is_empty()
   claim @index_room
     == empty_index_room + @sections.sum(each => indexes.section_overhead + each.name.size)
 
@@ -31,12 +34,22 @@ fn framed_size(batch: [u8]) -> Int {
   if batch.is_empty() { 0 } else { frames.header_size + batch.size }
 }
 
+// Returns the space of a file that has no records yet, or none if its index wouldn't fit.
+pub fn Space.of(capacity: Size, end: Size) -> Space? {
+  Space.holding(capacity, end, [], proof_only([]))
+}
+
 // Returns the space of a file whose frames reach `end`, or none if its index wouldn't fit.
-pub fn Space.of(capacity: Size, end: Size, take sections: List<Section> = []) -> Space? {
+pub fn Space.holding(
+  capacity: Size,
+  end: Size,
+  take sections: List<Section>,
+  written: ProofOnly<List<Record>>,
+) -> Space? {
   index_room = empty_index_room + sections.sum(each => indexes.section_overhead + each.name.size)
   if end + index_room > capacity { return none }
   largest_section = sections.map(each => each.size).max() else 0
-  Space { capacity, end, batch: [], sections, index_room, largest_section }
+  Space { capacity, end, batch: [], sections, index_room, largest_section, written }
 }
 
 // The bytes that are neither used nor held back.
@@ -66,6 +79,8 @@ fn Space.place_for(self, record: Record) -> Stored {
 pub fn Space.admit(edit self, record: Record, carried: Str) -> Bool {
   claim result == ((old self).cost(record, carried) <= (old self).free())
   claim if result { @batch == old @batch + record.line.bytes + ['\n'] }
+  claim if result { identical(@waiting, old @waiting + [record]) }
+  claim identical(@written, old @written)
   claim if not result { identical(self, old self) }
 
   if @cost(record, carried) > @free() { return false }
@@ -78,23 +93,34 @@ pub fn Space.admit(edit self, record: Record, carried: Str) -> Bool {
   @largest_section = max(@largest_section, @sections[@sections.size - 1].size)
   @batch.extend(record.line)
   @batch.push('\n')
+  @waiting = proof_only(@waiting + [record])
   true
 }
 
-// Returns the frame that holds the batch, and begins another. Returns none if the batch is empty.
-pub fn Space.take_batch(edit self, key: u64) -> Write? {
-  claim (result is none) == (old @batch).is_empty() and @batch.is_empty()
+// Returns the frame that holds the batch, or none if the batch is empty.
+pub fn Space.batch_frame(self, key: u64) -> Write? {
+  claim (result is none) == @batch.is_empty()
 
   // A batch follows the frames before it, and stays out of the index's room.
   claim if result is some(write) {
-    write.at == old @end and write.at + write.bytes.size == @end and @end + @index_room <= @capacity
+    write.at == @end
+      and write.bytes.size == framed_size(@batch)
+      and write.at + write.bytes.size + @index_room <= @capacity
   }
 
   if @batch.is_empty() { return none }
-  write = Write { at: @end, bytes: frames.encode(:batch, key, @end, @batch) }
-  @end += write.bytes.size
+  Write { at: @end, bytes: frames.encode(:batch, key, @end, @batch) }
+}
+
+// Notes that the batch's frame is on the disk, and begins another.
+pub fn Space.mark_written(edit self) {
+  claim @end == old @end + framed_size(old @batch) and @batch.is_empty()
+  claim identical(@written, old @written + old @waiting)
+
+  @end += framed_size(@batch)
   @batch.clear()
-  write
+  @written = proof_only(@written + @waiting)
+  @waiting = proof_only([])
 }
 
 // Returns the index and the trailer, which end the file.

@@ -10,9 +10,10 @@ test "a drive is filled without a gap, and the largest index takes just its room
   var space = Space.of(capacity, 0) else panic("an empty index fits"), file = List<u8>()
   for i, record in records_of(steps.map(step => step.0)) {
     _ = space.admit(record, "carried")
-    if (steps[i].1 or i == steps.size - 1) and space.take_batch(7) is some(write) {
+    if (steps[i].1 or i == steps.size - 1) and space.batch_frame(7) is some(write) {
       expect write.at == file.size
       file += write.bytes
+      space.mark_written()
     }
   }
 

@@ -58,7 +58,12 @@ fn reserve(file: io.File, capacity: Size) {
 // Adds to the frames of a file, all of which are on the disk, and waits until this is too.
 fn write_durably(file: io.File, write: Write) {
   claim if succeeds { io.File.sync returned _ }
-  claim before io.File.sync(_) { io.File.write_at returned _ }
+  claim before io.File.sync(synced) { synced.name == file.name and io.File.write_at returned _ }
+  claim before io.File.write_at(target, at, data) {
+    target.name == file.name and at == write.at and data == write.bytes
+  }
+
+  claim before Disk.truncate_and_reopen(_, size) { size == write.at }
 
   file.write_at(write.at, write.bytes)
   file.sync() catch e {
@@ -139,30 +144,54 @@ pub type Writer {
   pub readonly tail: Tail,
   carried: Text,  // the section that the drive began in
 }
+  claim identical(
+    @tail.stream,
+    @opening.context + @opening.overlap + @space.written + @space.waiting,
+  )
+  claim @tail.limit == @opening.dive.overlap
+  claim @tail.recent.size == min(@tail.stream.size - @opening.context.size, @tail.limit)
+
+// The latest record that's in the drive's file.
+pub spec fn Writer.last_written(self) -> Record? { (@opening.overlap + @space.written).last() }
 
 pub fn Writer.title(self) -> Text { drives.title(@opening.number, @label.tag) }
 
 // Takes up an open drive where an earlier run left it, however that run ended. When this returns,
 // all the records that it found are on the disk, and so is the drive's being open.
 pub fn resume(path: Path) -> Writer {
+  claim if succeeds {
+    result.space.waiting.is_empty() and io.File.sync returned _ and io.Folder.sync returned _
+  }
+
+  // Nothing is erased before the end of the last whole batch.
+  claim before io.File.resize(_, size) { last drives.Drive.scan returned end and size >= end }
+  claim before io.File.write_at(_, at, _) { last drives.Drive.scan returned end and at >= end }
+
   held = hold(path, :open)
   drive = drives.load(held.folder)
   carried = copy drive.opening.current().section_name()
   var sections = List<Section>(), tail = drive.opening.tail()
   damaged = Refused { message: "{drive.title()} is damaged, so it's left as it is" }
-  end = drive.scan(found => match take found {
-    :record(record, stored) => {
-      indexes.enter(edit sections, record, carried, stored)
-      tail.push(record)
-    }
-    :damage => fail damaged
+  spec copies = drive.opening.context + drive.opening.overlap
+  end = drive.scan(found => {
+    invariant copies.size <= tail.stream.size and identical(tail.stream[..copies.size], copies)
+    invariant tail.limit == drive.opening.dive.overlap
+    invariant tail.recent.size == min(tail.stream.size - drive.opening.context.size, tail.limit)
+
+    :record(record, stored) = take found else fail damaged
+    indexes.enter(edit sections, record, carried, stored)
+    tail.push(record)
   })
 
   // An index is only written after the last batch is on the disk, so then that can't be torn.
   if drive.index is some(index) and index.sections != sections { fail damaged }
 
-  var space = Space.of(drive.label.capacity, end, sections)
-    else fail Refused { message: "{drive.title()} holds more than its label allows" }
+  var space = Space.holding(
+    drive.label.capacity,
+    end,
+    sections,
+    proof_only(tail.stream[copies.size..]),
+  ) else fail Refused { message: "{drive.title()} holds more than its label allows" }
 
   // What follows the last batch is erased, without ever giving up the blocks that the index needs.
   held.file.resize(end + space.index_room)
@@ -180,15 +209,26 @@ pub fn Writer.admit(edit self, record: Record) -> Bool {
   true
 }
 
-// After a failure, the drive has to be resumed before it's used again.
+// Puts the records that are waiting on the disk.
 pub fn Writer.flush(edit self) {
-  claim if succeeds and not (old @space.batch).is_empty() {
-    any Space.take_batch(_, _) returned taken {
-      taken is some(batch) and write_durably(_, batch) returned _
+  claim if succeeds {
+    identical(@space.written, old @space.written + old @space.waiting) and @space.waiting.is_empty()
+  }
+
+  claim if fails { identical(@space, old @space) }
+
+  // Records only count as written once a frame with just their lines is synced, after the others.
+  spec was = old @space
+  claim before Space.mark_written(_) {
+    any write_durably(file, write) returned _ {
+      file.name == old @held.file.name
+        and write.at == was.end
+        and write.bytes == frames.encode(:batch, old @label.tag.id, was.end, was.batch)
     }
   }
 
-  if @space.take_batch(@label.tag.id) is some(write) { write_durably(@held.file, write) }
+  write_durably(@held.file, @space.batch_frame(@label.tag.id) else return)
+  @space.mark_written()
 }
 
 pub fn Writer.summary(self) -> Summary {
