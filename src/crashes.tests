@@ -1,4 +1,4 @@
-import server/scenarios { main_host, run_command }
+import server/scenarios { main_host, run_command, start_command, wait }
 import ./crew { interrupt_handoff, move_file, on_vessel, refusal, run, start_dive }
 import ./streams { survey }
 
@@ -61,6 +61,22 @@ test "a drive is still sealed after something else has filled its disk" {
   on_vessel(() => {
     start_dive("A", 20_000)
     _ = run("record bay", survey(1, 30))
+    main_host().edit_disk(disk => disk.free_bytes = 0)
+    _ = run("finish bay")
+    expect run("join bay/A") == survey(1, 30)
+  })
+}
+
+test "a drive keeps the room for its index after a sync has failed" {
+  on_vessel(() => {
+    start_dive("A", 20_000)
+    recorder = start_command("record bay")
+    recorder.type_text(survey(1, 30))
+    wait(1s)
+    main_host().edit_disk(disk => disk.failing_syncs = 1)
+    recorder.type_text(survey(31, 31))
+    expect recorder.wait_for_exit(1s) == 2
+
     main_host().edit_disk(disk => disk.free_bytes = 0)
     _ = run("finish bay")
     expect run("join bay/A") == survey(1, 30)

@@ -65,10 +65,15 @@ fn write_durably(file: io.File, write: Write) {
 
   claim before Disk.truncate_and_reopen(_, size) { size == write.at }
 
+  reserved = file.size()
   file.write_at(write.at, write.bytes)
   file.sync() catch e {
     // Linux still serves these bytes from its cache, so the next run would take them for saved.
-    _ = Disk.truncate_and_reopen(file.handle, write.at)
+    // Cutting them off frees the index's room too, so that's set aside again.
+    if Disk.truncate_and_reopen(file.handle, write.at) is :ok(handle) and reserved > write.at {
+      _ = Disk.reserve(handle, 0, reserved)
+    }
+
     fail e
   }
 }
