@@ -1,4 +1,4 @@
-import server/scenarios { main_host, run_command, start_command, wait }
+import server/scenarios { CommandResult, main_host, run_command, start_command, wait }
 import ./crew { interrupt_handoff, move_file, on_vessel, refusal, run, start_dive }
 import ./streams { survey }
 
@@ -99,5 +99,33 @@ test "undoing a handoff doesn't erase a damaged last batch" {
     interrupt_handoff("dive.blank")
     crew.corrupt("bay/A/dive.open", "22 22")
     expect run_command("record bay") == refusal("drive 1 (A) is damaged, so it's left as it is")
+  })
+}
+
+test "a closed drive that's damaged isn't sealed, and doesn't stop the dive" {
+  on_vessel(() => {
+    interrupt_handoff("dive.open")
+    crew.corrupt("bay/A/dive.open", "22 22")
+    expect run_command("record bay", survey(23, 25)) == CommandResult {
+      stdout: "recording on drive 2 (B)\nsaved 22\nsaved 25\n",
+      stderr: "dive: passing over A: drive 1 (A) is damaged, so it's left as it is\n",
+    }
+
+    expect crew.file_names().has("bay/A/dive.open")
+  })
+}
+
+test "a dive's last drive that was closed is sealed, unless it's damaged" {
+  on_vessel(() => {
+    start_dive("A", 1200)
+    _ = run("record bay", survey(1, 22)) + run("finish bay")
+    move_file("bay/A/dive.sealed", "bay/A/dive.open")
+    if each(true, false) {
+      crew.corrupt("bay/A/dive.open", "22 22")
+      expect run_command("finish bay") == refusal("drive 1 (A) is damaged, so it's left as it is")
+    } else {
+      expect run_command("record bay", survey(23, 25))
+        == CommandResult { ..refusal("the dive is finished"), stdout: sealed_a }
+    }
   })
 }

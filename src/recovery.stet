@@ -36,7 +36,12 @@ pub fn recover(edit bay: Bay, is_next_lost: Bool) -> Writer? {
   // Resuming comes first, because it makes sure that a takeover is on the disk.
   current = if to_resume.first() is some(drive) { some(resume(bay, drive)) } else { none }
   for drive in to_seal {
-    writer.seal_closed(bay.path_of(drive.name))
+    writer.seal_closed(bay.path_of(drive.name)) catch Refused(e) {
+      if current is none { fail e }
+      bay.pass_over(drive.name, e.message)
+      continue
+    }
+
     announce("sealed {drives.describe(drive.summary)}")
   }
 

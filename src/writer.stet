@@ -4,7 +4,8 @@ import bytes
 import file_details
 import io
 import system { Disk }
-import ./drives { Stage }
+import ./audit
+import ./drives { Drive, Stage }
 import ./frames
 import ./indexes { Ending, Section }
 import ./labels { Label }
@@ -169,27 +170,26 @@ pub fn resume(path: Path) -> Writer {
   }
 
   // Nothing is erased before the end of the last whole batch.
-  claim before io.File.resize(_, size) { last drives.Drive.scan returned end and size >= end }
-  claim before io.File.write_at(_, at, _) { last drives.Drive.scan returned end and at >= end }
+  claim before io.File.resize(_, size) { last Drive.scan returned end and size >= end }
+  claim before io.File.write_at(_, at, _) { last Drive.scan returned end and at >= end }
 
   held = hold(path, :open)
   drive = drives.load(held.folder)
   carried = copy drive.opening.current().section_name()
   var sections = List<Section>(), tail = drive.opening.tail()
-  damaged = Refused { message: "{drive.title()} is damaged, so it's left as it is" }
   spec copies = drive.opening.context + drive.opening.overlap
   end = drive.scan(found => {
     invariant copies.size <= tail.stream.size and identical(tail.stream[..copies.size], copies)
     invariant tail.limit == drive.opening.dive.overlap
     invariant tail.recent.size == min(tail.stream.size - drive.opening.context.size, tail.limit)
 
-    :record(record, stored) = take found else fail damaged
+    :record(record, stored) = take found else fail damaged(drive)
     indexes.enter(edit sections, record, carried, stored)
     tail.push(record)
   })
 
   // An index is only written after the last batch is on the disk, so then that can't be torn.
-  if drive.index is some(index) and index.sections != sections { fail damaged }
+  if drive.index is some(index) and index.sections != sections { fail damaged(drive) }
 
   var space = Space.holding(
     drive.label.capacity,
@@ -205,6 +205,10 @@ pub fn resume(path: Path) -> Writer {
   held.file.sync()
   held.folder.sync()
   Writer { held, label: drive.label, opening: drive.opening, space, tail, carried }
+}
+
+fn damaged(drive: Drive) -> Refused {
+  Refused { message: "{drive.title()} is damaged, so it's left as it is" }
 }
 
 // Takes a record, which the next `flush` saves. Returns false if the drive has no room for it.
@@ -279,9 +283,11 @@ fn Writer.close(edit self, ending: Ending) {
   write_durably(@held.file, write)
 }
 
-// Seals a drive that an earlier run closed.
+// Seals a drive that an earlier run closed, if its records match its index.
 pub fn seal_closed(path: Path) {
   (folder, _lock) = lock_at(path, :open)
+  drive = drives.load(folder)
+  if not audit.each_record(drive, _ => {}).is_empty() { fail damaged(drive) }
   seal(folder)
 }
 
