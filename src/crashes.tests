@@ -1,4 +1,4 @@
-import server/scenarios { CommandResult, main_host, run_command, start_command, wait }
+import server/scenarios { CommandResult, main_host, run_command, start_command, wait, write_file }
 import ./crew { interrupt_handoff, move_file, on_vessel, refusal, run, start_dive }
 import ./streams { survey }
 
@@ -127,5 +127,29 @@ test "a dive's last drive that was closed is sealed, unless it's damaged" {
       expect run_command("record bay", survey(23, 25))
         == CommandResult { ..refusal("the dive is finished"), stdout: sealed_a }
     }
+  })
+}
+
+test "a drive that has lost its index doesn't take back a dive that went on without it" {
+  on_vessel(() => {
+    interrupt_handoff("dive.open")
+    move_file("bay/A/dive.open", "shelf/A/dive.open")
+    _ = run("record bay", survey(23, 30)) + run("finish bay")
+    move_file("shelf/A/dive.open", "bay/A/dive.open")
+    crew.corrupt("bay/A/dive.open", "DIVX")
+    expect run_command("{each("finish", "record")} bay")
+      == refusal("A is open, but its dive has gone further on B: take one out")
+  })
+}
+
+test "an old copy of an open drive isn't recorded on beside the sealed one" {
+  on_vessel(() => {
+    start_dive("A", 1200)
+    _ = run("record bay", survey(1, 5))
+    backup = crew.contents("bay/A/dive.open")
+    _ = run("record bay", survey(6, 10)) + run("finish bay")
+    write_file("bay/copy/dive.open", backup)
+    expect run_command("{each("finish", "record")} bay")
+      == refusal("copy is open, but its dive has gone further on A: take one out")
   })
 }

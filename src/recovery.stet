@@ -5,21 +5,50 @@ import ./drives { Stage }
 import ./indexes { Ending }
 import ./messages { Refused, announce }
 import ./openings { Summary }
-import ./settling { Role, Seen }
+import ./settling { Role, Seen, Verdict }
 import ./writer { Writer }
 
 data OpenDrive { name: Text, role: Role, ending: Ending?, summary: Summary }
 data Survey { seen: List<Seen> = [], open: List<OpenDrive> = [] }
 
+fn Survey.verdict(self, drive: OpenDrive) -> Verdict {
+  settling.settle(drive.role, drive.ending, @seen)
+}
+
+spec fn Survey.may_resume(self, drive: OpenDrive, is_next_lost: Bool) -> Bool {
+  @verdict(drive) is :resume or (is_next_lost and @verdict(drive) is :needs(_))
+}
+
 // Returns the drive that the next record belongs to, or none if this has completed the dive's end.
 // `is_next_lost` is the crew's word that the drive which a handoff was going to has no records.
 pub fn recover(edit bay: Bay, is_next_lost: Bool) -> Writer? {
+  // Each drive is dealt with as the rule decides, and only one is resumed.
+  claim before resume(_, drive) {
+    any survey returned surveyed { surveyed.may_resume(drive, is_next_lost) }
+  }
+
+  claim before seal(_, drive) {
+    any survey returned surveyed { surveyed.verdict(drive) is :seal }
+  }
+
+  claim before resume(_, _) { resume never called and seal never called }
+
+  // It's never one whose place in the dive another drive in the bay has sealed or passed.
+  claim before resume(_, drive) {
+    any survey returned surveyed {
+      every other in surveyed.seen {
+        not settling.is_later_in_dive(other, drive.role)
+          and not (other.is_sealed and other.role == drive.role)
+      }
+    }
+  }
+
   found = survey(edit bay)
   if found.open.is_empty() { fail Refused { message: "the bay has no open drive" } }
 
   var to_resume = List<OpenDrive>(), to_seal = List<OpenDrive>()
   for drive in found.open {
-    match settling.settle(drive.role, drive.ending, found.seen) {
+    match found.verdict(drive) {
       :resume => to_resume.push(drive)
       :seal => to_seal.push(drive)
       :needs(_) if is_next_lost => to_resume.push(drive)
@@ -33,16 +62,20 @@ pub fn recover(edit bay: Bay, is_next_lost: Bool) -> Writer? {
     fail Refused { message: "{first.name} and {second.name} are both open: take one out" }
   }
 
+  if to_resume.first() is some(drive)
+      and settling.overtaker(drive.role, found.seen) is some(other) {
+    fail Refused {
+      message: "{drive.name} is open, but its dive has gone further on {other.name}: take one out",
+    }
+  }
+
   // Resuming comes first, because it makes sure that a takeover is on the disk.
   current = if to_resume.first() is some(drive) { some(resume(bay, drive)) } else { none }
   for drive in to_seal {
-    writer.seal_closed(bay.path_of(drive.name)) catch Refused(e) {
+    seal(bay, drive) catch Refused(e) {
       if current is none { fail e }
       bay.pass_over(drive.name, e.message)
-      continue
     }
-
-    announce("sealed {drives.describe(drive.summary)}")
   }
 
   current
@@ -52,6 +85,11 @@ fn resume(bay: Bay, drive: OpenDrive) -> Writer {
   resumed = writer.resume(bay.path_of(drive.name))
   if drive.ending is some(:handoff(next)) { announce("undid the handoff to {next.name}") }
   resumed
+}
+
+fn seal(bay: Bay, drive: OpenDrive) {
+  writer.seal_closed(bay.path_of(drive.name))
+  announce("sealed {drives.describe(drive.summary)}")
 }
 
 // A drive that can't be read counts as absent, which never settles anything.
@@ -67,12 +105,12 @@ fn survey(edit bay: Bay) -> Survey {
 fn Survey.add(edit self, path: Path, name: Str, stage: Stage) {
   folder = io.Folder.open_to_read(path)
   if stage is :blank {
-    return @seen.push(Seen { id: drives.blank_label(folder).tag.id, role: none })
+    return @seen.push(Seen { name, id: drives.blank_label(folder).tag.id, role: none })
   }
 
   drive = drives.load(folder)
   role = Role { dive_id: drive.opening.dive.id, number: drive.opening.number }
-  @seen.push(Seen { id: drive.label.tag.id, role })
+  @seen.push(Seen { name, id: drive.label.tag.id, role, is_sealed: drive.is_sealed })
   if drive.is_sealed { return }
 
   span = if drive.index is some(index) { indexes.span_of(index.sections) } else { none }

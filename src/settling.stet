@@ -7,14 +7,14 @@ import ./openings { DriveNumber }
 pub data Role { dive_id: u64, number: DriveNumber }
 
 // A drive in the bay. It has no role while it's blank.
-pub data Seen { id: u64, role: Role? }
+pub data Seen { name: Text, id: u64, role: Role?, is_sealed: Bool = false }
 
 pub type Verdict =
   | resume            // The next record is this drive's.
   | seal              // This drive has had its last record.
   | needs(next: Tag)  // Only the drive that it was handing over to can tell.
 
-spec fn is_later_in_dive(other: Seen, role: Role) -> Bool {
+pub spec fn is_later_in_dive(other: Seen, role: Role) -> Bool {
   other.role is some(its) and its.dive_id == role.dive_id and its.number > role.number
 }
 
@@ -55,4 +55,14 @@ fn shows_takeover(other: Seen, role: Role, next: Tag) -> Bool {
   its = other.role else return false
   steps = its.number - role.number
   its.dive_id == role.dive_id and (steps > 1 or (steps == 1 and other.id == next.id))
+}
+
+// Finds a drive that has gone further than the open one in this role. Its records would be recorded
+// twice if that were resumed, as when it's an old copy or its index has decayed.
+pub fn overtaker(role: Role, bay: [Seen]) -> Seen? {
+  bay.first_where(
+    other => other.role is some(its)
+      and its.dive_id == role.dive_id
+      and (its.number > role.number or (its.number == role.number and other.is_sealed))
+  )
 }
