@@ -36,6 +36,44 @@ pub fn joined(earlier: Span?, later: Span) -> Span {
   }
 }
 
+// The span is exactly that of these records.
+pub spec fn describes(span: Span?, stream: [Record]) -> Bool {
+  its = span else return stream.is_empty()
+  not stream.is_empty()
+    and its.count == stream.size
+    and its.first == stream[0].at
+    and its.last == stream[stream.size - 1].at
+    and (every record in stream { its.low <= record.at.distance <= its.high })
+    and (any record in stream { record.at.distance == its.low })
+    and (any record in stream { record.at.distance == its.high })
+}
+
+// The sections describe these records, each a run of them in turn.
+spec fn lists(sections: [Section], stream: [Record]) -> Bool {
+  last = sections.last() else return stream.is_empty()
+  start = stream.size - last.span.count
+  0 <= start <= stream.size
+    and describes(last.span, stream[start..])
+    and lists(sections[..sections.size - 1], stream[..start])
+}
+
+proof fn joined_describes(earlier: Span?, later: Span, front: [Record], back: [Record]) {
+  require describes(earlier, front), describes(later, back)
+  claim describes(joined(earlier, later), front + back)
+}
+
+proof fn span_describes(sections: [Section], stream: [Record]) {
+  require lists(sections, stream)
+  claim describes(span_of(sections), stream)
+
+  if sections.last() is some(last) {
+    earlier = sections[..sections.size - 1]
+    start = stream.size - last.span.count
+    span_describes(earlier, stream[..start])
+    joined_describes(span_of(earlier), last.span, stream[..start], stream[start..])
+  }
+}
+
 pub Span is Bytes
 
 pub Span is Shown {
@@ -61,15 +99,47 @@ pub fn new_entry(sections: [Section], record: Record, carried: Str) -> Text? {
 // header counts as part of its first record.
 pub data Stored { offset: Size, size: Size }
 
-pub fn enter(edit sections: List<Section>, record: Record, carried: Str, stored: Stored) {
+// The sections of a drive that's being recorded.
+pub type Listing {
+  pub readonly sections: List<Section> = [],
+  pub readonly records: ProofOnly<List<Record>> = proof_only([]),
+}
+  claim lists(@sections, @records)
+
+pub fn Listing.empty() -> Listing { Listing {} }
+
+pub fn Listing.enter(edit self, record: Record, carried: Str, stored: Stored) {
+  claim identical(@records, old @records + [record])
+
   span = Span.of(record.at)
-  if new_entry(sections, record, carried) is some(name) {
-    sections.push(Section { name, offset: stored.offset, size: stored.size, span })
+  spec stream = @records + [record]
+  spec was = @sections
+  prove describes(span, [record])
+  if new_entry(@sections, record, carried) is some(name) {
+    @sections.push(Section { name, offset: stored.offset, size: stored.size, span })
+    prove identical(stream[..@records.size], @records)
+      and identical(stream[@records.size..], [record])
+    prove identical(@sections[..was.size], was)
+    prove lists(@sections, stream)
   } else {
-    edit latest = sections[sections.size - 1]
+    edit latest = @sections[@sections.size - 1]
+    spec start = @records.size - latest.span.count
+    proof joined_describes(latest.span, span, @records[start..], [record])
     latest.size += stored.size
     latest.span = joined(latest.span, span)
+    prove identical(stream[..start], @records[..start])
+      and identical(stream[start..], @records[start..] + [record])
+    prove identical(@sections[..was.size - 1], was[..was.size - 1])
+    prove lists(@sections, stream)
   }
+
+  @records = proof_only(stream)
+}
+
+pub fn Listing.span(self) -> Span? {
+  claim describes(result, @records) by { span_describes(@sections, @records) }
+
+  span_of(@sections)
 }
 
 pub fn Index.encode(self) -> List<u8> {

@@ -7,7 +7,7 @@ import system { Disk }
 import ./audit
 import ./drives { Drive, Stage }
 import ./frames
-import ./indexes { Ending, Section }
+import ./indexes { Ending, Listing }
 import ./labels { Label }
 import ./messages { Refused }
 import ./openings { Opening, Summary, Tail }
@@ -176,27 +176,25 @@ pub fn resume(path: Path) -> Writer {
   held = hold(path, :open)
   drive = drives.load(held.folder)
   carried = copy drive.opening.current().section_name()
-  var sections = List<Section>(), tail = drive.opening.tail()
-  spec copies = drive.opening.context + drive.opening.overlap
+  var listing = Listing.empty(), tail = drive.opening.tail()
   end = drive.scan(found => {
-    invariant copies.size <= tail.stream.size and identical(tail.stream[..copies.size], copies)
+    invariant identical(
+      tail.stream,
+      drive.opening.context + drive.opening.overlap + listing.records,
+    )
     invariant tail.limit == drive.opening.dive.overlap
     invariant tail.recent.size == min(tail.stream.size - drive.opening.context.size, tail.limit)
 
     :record(record, stored) = take found else fail damaged(drive)
-    indexes.enter(edit sections, record, carried, stored)
+    listing.enter(record, carried, stored)
     tail.push(record)
   })
 
   // An index is only written after the last batch is on the disk, so then that can't be torn.
-  if drive.index is some(index) and index.sections != sections { fail damaged(drive) }
+  if drive.index is some(index) and index.sections != listing.sections { fail damaged(drive) }
 
-  var space = Space.holding(
-    drive.label.capacity,
-    end,
-    sections,
-    proof_only(tail.stream[copies.size..]),
-  ) else fail Refused { message: "{drive.title()} holds more than its label allows" }
+  var space = Space.of(drive.label.capacity, end, listing)
+    else fail Refused { message: "{drive.title()} holds more than its label allows" }
 
   // What follows the last batch is erased, without ever giving up the blocks that the index needs.
   held.file.resize(end + space.index_room)
@@ -241,7 +239,7 @@ pub fn Writer.flush(edit self) {
 }
 
 pub fn Writer.summary(self) -> Summary {
-  Summary { number: @opening.number, tag: @label.tag, span: indexes.span_of(@space.sections) }
+  Summary { number: @opening.number, tag: @label.tag, span: @space.listing.span() }
 }
 
 // Seals this drive, and becomes the writer of the next. The commit decides the handoff: a crash
