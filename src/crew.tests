@@ -1,7 +1,10 @@
 // Steps for the tests that run the real program on a simulated machine.
+import bytes
 import server/scenarios {
   CommandResult, main_host, read_file_bytes, remove_file, run_command, write_file,
 }
+import ./frames
+import ./labels { Label }
 import ./main
 import ./streams
 
@@ -41,6 +44,24 @@ pub fn corrupt(path: Str, text: Str) {
   at = damaged.find_bytes(text) else panic("{path} doesn't have {text}")
   damaged[at] ^= 1
   main_host().edit_disk(disk => disk.write_file(path, damaged))
+}
+
+// Changes some text in a batch, and gives that new checksums, as only a faulty program would.
+pub fn rewrite_batch(path: Str, text: Str, replacement: Str) {
+  require replacement.size == text.size
+
+  file = contents(path)
+  label = bytes.try_decode<Label>(payload_at(file, 0)) else panic("{path} has no label")
+  var at = file.find_bytes(text) else panic("{path} doesn't have {text}")
+  while not file[at..].starts_with(frames.Kind.batch.magic) { at -= 1 }
+  frame = frames.encode(:batch, label.tag.id, at, payload_at(file, at).replace(text, replacement))
+  rewritten = file[..at] + frame + file[at + frame.size..]
+  main_host().edit_disk(disk => disk.write_file(path, rewritten))
+}
+
+fn payload_at(file: [u8], at: Int) -> [u8] {
+  size = file.le32(at + 4) else panic("there's no frame at {at}")
+  file[at + frames.header_size..][..size]
 }
 
 // Records a survey of 60 records on drives A to C, a section at a time, and finishes it.

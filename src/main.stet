@@ -14,7 +14,7 @@ import ./recorder { Recorder }
 import ./reports
 import ./session { Session, Stopped }
 import ./space { Space }
-import ./writer
+import ./writer { Draft, Writer }
 
 // These are the only calls by which the program changes a file.
 claim never uses files except [
@@ -55,7 +55,11 @@ claim before io.Folder.remove(_, name, _) { name != "dive.open" }
 claim before io.Folder.rename(_, from, _, _, _) { from != "dive.open" }
 claim before io.Folder.rename_new(_, _, to, _, _) { to == "dive.sealed" }
 
-claim never uses Space.mark_written except [writer.Writer.flush]
+// Records only reach a drive by way of the functions that have claims about them.
+claim never uses Writer.admit except [Recorder.add]
+claim never uses Space.mark_written except [Writer.flush]
+claim never uses Writer.hand_over except [Recorder.change_drive]
+claim never uses Draft.commit except [recorder.start, Writer.hand_over]
 
 // Records one inspection dive across many small drives.
 type Command =

@@ -10,6 +10,10 @@ import ./writer { Writer }
 // Opens the first drive of a new dive. Recording never does so by itself, since it couldn't tell a
 // new dive from one whose open drive has been pulled out.
 pub fn start(edit bay: Bay, dive: Dive) {
+  claim before writer.Draft.commit(first) {
+    identical(first.drive.opening, Opening { dive, number: 1 })
+  }
+
   for (name, stage) in bay.drives() {
     if stage is :open {
       fail Refused { message: "{name} is still open: finish its dive first" }
@@ -49,6 +53,13 @@ pub fn Recorder.last_number(self) -> RecordNumber? { @drive.tail.last_number() }
 pub fn Recorder.add(edit self, record: Record) -> Bool {
   require @classify(record) is :fresh
 
+  // The record is taken just once, or not at all if this returns false.
+  claim before Writer.admit(_, admitted) {
+    identical(admitted, record) and Writer.admit never returned true
+  }
+
+  claim if succeeds { result == Writer.admit returned true }
+
   // Where a change is due at a section marker, it's tried before the marker is taken.
   spec is_change_due = record.event is :section(_) and (old @drive.space).prefers_change()
   claim before Writer.admit(_, _) {
@@ -60,6 +71,8 @@ pub fn Recorder.add(edit self, record: Record) -> Bool {
 
   if record.event is :section(_) and @drive.space.prefers_change() { _ = @change_drive(record) }
   while not @drive.admit(record) {
+    invariant @classify(record) is :fresh
+
     if not @change_drive(record) { return false }
   }
 
@@ -68,12 +81,14 @@ pub fn Recorder.add(edit self, record: Record) -> Bool {
 
 // Hands over to a blank drive that has room for `first`. Returns false if the bay has none.
 fn Recorder.change_drive(edit self, first: Record) -> Bool {
+  claim before Writer.hand_over(drive, next) { drive.is_continued_by(next.drive.opening) }
   claim if succeeds and result { Writer.hand_over returned _ }
   claim if succeeds and not result { Bay.draft returned none }
+  claim if succeeds { @last_number() == (old self).last_number() }
 
   ended = @drive.summary()
-  next = @bay.draft(first, capacity => @drive.opening.next(ended, @drive.tail, capacity))
-    else return false
+  next = @bay.draft(first, capacity => @drive.next_opening(capacity)) else return false
+  prove @drive.is_continued_by(next.drive.opening)
   @save()
   @drive.hand_over(next)
   announce("sealed {drives.describe(ended)}")
@@ -83,6 +98,9 @@ fn Recorder.change_drive(edit self, first: Record) -> Bool {
 
 // Puts every record so far on the disk, and only then tells the source that it may forget them.
 pub fn Recorder.save(edit self) {
+  claim identical(@drive.opening, old @drive.opening) and @drive.label == old @drive.label
+  claim identical(@drive.owned(), (old @drive).owned())
+
   // The N of `saved N` is the latest record in the drive's file, and no record is still waiting.
   claim before announce(message) {
     any Writer.flush(drive) returned _ {

@@ -98,3 +98,12 @@ test "damage isn't taken for a torn end, which would erase the records after it"
     expect contents("bay/A/dive.open") == before
   })
 }
+
+test "a drive whose records are out of order isn't recorded on" {
+  on_vessel(() => {
+    start_dive("A", 1000)
+    _ = run("record bay", readings(1, 3))
+    crew.rewrite_batch("bay/A/dive.open", "3 0 reading", "2 0 reading")
+    expect run_command("record bay") == refusal("drive 1 (A) is damaged, so it's left as it is")
+  })
+}

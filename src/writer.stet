@@ -11,6 +11,7 @@ import ./indexes { Ending, Listing }
 import ./labels { Label }
 import ./messages { Refused }
 import ./openings { Opening, Summary, Tail }
+import ./ownership
 import ./space { Space, Write }
 import ./records { Record }
 
@@ -101,7 +102,8 @@ fn lock_at(path: Path, stage: Stage) -> (io.Folder, io.Lock) {
 }
 
 // A drive that has its opening, but is still blank, so that nothing depends on it yet.
-pub type Draft { drive: Writer }
+pub type Draft { pub readonly drive: Writer }
+  claim @drive.owned().is_empty()
 
 // Writes an opening to a blank drive. `opening_for` is given the drive's size. The drive is refused
 // if `first`, the record that's waiting for it, wouldn't fit as well.
@@ -156,6 +158,10 @@ pub type Writer {
   )
   claim @tail.limit == @opening.dive.overlap
   claim @tail.recent.size == min(@tail.stream.size - @opening.context.size, @tail.limit)
+  claim ownership.may_own(@opening, @space.listing.records)
+
+// The drive's own records, with any that are waiting to be written.
+pub spec fn Writer.owned(self) -> [Record] { @space.listing.records }
 
 // The latest record that's in the drive's file.
 pub spec fn Writer.last_written(self) -> Record? { (@opening.overlap + @space.written).last() }
@@ -184,8 +190,10 @@ pub fn resume(path: Path) -> Writer {
     )
     invariant tail.limit == drive.opening.dive.overlap
     invariant tail.recent.size == min(tail.stream.size - drive.opening.context.size, tail.limit)
+    invariant ownership.may_own(drive.opening, listing.records)
 
     :record(record, stored) = take found else fail damaged(drive)
+    if tail.classify(record) is not :fresh { fail damaged(drive) }
     listing.enter(record, carried, stored)
     tail.push(record)
   })
@@ -211,6 +219,10 @@ fn damaged(drive: Drive) -> Refused {
 
 // Takes a record, which the next `flush` saves. Returns false if the drive has no room for it.
 pub fn Writer.admit(edit self, record: Record) -> Bool {
+  proved require @tail.classify(record) is :fresh
+  claim identical(@owned(), if result { (old self).owned() + [record] } else { (old self).owned() })
+  claim identical(@opening, old @opening)
+
   if not @space.admit(record, @carried) { return false }
   @tail.push(record)
   true
@@ -242,9 +254,37 @@ pub fn Writer.summary(self) -> Summary {
   Summary { number: @opening.number, tag: @label.tag, span: @space.listing.span() }
 }
 
+// `next` takes over from this drive, and can name it by its true distances if it goes missing.
+pub spec fn Writer.is_continued_by(self, next: Opening) -> Bool {
+  opaque
+  ownership.takes_over(next, @opening, @owned())
+    and next.earlier.last() is some(ended)
+    and ended.number == @opening.number
+    and ended.tag == @label.tag
+    and indexes.describes(ended.span, @owned())
+}
+
+// Returns the opening of the next drive, whose size is `capacity`.
+pub fn Writer.next_opening(self, capacity: Size) -> Opening {
+  claim @is_continued_by(result)
+
+  @opening.next(@summary(), @tail, capacity)
+}
+
 // Seals this drive, and becomes the writer of the next. The commit decides the handoff: a crash
 // before it leaves the stream with this drive, and one after it with the next.
 pub fn Writer.hand_over(edit self, take next: Draft) {
+  // This drive keeps every record that it took, and the next begins with none.
+  claim before Draft.commit(_) {
+    any Writer.close(closed, ending) returned _ {
+      identical(closed.space.written, (old self).owned()) and ending == :handoff((old next).tag())
+    }
+  }
+
+  claim if succeeds {
+    identical(@opening, old next.drive.opening) and @owned().is_empty()
+  }
+
   // Two drives are never both able to take records.
   claim before Draft.commit(_) { Writer.close returned _ }
 
@@ -269,6 +309,7 @@ pub fn Writer.finish(take self) {
 }
 
 fn Writer.close(edit self, ending: Ending) {
+  claim if succeeds { identical(@space.written, (old self).owned()) }
   claim if succeeds {
     any Space.closing(_, _, given) returned index {
       given == ending and write_durably(_, index) returned _
