@@ -5,36 +5,62 @@ import ./indexes { Span }
 import ./messages { Refused }
 import ./records { Position, Record }
 
-// Visits the records that the drive owns. Returns a message for each place where some may be
-// absent.
-pub fn each_record<E>(drive: Drive, visit: fn(Record) fails E | io.Error | Refused) -> List<Text> {
-  var flaws = List<Text>(), seen: Span? = none, latest = drive.opening.boundary()
-  var is_after_damage = false
+// The records that have been found on a drive.
+pub type Tally {
+  pub readonly span: Span? = none,
+  pub readonly records: ProofOnly<List<Record>> = proof_only([]),
+}
+  claim indexes.describes(@span, @records)
+
+fn Tally.add(edit self, record: Record) {
+  claim identical(@records, old @records + [record])
+
+  proof indexes.joined_describes(@span, Span.of(record.at), @records, [record])
+  @span = indexes.joined(@span, Span.of(record.at))
+  @records = proof_only(@records + [record])
+}
+
+// Where the stream had got to at the last record that was found.
+pub fn Tally.latest(self, drive: Drive) -> Position? { @span?.last else drive.opening.boundary() }
+
+// `flaws` has a message for each place where records may be absent.
+pub data Audit { tally: Tally, flaws: List<Text> }
+
+// Visits the records that the drive owns.
+pub fn each_record<E>(drive: Drive, visit: fn(Record) fails E | io.Error | Refused) -> Audit {
+  // A drive only passes if it has an index, which describes just the records that were found.
+  claim if succeeds and result.flaws.is_empty() {
+    drive.index is some(index)
+      and indexes.describes(indexes.span_of(index.sections), result.tally.records)
+  }
+
+  var flaws = List<Text>(), tally = Tally {}, is_after_damage = false
   _ = drive.scan(found => match found {
     :damage => is_after_damage = true
     :record(record, _) => {
       if is_after_damage {
-        flaws.push(damage(drive, "records are lost {after(latest)} and before {record.at}"))
+        lost = "{after(tally.latest(drive))} and before {record.at}"
+        flaws.push(damage(drive, "records are lost {lost}"))
         is_after_damage = false
       }
 
       visit(record)
-      seen = indexes.joined(seen, Span.of(record.at))
-      latest = record.at
+      tally.add(record)
     }
   })
 
-  index = drive.index else return flaws + [lacks_index(drive, latest)]
+  latest = tally.latest(drive)
+  index = drive.index else return Audit { tally, flaws: flaws + [lacks_index(drive, latest)] }
   expected = indexes.span_of(index.sections)
   if expected is some(span) and latest != span.last {
     flaws.push(damage(drive, "records are lost {after(latest)}, up to {span.last}"))
   }
 
-  if flaws.is_empty() and seen != expected {
+  if flaws.is_empty() and tally.span != expected {
     flaws.push(damage(drive, "its records don't match its index"))
   }
 
-  flaws
+  Audit { tally, flaws }
 }
 
 fn lacks_index(drive: Drive, latest: Position?) -> Text {

@@ -1,17 +1,24 @@
 // Works out whether a set of drives is one whole dive, and what it lacks if it isn't.
 import ./audit
 import ./drives { Drive }
-import ./indexes { Index }
+import ./indexes { Index, Span }
 import ./labels { Tag }
 import ./messages { Refused }
-import ./openings { Opening }
+import ./openings { Opening, Summary }
 import ./records { Position }
 
-// What a drive says of its place in a dive.
-pub data Link { place: Text, tag: Tag, opening: Opening, index: Index? }
+// What a drive says of its place in a dive. `span` is that of the records in its index.
+pub data Link { place: Text, tag: Tag, opening: Opening, index: Index?, span: Span? }
 
 pub fn Link.of(drive: Drive) -> Link {
-  Link { place: drive.place, tag: drive.label.tag, opening: drive.opening, index: drive.index }
+  span = if drive.index is some(index) { indexes.span_of(index.sections) } else { none }
+  Link {
+    place: drive.place,
+    tag: drive.label.tag,
+    opening: drive.opening,
+    index: drive.index,
+    span,
+  }
 }
 
 fn Link.next(self) -> Tag? {
@@ -20,11 +27,42 @@ fn Link.next(self) -> Tag? {
 
 // Where the stream had got to when this drive was closed.
 fn Link.reached(self) -> Position? {
-  indexes.span_of((try @index).sections)?.last else @opening.boundary()
+  if @index is none { return none }
+  @span?.last else @opening.boundary()
+}
+
+// What this drive's opening says of an earlier one.
+fn Link.memory_of(self, number: Int) -> Summary? {
+  @opening.earlier.first_where(each => each.number == number)
+}
+
+// Each names the other, and they agree about the earlier one's records and where those end.
+pub spec fn hands_over(earlier: Link, later: Link) -> Bool {
+  index = earlier.index else return false
+  remembered = later.memory_of(earlier.opening.number) else return false
+  index.ending == :handoff(later.tag)
+    and remembered.tag == earlier.tag
+    and later.opening.dive.id == earlier.opening.dive.id
+    and later.opening.number == earlier.opening.number + 1
+    and remembered.span == earlier.span
+    and later.opening.boundary() == (earlier.span?.last else earlier.opening.boundary())
 }
 
 // Refuses drives that can't all be part of one dive. `links` is sorted by drive number.
 pub fn check(links: [Link]) {
+  claim if every i in 1..links.size { hands_over(links[i - 1], links[i]) } { succeeds }
+
+  // No drive follows a dive's last, and neighbours agree about their handoff.
+  claim if succeeds {
+    every i in 1..links.size {
+      (earlier, later) = (links[i - 1], links[i])
+      if earlier.index is some(index) {
+        index.ending is not :finished
+          and (later.opening.number > earlier.opening.number + 1 or hands_over(earlier, later))
+      }
+    }
+  }
+
   // No stretch of the dive is there twice, and none is another dive's.
   claim if succeeds {
     every i in 1..links.size {
@@ -54,11 +92,11 @@ fn can_follow(earlier: Link, later: Link) -> Bool {
   is_adjacent = later.opening.number - 1 == earlier.opening.number
   if is_adjacent and earlier.next() is some(next) and next != later.tag { return false }
 
-  remembered = later.opening.earlier.first_where(each => each.number == earlier.opening.number)
-    else return not is_adjacent
+  remembered = later.memory_of(earlier.opening.number) else return not is_adjacent
   if remembered.tag != earlier.tag { return false }
-  index = earlier.index else return true
-  remembered.span == indexes.span_of(index.sections)
+  if earlier.index is none { return true }
+  if is_adjacent and later.opening.boundary() != earlier.reached() { return false }
+  remembered.span == earlier.span
 }
 
 // Names the drives that aren't among `links`, which have passed `check`.

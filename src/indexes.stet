@@ -57,7 +57,7 @@ spec fn lists(sections: [Section], stream: [Record]) -> Bool {
     and lists(sections[..sections.size - 1], stream[..start])
 }
 
-proof fn joined_describes(earlier: Span?, later: Span, front: [Record], back: [Record]) {
+pub proof fn joined_describes(earlier: Span?, later: Span, front: [Record], back: [Record]) {
   require describes(earlier, front), describes(later, back)
   claim describes(joined(earlier, later), front + back)
 }

@@ -111,6 +111,30 @@ test "a copy of an open drive that was recorded on elsewhere is refused" {
   })
 }
 
+test "records with good checksums are still checked against the index, and for their order" {
+  on_vessel(() => {
+    record_three_drives()
+    crew.rewrite_batch("bay/B/dive.sealed", "25 25 reading", "25 99 reading")
+    result = join("ABC")
+    expect result.stderr == "dive: drive 2 (B) is damaged: its records don't match its index\n"
+    expect result.exit_code == 1
+
+    crew.rewrite_batch("bay/B/dive.sealed", "23 23 section", "22 23 section")
+    refused = refusal("bay/B has record 22 at 23.000 m, which can't follow record 22")
+    expect join("ABC") == CommandResult { ..refused, stdout: survey(1, 22) }
+  })
+}
+
+test "a drive that was given up for lost can't follow the one that finished the dive" {
+  on_vessel(() => {
+    crew.interrupt_handoff("dive.open")
+    crew.move_file("bay/B/dive.open", "shelf/B/dive.open")
+    _ = run("finish bay --next-is-lost")
+    expect run_command("join bay/A shelf/B")
+      == refusal("bay/A and shelf/B disagree about the handoff between them")
+  })
+}
+
 test "no changed byte or lost end passes for a complete dive" (
   drive: streams.Name,
   position: u16,

@@ -57,7 +57,7 @@ pub fn print_records(drive: Drive, section: Text?) -> List<Text> {
       if section is some(name) and name != context.section_name() { return }
       add(interpreted_line(context, record))
       has_printed = true
-    })
+    }).flaws
   })
 
   if section is some(name) and not has_printed {
