@@ -1,5 +1,4 @@
-// Works out whether a set of drives is one whole dive, and what it lacks if it isn't.
-import ./audit
+// Works out whether a set of drives can be part of one dive.
 import ./drives { Drive }
 import ./indexes { Index, Span }
 import ./labels { Tag }
@@ -21,18 +20,15 @@ pub fn Link.of(drive: Drive) -> Link {
   }
 }
 
-fn Link.next(self) -> Tag? {
+pub fn Link.next(self) -> Tag? {
   if @index?.ending is some(:handoff(next)) { next } else { none }
 }
 
-// Where the stream had got to when this drive was closed.
-fn Link.reached(self) -> Position? {
-  if @index is none { return none }
-  @span?.last else @opening.boundary()
-}
+// Where the stream had got to when this drive was closed, or opened if it has no index.
+pub fn Link.reached(self) -> Position? { @span?.last else @opening.boundary() }
 
 // What this drive's opening says of an earlier one.
-fn Link.memory_of(self, number: Int) -> Summary? {
+pub fn Link.memory_of(self, number: Int) -> Summary? {
   @opening.earlier.first_where(each => each.number == number)
 }
 
@@ -97,50 +93,4 @@ fn can_follow(earlier: Link, later: Link) -> Bool {
   if earlier.index is none { return true }
   if is_adjacent and later.opening.boundary() != earlier.reached() { return false }
   remembered.span == earlier.span
-}
-
-// Names the drives that aren't among `links`, which have passed `check`.
-pub fn missing(links: [Link]) -> List<Text> {
-  // If none is named, the drives are numbered 1, 2, 3 and so on, and the last hands over to no
-  // other.
-  claim if result.is_empty() {
-    every i in 0..links.size { links[i].opening.number == i + 1 }
-      and not (links.last()?.index?.ending is some(:handoff(_)))
-  }
-
-  var found = List<Text>()
-  for i, link in links {
-    previous = links.get(i - 1)
-    if link.opening.number - 1 != (previous?.opening.number else 0) { found += gap(previous, link) }
-  }
-
-  if links.last() is some(last) and last.next() is some(next) {
-    title = drives.title(last.opening.number + 1, next)
-    found.push("missing {title} and any later ones: everything {audit.after(last.reached())}")
-  }
-
-  found
-}
-
-// The drive after a gap describes the latest drives in it. Any others are known only by the
-// stretch that they cover together.
-fn gap(before: read Link?, after: Link) -> List<Text> {
-  claim not result.is_empty()
-
-  first = (before?.opening.number else 0) + 1
-  remembered = after.opening.earlier.filter(each => each.number >= first)
-  described = remembered.map(each => "missing {drives.describe(each)}")
-  last = (remembered.first()?.number else after.opening.number) - 1
-  if last < first and not described.is_empty() { return described }
-
-  which = if last == first { "drive {first}" } else { "drives {first} to {last}" }
-  end = if remembered.filter_map(each => each.span).first() is some(span) {
-    " and before {span.first}"
-  } else if after.opening.boundary() is some(boundary) {
-    ", up to {boundary}"
-  } else {
-    ""
-  }
-
-  ["missing {which}: everything {audit.after(before?.reached())}{end}"] + described
 }

@@ -3,6 +3,7 @@ import io
 import ./audit { Audit, Tally }
 import ./chain { Link }
 import ./drives { Drive }
+import ./gaps
 import ./indexes
 import ./messages { Refused }
 import ./ownership
@@ -57,7 +58,7 @@ fn print_sources(sources: [Source], add: fn([u8]) fails io.Error) -> List<Text> 
     flaws += printer.print_source(source, add)
   }
 
-  chain.missing(links) + flaws
+  gaps.missing(links).map(gap => gap.message()) + flaws
 }
 
 type Printer { latest: RecordNumber? = none, printed: ProofOnly<List<Record>> = proof_only([]) }

@@ -77,6 +77,11 @@ test "the drives in a long gap that none remembers are named as one stretch" {
       "dive: missing drives 2 to 3: everything after record 1 at 0.000 m and before record 4 at 30.000 m",
       "dive: missing drive 4 (D): records 4 to 4, 30.000 m to 30.000 m",
     ]
+
+    // Without its index, B may have lost records too, so only its start is certain.
+    crew.corrupt("bay/B/dive.sealed", "DIVX")
+    expect join("ABL").stderr.lines()[0]
+      == "dive: missing drive 3: everything after record 1 at 0.000 m and before record 4 at 30.000 m"
   })
 }
 

@@ -141,6 +141,8 @@ fn record(bay: Path, options: Record) -> Outcome {
 }
 
 fn report_flaws(flaws: [Text]) -> Outcome {
+  claim (result.exit_code == 0) == flaws.is_empty()
+
   for flaw in flaws { messages.warn(flaw) }
   if flaws.is_empty() { :done } else { :flawed }
 }
