@@ -108,6 +108,21 @@ pub type Draft { pub readonly drive: Writer }
 // Writes an opening to a blank drive. `opening_for` is given the drive's size. The drive is refused
 // if `first`, the record that's waiting for it, wouldn't fit as well.
 pub fn draft(path: Path, first: read Record?, opening_for: fn(Size) -> Opening) -> Draft {
+  claim if succeeds {
+    identical(result.drive.opening, opening_for(result.drive.label.capacity))
+  }
+
+  // The opening is on the disk, and the drive's batches will follow it.
+  claim if succeeds {
+    drive = result.drive
+    any write_durably(file, write) returned _ {
+      file.name == drive.held.file.name
+        and write.at + write.bytes.size == drive.space.end
+        and write.bytes
+          == frames.encode(:opening, drive.label.tag.id, write.at, bytes.encode(drive.opening))
+    }
+  }
+
   held = hold(path, :blank)
   (label, label_end) = drives.read_label(held.file)
   opening = opening_for(label.capacity)
@@ -158,6 +173,7 @@ pub type Writer {
   )
   claim @tail.limit == @opening.dive.overlap
   claim @tail.recent.size == min(@tail.stream.size - @opening.context.size, @tail.limit)
+  claim @space.capacity <= @label.capacity
   claim ownership.may_own(@opening, @space.listing.records)
 
 // The drive's own records, with any that are waiting to be written.
@@ -314,6 +330,11 @@ fn Writer.close(edit self, ending: Ending) {
     any Space.closing(_, _, given) returned index {
       given == ending and write_durably(_, index) returned _
     }
+  }
+
+  // The index neither cuts into the batches nor takes the file over its size.
+  claim before io.File.resize(_, size) {
+    any Writer.flush(flushed) returned _ { flushed.space.end <= size <= flushed.label.capacity }
   }
 
   @flush()
