@@ -37,10 +37,6 @@ pub fn Bay.drives(edit self) -> List<(Text, Stage)> {
 
 // Drafts an opening on the first blank drive that works and is large enough, if there is one.
 pub fn Bay.draft(edit self, first: read Record?, opening_for: fn(Size) -> Opening) -> Draft? {
-  claim if succeeds and result is some(next) {
-    identical(next.drive.opening, opening_for(next.drive.label.capacity))
-  }
-
   for (name, stage) in @drives() {
     if stage is not :blank { continue }
     return writer.draft(@path_of(name), first, opening_for) catch e {

@@ -108,9 +108,19 @@ pub type Draft { pub readonly drive: Writer }
 // Writes an opening to a blank drive. `opening_for` is given the drive's size. The drive is refused
 // if `first`, the record that's waiting for it, wouldn't fit as well.
 pub fn draft(path: Path, first: read Record?, opening_for: fn(Size) -> Opening) -> Draft {
-  claim if succeeds {
-    identical(result.drive.opening, opening_for(result.drive.label.capacity))
-  }
+  held = hold(path, :blank)
+  (label, label_end) = drives.read_label(held.file)
+  write_opening(held, label, label_end, opening_for(label.capacity), first)
+}
+
+fn write_opening(
+  take held: Held,
+  label: Label,
+  label_end: Size,
+  take opening: Opening,
+  first: read Record?,
+) -> Draft {
+  claim if succeeds { identical(result.drive.opening, old opening) }
 
   // The opening is on the disk, and the drive's batches will follow it.
   claim if succeeds {
@@ -123,9 +133,6 @@ pub fn draft(path: Path, first: read Record?, opening_for: fn(Size) -> Opening) 
     }
   }
 
-  held = hold(path, :blank)
-  (label, label_end) = drives.read_label(held.file)
-  opening = opening_for(label.capacity)
   if opening.earlier.any(earlier => earlier.tag.id == label.tag.id) {
     fail Refused { message: "it's a copy of {label.tag.name}, so prepare it again" }
   }
