@@ -15,7 +15,6 @@ pub type Tally {
 fn Tally.add(edit self, record: Record) {
   claim identical(@records, old @records + [record])
 
-  proof indexes.joined_describes(@span, Span.of(record.at), @records, [record])
   @span = indexes.joined(@span, Span.of(record.at))
   @records = proof_only(@records + [record])
 }

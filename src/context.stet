@@ -63,12 +63,7 @@ pub fn Context.after(stream: [Record]) -> Context {
   claim result.follows(stream)
 
   var context = Context {}
-  for i, record in stream {
-    invariant context.follows(stream[..i])
-
-    context.apply(record)
-  }
-
+  for record in stream { context.apply(record) }
   context
 }
 
@@ -116,12 +111,8 @@ pub fn Context.records(self) -> List<Record> {
 
   var all = @calibrations.values() + @observations.values()
   if @section is some(marker) { all.push(marker) }
-  spec unsorted = all
   sorted = all.sorted_by(record => record.at.number)
-  proof permutation_has_same_items(sorted, unsorted)
   prove every subject: Subject { identical(in_force(sorted, subject), @about(subject)) } by {
-    prove has_only(unsorted, subject, @about(subject))
-    prove has_only(sorted, subject, @about(subject))
     only_record_is_in_force(sorted, subject, @about(subject))
   }
 

@@ -57,7 +57,7 @@ spec fn lists(sections: [Section], stream: [Record]) -> Bool {
     and lists(sections[..sections.size - 1], stream[..start])
 }
 
-pub proof fn joined_describes(earlier: Span?, later: Span, front: [Record], back: [Record]) {
+proof fn joined_describes(earlier: Span?, later: Span, front: [Record], back: [Record]) {
   require describes(earlier, front), describes(later, back)
   claim describes(joined(earlier, later), front + back)
 }
@@ -112,28 +112,15 @@ pub fn Listing.enter(edit self, record: Record, carried: Str, stored: Stored) {
   claim identical(@records, old @records + [record])
 
   span = Span.of(record.at)
-  spec stream = @records + [record]
-  spec was = @sections
-  prove describes(span, [record])
   if new_entry(@sections, record, carried) is some(name) {
     @sections.push(Section { name, offset: stored.offset, size: stored.size, span })
-    prove identical(stream[..@records.size], @records)
-      and identical(stream[@records.size..], [record])
-    prove identical(@sections[..was.size], was)
-    prove lists(@sections, stream)
   } else {
     edit latest = @sections[@sections.size - 1]
-    spec start = @records.size - latest.span.count
-    proof joined_describes(latest.span, span, @records[start..], [record])
     latest.size += stored.size
     latest.span = joined(latest.span, span)
-    prove identical(stream[..start], @records[..start])
-      and identical(stream[start..], @records[start..] + [record])
-    prove identical(@sections[..was.size - 1], was[..was.size - 1])
-    prove lists(@sections, stream)
   }
 
-  @records = proof_only(stream)
+  @records = proof_only(@records + [record])
 }
 
 pub fn Listing.span(self) -> Span? {

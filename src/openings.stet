@@ -48,13 +48,7 @@ pub fn Opening.tail(self) -> Tail {
     stream: proof_only(@context),
   }
 
-  for i, record in @overlap {
-    invariant identical(tail.stream, @context + @overlap[..i])
-    invariant tail.limit == @dive.overlap and tail.recent.size == min(i, @dive.overlap)
-
-    tail.push(record)
-  }
-
+  for record in @overlap { tail.push(record) }
   tail
 }
 
@@ -72,7 +66,6 @@ pub fn Opening.next(self, ended: Summary, take tail: Tail, capacity: Size) -> Op
   // So it has all that's in force at the handoff, and nothing that no longer is.
   claim stands_for(result.context + result.overlap, stream) by {
     context.still_stands_for(result.context, stream[..stream.size - count], result.overlap)
-    prove identical(stream[..stream.size - count] + result.overlap, stream)
   }
 
   // It's shortened to a quarter of the drive, and no further.
@@ -83,8 +76,6 @@ pub fn Opening.next(self, ended: Summary, take tail: Tail, capacity: Size) -> Op
   // Long records would crowd out the drive's own, so the overlap gives way, down to one record.
   var overlap_size = tail.recent.map(record => record.line.size).sum()
   while tail.recent.size > 1 and overlap_size > capacity / 4 {
-    invariant identical(tail.stream, stream)
-    invariant min((old tail).recent.size, 1) <= tail.recent.size <= (old tail).recent.size
     invariant overlap_size == text_size(tail.recent.items())
     invariant tail.recent.size == (old tail).recent.size
       or text_size(stream[stream.size - tail.recent.size - 1..]) > capacity / 4

@@ -57,18 +57,10 @@ pub proof fn drives_share_the_stream(parts: [Part], at: Int) {
   if at > 0 {
     drives_share_the_stream(parts, at - 1)
     previous = parts[at - 1]
-    prove takes_over(opening, previous.opening, previous.owned)
     context.still_stands_for(
       previous.opening.context + previous.opening.overlap,
       stream_of(parts, at - 1),
       previous.owned,
     )
   }
-
-  still_rises(stream_of(parts, at), opening, parts[at].owned)
-}
-
-proof fn still_rises(earlier: [Record], opening: Opening, owned: [Record]) {
-  require rises(earlier), identical(opening.overlap.last(), earlier.last()), may_own(opening, owned)
-  claim rises(earlier + owned)
 }
