@@ -261,6 +261,7 @@ pub fn Writer.flush(edit self) {
 
   // Records only count as written once a frame with just their lines is synced, after the others.
   spec was = old @space
+  claim if succeeds and not was.batch.is_empty() { Space.mark_written returned _ }
   claim before Space.mark_written(_) {
     any write_durably(file, write) returned _ {
       file.name == old @held.file.name
