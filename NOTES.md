@@ -43,13 +43,14 @@ Drives:
   that its lines take no more than a quarter of the new drive. It also reaches back no further than
   the drive before does, with that drive's own overlap, so a large drive after a small one may
   repeat fewer records than it has room for.
-- On a file system without `fallocate`, the size is still kept to, but other files can take the room.
+- On a file system without `fallocate`, the size is still kept to, but other files can take the
+  room.
 - If a handoff was interrupted and its new drive is gone, the recorder refuses to guess.
   `--next-is-lost` undoes that handoff, and is only right if nothing was recorded on the new drive.
 - An open drive that's damaged isn't recorded on or sealed. It can still be read and joined. If the
   next drive had already taken over, recording goes on there, with a warning.
-- Recording and finishing are refused if the bay has a later drive of the open one's dive, or a sealed
-  one with its number. The open one may be an old copy, or its index may have decayed.
+- Recording and finishing are refused if the bay has a later drive of the open one's dive, or a
+  sealed one with its number. The open one may be an old copy, or its index may have decayed.
 
 Ashore:
 - `join` prints what it has even if the dive is incomplete. It never fills a gap from an overlap,
