@@ -1,8 +1,11 @@
 // Steps for the tests that run the real program on a simulated machine.
 import bytes
+import file_details
 import server/scenarios {
   CommandResult, main_host, read_file_bytes, remove_file, run_command, write_file,
 }
+import system { Disk, Fs }
+import unix { FileControl, FileInfo }
 import ./frames
 import ./labels { Label }
 import ./main
@@ -77,6 +80,16 @@ pub fn record_three_drives() {
 pub fn move_file(from: Str, to: Str) {
   write_file(to, contents(from))
   remove_file(from)
+}
+
+// Gives a file in the bay a second name, in the bay `backup`, as `cp -al bay backup` does.
+pub fn link_to_backup(drive: Str, file: Str) {
+  main_host().edit_disk(disk => {
+    disk.folders["backup/{drive}"] = true
+    with Fs, Disk, FileInfo, FileControl = edit disk {
+      file_details.make_hard_link("bay/{drive}/{file}", "backup/{drive}/{file}")
+    }
+  })
 }
 
 // Leaves the bay as a kill would, after A has been closed with records 1 to 22. B has its opening,
