@@ -83,11 +83,11 @@ pub fn move_file(from: Str, to: Str) {
 }
 
 // Gives a file in the bay a second name, in the bay `backup`, as `cp -al bay backup` does.
-pub fn link_to_backup(drive: Str, file: Str) {
+pub fn link_to_backup(drive: Str, file: Str, name: Text? = none) {
   main_host().edit_disk(disk => {
     disk.folders["backup/{drive}"] = true
     with Fs, Disk, FileInfo, FileControl = edit disk {
-      file_details.make_hard_link("bay/{drive}/{file}", "backup/{drive}/{file}")
+      file_details.make_hard_link("bay/{drive}/{file}", "backup/{drive}/{name else file}")
     }
   })
 }

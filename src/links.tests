@@ -34,3 +34,35 @@ test "a sealed drive isn't reopened through a link that was made while it was op
     expect run("join bay/A bay/B") == survey(1, 30)
   })
 }
+
+test "no command changes a sealed file, whatever other name it has" {
+  on_vessel(() => {
+    main_host().edit_disk(disk => disk.ignores_modes = true)
+    start_dive("AB", 1200)
+    _ = run("record bay", survey(1, 30)) + run("finish bay")
+    drive = each("A", "B")
+    sealed = crew.contents("bay/{drive}/dive.sealed")
+    link_to_backup(drive, "dive.sealed", each("dive.new", "dive.blank", "dive.open"))
+    command = each(
+      "prepare backup/{drive} --size 1K",
+      "start backup line-8",
+      "record backup --next-is-lost",
+      "finish backup --next-is-lost",
+    )
+
+    _ = run_command(command, survey(31, 32))
+    expect crew.contents("bay/{drive}/dive.sealed") == sealed
+  })
+}
+
+test "a dive goes on while a backup has links to its drives" {
+  on_vessel(() => {
+    start_dive("AB", 1200)
+    _ = run("record bay", survey(1, 10))
+    link_to_backup("A", "dive.open")
+    link_to_backup("B", "dive.blank")
+    for (first, last) in [(11, 25), (26, 30)] { _ = run("record bay", survey(first, last)) }
+    _ = run("finish bay")
+    expect run("join bay/A bay/B") == survey(1, 30)
+  })
+}
