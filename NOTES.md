@@ -35,6 +35,8 @@ Drives:
 - Only an empty folder or a blank drive can be prepared. No command erases a recording.
 - Blank drives are used in the order of their folders' names. One that's faulty, too small or a copy
   of a recent one is passed over with a warning. Drives can't be links that lead out of the bay.
+- A drive whose file has a hard link isn't written to if it's named blank but has an opening, or
+  named open but has an index. It may have gone further under its other name.
 - At a section marker, the recorder changes drives if a blank one is there, this one is over half
   full, and it lacks room for a section a quarter larger than its largest. Otherwise it changes when
   a record doesn't fit.

@@ -71,6 +71,16 @@ pub fn read_label(file: io.File) -> (Label, Size) {
   labels.read_from(file) else fail damaged(file, "its label")
 }
 
+// Says whether the file has the frame that's written just before it leaves this stage.
+pub fn has_reached_end_of(stage: Stage, file: io.File) -> Bool {
+  (label, label_end) = read_label(file)
+  match stage {
+    :blank => frames.read_at(file, :opening, label.tag.id, label_end) is not none
+    :open => read_index(file, label) is not none
+    :sealed => true
+  }
+}
+
 fn read_index(file: io.File, label: Label) -> Index? {
   trailer = try file.read_exact(file.size() - space.trailer_size, space.trailer_size)
   at = try Size.of(try trailer.le64(0))

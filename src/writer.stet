@@ -87,6 +87,15 @@ fn hold(path: Path, stage: Stage) -> Held {
   proved require stage is not :sealed
 
   (folder, lock) = lock_at(path, stage)
+  found = folder.open(stage.file_name)
+
+  // A rename leaves the file's other names as they were, so this one may not show its true stage.
+  if file_details.metadata_of(found).links > 1 and drives.has_reached_end_of(stage, found) {
+    fail Refused {
+      message: "{found.name} is a hard link, and may be an old name of a drive that has gone further",
+    }
+  }
+
   file = folder.open_to_write(stage.file_name, create: false)
   Held { folder, lock, file }
 }
