@@ -153,3 +153,15 @@ test "an old copy of an open drive isn't recorded on beside the sealed one" {
       == refusal("copy is open, but its dive has gone further on A: take one out")
   })
 }
+
+test "a blank copy of the new drive doesn't undo a handoff that was committed" {
+  on_vessel(() => {
+    start_dive("AB", 1200)
+    write_file("bay/copy/dive.blank", crew.contents("bay/B/dive.blank"))
+    _ = run("record bay", survey(1, 30))
+    move_file("bay/A/dive.sealed", "bay/A/dive.open")
+    move_file("bay/B/dive.open", "shelf/B/dive.open")
+    expect run_command("{each("finish", "record")} bay")
+      == refusal("A was handing over to B: put that drive back, or pass --next-is-lost")
+  })
+}
