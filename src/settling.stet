@@ -6,8 +6,9 @@ import ./openings { DriveNumber }
 // A drive's place in a dive.
 pub data Role { dive_id: u64, number: DriveNumber }
 
-// A drive in the bay. It has no role while it's blank.
-pub data Seen { name: Text, id: u64, role: Role?, is_sealed: Bool = false }
+// A drive in the bay. It has no role while it's blank, but may have an opening that's `drafted` for
+// one.
+pub data Seen { name: Text, id: u64, role: Role?, is_sealed: Bool = false, drafted: Role? = none }
 
 pub type Verdict =
   | resume            // The next record is this drive's.
@@ -18,15 +19,19 @@ pub spec fn is_later_in_dive(other: Seen, role: Role) -> Bool {
   other.role is some(its) and its.dive_id == role.dive_id and its.number > role.number
 }
 
+spec fn comes_next(its: Role?, role: Role) -> Bool {
+  its is some(next) and next.dive_id == role.dive_id and next.number == role.number + 1
+}
+
 // `ending` is from the open drive's index, if it has got as far as having one.
 pub fn settle(role: Role, ending: Ending?, bay: [Seen]) -> Verdict {
   claim if ending is none { result is :resume }
   claim if ending is some(:finished) { result is :seal }
 
   // A drive that began a handoff takes no more records unless the next is seen not to have taken
-  // over.
+  // over. A copy has its id too, so it's known by the opening that the handoff wrote to it.
   claim if ending is some(:handoff(next)) and result is :resume {
-    bay.any(other => other.id == next.id)
+    bay.any(other => other.id == next.id and other.role is none and comes_next(other.drafted, role))
       and not bay.any(other => other.id == next.id and is_later_in_dive(other, role))
   }
 
@@ -36,7 +41,10 @@ pub fn settle(role: Role, ending: Ending?, bay: [Seen]) -> Verdict {
   }
 
   // With both drives in the bay, a handoff is always settled.
-  claim if ending is some(:handoff(next)) and bay.any(other => other.id == next.id) {
+  claim if ending is some(:handoff(next))
+      and bay.any(
+        other => other.id == next.id and comes_next(other.role else other.drafted, role)
+      ) {
     result is not :needs(_)
   }
 
