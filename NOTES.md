@@ -47,8 +47,9 @@ Drives:
   repeat fewer records than it has room for.
 - On a file system without `fallocate`, the size is still kept to, but other files can take the
   room.
-- If a handoff was interrupted and its new drive is gone, the recorder refuses to guess.
-  `--next-is-lost` undoes that handoff, and is only right if nothing was recorded on the new drive.
+- If a handoff was interrupted, and its new drive is gone or has been put to another use, the
+  recorder refuses to guess. `--next-is-lost` undoes that handoff, and is only right if nothing of
+  this dive was recorded on the new drive.
 - An open drive that's damaged isn't recorded on or sealed. It can still be read and joined. If the
   next drive had already taken over, recording goes on there, with a warning.
 - Recording and finishing are refused if the bay has a later drive of the open one's dive, or a

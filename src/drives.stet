@@ -64,7 +64,18 @@ pub fn load(folder: io.Folder) -> Drive {
   }
 }
 
-pub fn blank_label(folder: io.Folder) -> Label { read_label(folder.open(Stage.blank.file_name)).0 }
+// A blank drive has a `draft` if a start or a handoff wrote its opening, and got no further.
+pub data Blank { label: Label, draft: Opening? }
+
+pub fn load_blank(folder: io.Folder) -> Blank {
+  file = folder.open(Stage.blank.file_name)
+  (label, label_end) = read_label(file)
+  payload = frames.read_at(file, :opening, label.tag.id, label_end)
+  Blank {
+    label,
+    draft: if payload is some(saved) { bytes.try_decode<Opening>(saved) } else { none },
+  }
+}
 
 // Returns the label, and where its frame ends.
 pub fn read_label(file: io.File) -> (Label, Size) {

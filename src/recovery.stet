@@ -4,7 +4,7 @@ import ./bays { Bay }
 import ./drives { Stage }
 import ./indexes { Ending }
 import ./messages { Refused, announce }
-import ./openings { Summary }
+import ./openings { Opening, Summary }
 import ./settling { Role, Seen, Verdict }
 import ./writer { Writer }
 
@@ -105,11 +105,13 @@ fn survey(edit bay: Bay) -> Survey {
 fn Survey.add(edit self, path: Path, name: Str, stage: Stage) {
   folder = io.Folder.open_to_read(path)
   if stage is :blank {
-    return @seen.push(Seen { name, id: drives.blank_label(folder).tag.id, role: none })
+    blank = drives.load_blank(folder)
+    drafted = blank.draft.map(opening => role_in(opening))
+    return @seen.push(Seen { name, id: blank.label.tag.id, role: none, drafted })
   }
 
   drive = drives.load(folder)
-  role = Role { dive_id: drive.opening.dive.id, number: drive.opening.number }
+  role = role_in(drive.opening)
   @seen.push(Seen { name, id: drive.label.tag.id, role, is_sealed: drive.is_sealed })
   if drive.is_sealed { return }
 
@@ -117,3 +119,5 @@ fn Survey.add(edit self, path: Path, name: Str, stage: Stage) {
   summary = Summary { number: role.number, tag: drive.label.tag, span }
   @open.push(OpenDrive { name, role, ending: drive.index?.ending, summary })
 }
+
+fn role_in(opening: Opening) -> Role { Role { dive_id: opening.dive.id, number: opening.number } }

@@ -10,7 +10,7 @@ import ./records { Record }
 // Describes a drive without reading its records.
 pub fn overview(folder: io.Folder) -> List<Text> {
   if drives.stage_of(folder) is some(:blank) {
-    label = drives.blank_label(folder)
+    label = drives.load_blank(folder).label
     return ["blank drive {label.tag.name}, for {label.capacity} bytes"]
   }
 

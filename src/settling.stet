@@ -55,7 +55,15 @@ pub fn settle(role: Role, ending: Ending?, bay: [Seen]) -> Verdict {
   }
 
   if bay.any(other => shows_takeover(other, role, next)) { return :seal }
-  if bay.any(other => other.id == next.id) { :resume } else { :needs(next) }
+  if bay.any(other => shows_no_takeover(other, role, next)) { :resume } else { :needs(next) }
+}
+
+fn shows_no_takeover(other: Seen, role: Role, next: Tag) -> Bool {
+  its = other.drafted else return false
+  other.id == next.id
+    and other.role is none
+    and its.dive_id == role.dive_id
+    and its.number - role.number == 1
 }
 
 // The next drive may itself have gone ashore, and then any drive after it is as good a witness.
