@@ -158,3 +158,26 @@ test "no changed byte or lost end passes for a complete dive" (
     expect result.stdout.lines().all(line => survey(1, 60).lines().has(line))
   })
 }
+
+// Joins A to C once for each file operation that this takes, with that one failing.
+fn joins_on_a_failing_disk() -> List<CommandResult> {
+  var results = List<CommandResult>()
+  loop {
+    main_host().edit_disk(disk => disk.failing_calls = [results.size])
+    result = join("ABC")
+    if not main_host().edit_disk(disk => disk.failing_calls.is_empty()) { return results }
+    results.push(result)
+  }
+}
+
+test "a join goes on past a batch that the disk can't read" {
+  on_vessel(() => {
+    record_three_drives()
+    result = joins_on_a_failing_disk().first_where(
+      each => each.stdout.contains("\n32 32 ") and not each.stdout.contains("\n33 33 ")
+    )
+    expect result == incomplete(survey(1, 32) + survey(43, 60), [
+      "drive 2 (B) can't be read after record 32 at 32.000 m, up to record 42 at 42.000 m: \"bay/B/dive.sealed\": the system reported an error",
+    ])
+  })
+}
