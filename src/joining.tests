@@ -181,3 +181,22 @@ test "a join goes on past a batch that the disk can't read" {
     ])
   })
 }
+
+test "whichever read fails, a join loses only one drive's records, and says where they end" {
+  on_vessel(() => {
+    record_three_drives()
+    for result in joins_on_a_failing_disk() {
+      printed = result.stdout.lines()
+      short = [(1, 22), (23, 42), (43, 60)].filter(
+        ((first, last)) => not survey(first, last).lines().all(line => printed.has(line))
+      )
+      expect result.exit_code <= 1 and short.size <= 1
+      expect printed == survey(1, 60).lines().filter(line => printed.has(line))
+      if short is [(_, last)] {
+        expect result.exit_code == 1
+        expect result.stderr.contains("{last}.000 m")
+          or result.stderr.ends_with("any later ones: everything after record 42 at 42.000 m\n")
+      }
+    }
+  })
+}
