@@ -60,6 +60,8 @@ Ashore:
   which only `read` shows.
 - A drive whose label or opening can't be read counts as missing. Blank drives are ignored. Drives
   of different dives, or the same drive twice, are refused.
+- If the disk fails to read a batch, the rest of that drive is named as unread, and `join` goes on
+  with the next.
 - Each drive remembers the 8 before it. In a longer gap, the rest are named as one stretch. If the
   drive before that has no index, the stretch is named from that drive's start.
 - After damage, `read` goes on with the last calibration and section that it saw, which the lost

@@ -1,6 +1,6 @@
 // Reads a drive's records, and checks them against its index.
 import io
-import ./drives { Drive }
+import ./drives { Drive, Unreadable }
 import ./indexes { Span }
 import ./messages { Refused }
 import ./records { Position, Record }
@@ -46,7 +46,10 @@ pub fn each_record<E>(drive: Drive, visit: fn(Record) fails E | io.Error | Refus
       visit(record)
       tally.add(record)
     }
-  })
+  }) catch Unreadable(e) {
+    flaws.push(unreadable(drive.title(), tally.latest(drive), drive.span(), e.cause))
+    return Audit { tally, flaws }
+  }
 
   latest = tally.latest(drive)
   index = drive.index else return Audit { tally, flaws: flaws + [lacks_index(drive, latest)] }
@@ -68,6 +71,12 @@ fn lacks_index(drive: Drive, latest: Position?) -> Text {
   } else {
     "{drive.title()} isn't sealed, so the dive may go on {after(latest)}"
   }
+}
+
+// `latest` is as far as the drive was read, and `whole` is the span that its index gives.
+pub fn unreadable(title: Str, latest: Position?, whole: Span?, cause: io.Error) -> Text {
+  up_to = if whole is some(span) and latest != span.last { ", up to {span.last}" } else { "" }
+  "{title} can't be read {after(latest)}{up_to}: {cause}"
 }
 
 fn damage(drive: Drive, what: Str) -> Text { "{drive.title()} is damaged: {what}" }

@@ -10,13 +10,12 @@ import ./records { Position }
 pub data Link { place: Text, tag: Tag, opening: Opening, index: Index?, span: Span? }
 
 pub fn Link.of(drive: Drive) -> Link {
-  span = if drive.index is some(index) { indexes.span_of(index.sections) } else { none }
   Link {
     place: drive.place,
     tag: drive.label.tag,
     opening: drive.opening,
     index: drive.index,
-    span,
+    span: drive.span(),
   }
 }
 

@@ -6,7 +6,7 @@
 import bytes
 import io
 import ./frames
-import ./indexes { Index, Stored }
+import ./indexes { Index, Span, Stored }
 import ./labels { Label }
 import ./messages { Refused }
 import ./openings { Opening, Summary }
@@ -111,17 +111,26 @@ pub fn describe(drive: Summary) -> Text {
 
 pub fn Drive.title(self) -> Text { title(@opening.number, @label.tag) }
 
+// The records that the drive's index describes, if it has one.
+pub fn Drive.span(self) -> Span? { indexes.span_of((try @index).sections) }
+
 // What a scan comes across.
 pub type Found = record(Record, Stored) | damage
+
+// The disk failed to read a drive's batches. That isn't their end, and may not be damage either.
+pub data Unreadable { cause: io.Error }
+
+pub Unreadable is Shown {
+  fn text(self) -> Text { "{@cause}" }
+}
 
 // Visits the drive's own records in order, and returns where the last whole batch ends. Damage is
 // only reported if a whole batch follows it, since a crash can leave an open drive's last batch
 // torn.
 pub fn Drive.scan<E>(self, visit: fn(take Found) fails E | io.Error | Refused) -> Size {
-  key = @label.tag.id
   var at = @first_batch
   loop {
-    if frames.read_at(@file, :batch, key, at) is some(payload) {
+    if @batch_at(at) is some(payload) {
       lines = payload.strip_suffix("\n") else fail damaged(@file, "a batch")
       var header = frames.header_size
       for line in lines.split('\n') {
@@ -134,12 +143,20 @@ pub fn Drive.scan<E>(self, visit: fn(take Found) fails E | io.Error | Refused) -
       continue
     }
 
-    next = frames.find(@file, :batch, key, at) else return at
+    next = @find_batch(at) else return at
 
     // A running recorder may have written both batches since the first look.
-    if frames.read_at(@file, :batch, key, at) is none {
+    if @batch_at(at) is none {
       visit(:damage)
       at = next
     }
   }
+}
+
+fn Drive.batch_at(self, at: Size) -> List<u8>? {
+  frames.read_at(@file, :batch, @label.tag.id, at) catch cause { fail Unreadable { cause } }
+}
+
+fn Drive.find_batch(self, from: Size) -> Size? {
+  frames.find(@file, :batch, @label.tag.id, from) catch cause { fail Unreadable { cause } }
 }

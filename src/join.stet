@@ -73,8 +73,13 @@ fn Printer.print_source(edit self, source: Source, add: fn([u8]) fails io.Error)
       }
   }
 
-  drive = drives.load(io.Folder.open_to_read(source.path))
-  if Link.of(drive) != source.link {
+  link = source.link
+  drive = drives.load(io.Folder.open_to_read(source.path)) catch io.Error(cause) {
+    title = drives.title(link.opening.number, link.tag)
+    return [audit.unreadable(title, link.opening.boundary(), link.span, cause)]
+  }
+
+  if Link.of(drive) != link {
     fail Refused { message: "{drive.place} changed while it was being joined" }
   }
 

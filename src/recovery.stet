@@ -115,8 +115,7 @@ fn Survey.add(edit self, path: Path, name: Str, stage: Stage) {
   @seen.push(Seen { name, id: drive.label.tag.id, role, is_sealed: drive.is_sealed })
   if drive.is_sealed { return }
 
-  span = if drive.index is some(index) { indexes.span_of(index.sections) } else { none }
-  summary = Summary { number: role.number, tag: drive.label.tag, span }
+  summary = Summary { number: role.number, tag: drive.label.tag, span: drive.span() }
   @open.push(OpenDrive { name, role, ending: drive.index?.ending, summary })
 }
 
