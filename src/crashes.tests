@@ -165,3 +165,15 @@ test "a blank copy of the new drive doesn't undo a handoff that was committed" {
       == refusal("A was handing over to B: put that drive back, or pass --next-is-lost")
   })
 }
+
+test "sealing an earlier drive doesn't pass for finishing the dive" {
+  on_vessel(() => {
+    interrupt_handoff("dive.open")
+    move_file("bay/A/dive.open", "shelf/A/dive.open")
+    _ = run("record bay", survey(23, 50))
+    move_file("bay/C/dive.open", "shelf/C/dive.open")
+    move_file("shelf/A/dive.open", "bay/A/dive.open")
+    expect run_command("{each("finish", "record")} bay")
+      == CommandResult { ..refusal("the bay has no open drive"), stdout: sealed_a }
+  })
+}
