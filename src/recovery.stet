@@ -43,6 +43,11 @@ pub fn recover(edit bay: Bay, is_next_lost: Bool) -> Writer? {
     }
   }
 
+  // A dive is only said to be finished once a drive whose index ends it has been sealed.
+  claim if succeeds and result is none {
+    any seal(_, drive) returned _ { drive.ending is some(:finished) }
+  }
+
   found = survey(edit bay)
   if found.open.is_empty() { fail Refused { message: "the bay has no open drive" } }
 
