@@ -49,8 +49,6 @@ pub fn recover(edit bay: Bay, is_next_lost: Bool) -> Writer? {
   }
 
   found = survey(edit bay)
-  if found.open.is_empty() { fail Refused { message: "the bay has no open drive" } }
-
   var to_resume = List<OpenDrive>(), to_seal = List<OpenDrive>()
   for drive in found.open {
     match found.verdict(drive) {
@@ -76,11 +74,19 @@ pub fn recover(edit bay: Bay, is_next_lost: Bool) -> Writer? {
 
   // Resuming comes first, because it makes sure that a takeover is on the disk.
   current = if to_resume.first() is some(drive) { some(resume(bay, drive)) } else { none }
-  for drive in to_seal {
+  for i, drive in to_seal {
+    invariant if current is none and any done in 0..i { to_seal[done].ending is some(:finished) } {
+      any seal(_, sealed) returned _ { sealed.ending is some(:finished) }
+    }
+
     seal(bay, drive) catch Refused(e) {
       if current is none { fail e }
       bay.pass_over(drive.name, e.message)
     }
+  }
+
+  if current is none and not to_seal.any(drive => drive.ending is some(:finished)) {
+    fail Refused { message: "the bay has no open drive" }
   }
 
   current
