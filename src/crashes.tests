@@ -177,3 +177,13 @@ test "sealing an earlier drive doesn't pass for finishing the dive" {
       == CommandResult { ..refusal("the bay has no open drive"), stdout: sealed_a }
   })
 }
+
+test "a handoff is undone even if the old drive had been made read-only" {
+  on_vessel(() => {
+    interrupt_handoff("dive.open")
+    crew.make_read_only("bay/A/dive.open")
+    move_file("bay/B/dive.open", "shelf/B/dive.open")
+    expect run("record bay --next-is-lost")
+      == "undid the handoff to B\nrecording on drive 1 (A)\nsaved 22\n"
+  })
+}

@@ -92,6 +92,12 @@ pub fn link_to_backup(drive: Str, file: Str, name: Text? = none) {
   })
 }
 
+pub fn make_read_only(path: Path) {
+  main_host().edit_disk(disk => with Fs, Disk, FileInfo, FileControl = edit disk {
+    file_details.chmod(path, 0o444)
+  })
+}
+
 // Leaves the bay as a kill would, after A has been closed with records 1 to 22. B has its opening,
 // in a file of this name.
 pub fn interrupt_handoff(file_of_b: Str) {
