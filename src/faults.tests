@@ -1,6 +1,6 @@
 // Tries a kill, a power cut and a failing disk at each of the recorder's file operations.
 import tasks
-import server/scenarios { main_host, power_loss, run_command }
+import server/scenarios { main_host, power_loss, remove_file, run_command }
 import ./crew { contents, file_names, move_file, on_vessel, run, start_dive }
 import ./streams { survey }
 
@@ -48,6 +48,21 @@ test "whatever fails during a handoff, the dive is whole" {
     before = run("record bay", survey(1, 15))
     during = simulate(() => run_command("record bay", survey(16, 30)).stdout)
     complete_dive(before + during, ships_drives: each(false, true))
+  })
+}
+
+test "wherever a handoff stops, the dive can go on without its new drive" {
+  set_time_limit(300s)
+  on_vessel(() => {
+    start_dive("ABCDE", drive_size)
+    before = run("record bay", survey(1, 22))
+    during = simulate(() => run_command("record bay", survey(23, 23)).stdout)
+    if file_names().has("bay/A/dive.open") {
+      for path in file_names().filter(each => each.starts_with("bay/B/")) { remove_file(path) }
+      _ = run("record bay --next-is-lost")
+    }
+
+    complete_dive(before + during, ships_drives: false)
   })
 }
 
