@@ -16,6 +16,7 @@ import ./space { Space, Write }
 import ./records { Record }
 
 const unfinished_name = "dive.new"
+const owner_write = 0o200
 
 // A drive that has just become blank is still locked for a moment by the run that prepared it.
 const lock_wait = 2s
@@ -88,12 +89,20 @@ fn hold(path: Path, stage: Stage) -> Held {
 
   (folder, lock) = lock_at(path, stage)
   found = folder.open(stage.file_name)
+  details = file_details.metadata_of(found)
 
   // A rename leaves the file's other names as they were, so this one may not show its true stage.
-  if file_details.metadata_of(found).links > 1 and drives.has_reached_end_of(stage, found) {
+  if details.links > 1 and drives.has_reached_end_of(stage, found) {
     fail Refused {
       message: "{found.name} is a hard link, and may be an old name of a drive that has gone further",
     }
+  }
+
+  // A crash may have stopped `seal` just after it changed the mode.
+  if stage is :open
+      and details.mode & owner_write == 0
+      and drives.has_reached_end_of(stage, found) {
+    file_details.set_metadata(folder, Stage.open.file_name, mode: 0o644)
   }
 
   file = folder.open_to_write(stage.file_name, create: false)
