@@ -108,6 +108,18 @@ test "damage is named by distance, and the rest is still read" {
   })
 }
 
+test "a sealed drive whose index is damaged isn't shown as if it had no sections" {
+  on_vessel(() => {
+    record_three_drives()
+    crew.corrupt("bay/A/dive.sealed", "DIVX")
+    expect run_ashore("show", "A") == CommandResult {
+      exit_code: 1,
+      stdout: "drive 1 (A) of dive line-7, sealed\n",
+      stderr: "dive: drive 1 (A) is damaged: its index can't be read\n",
+    }
+  })
+}
+
 test "a blank drive and an open one say what they are" {
   on_vessel(() => {
     crew.start_dive("AB", 1000)
