@@ -120,6 +120,20 @@ test "a sealed drive whose index is damaged isn't shown as if it had no sections
   })
 }
 
+test "damage never changes what's printed of a drive without a warning" (
+  position: u16,
+  is_cut: Bool,
+) {
+  on_vessel(() => {
+    record_three_drives()
+    command = each("show", "read", "read --section J4")
+    intact = run_ashore(command, "B")
+    crew.damage("bay/B/dive.sealed", position, is_cut)
+    result = run_ashore(command, "B")
+    expect result == intact or (result.exit_code != 0 and result.stderr.contains("is damaged"))
+  })
+}
+
 test "a blank drive and an open one say what they are" {
   on_vessel(() => {
     crew.start_dive("AB", 1000)

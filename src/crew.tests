@@ -49,6 +49,14 @@ pub fn corrupt(path: Str, text: Str) {
   main_host().edit_disk(disk => disk.write_file(path, damaged))
 }
 
+// Changes one byte of the file, or cuts it short there. The position wraps around.
+pub fn damage(path: Str, position: Int, is_cut: Bool) {
+  var damaged = contents(path)
+  at = position % damaged.size
+  if is_cut { damaged.truncate(at) } else { damaged[at] ^= 1 }
+  main_host().edit_disk(disk => disk.write_file(path, damaged))
+}
+
 // Changes some text in a batch, and gives that new checksums, as only a faulty program would.
 pub fn rewrite_batch(path: Str, text: Str, replacement: Str) {
   require replacement.size == text.size

@@ -147,12 +147,7 @@ test "no changed byte or lost end passes for a complete dive" (
 ) {
   on_vessel(() => {
     record_three_drives()
-    path = "bay/{drive.name.upper_ascii()}/dive.sealed"
-    var damaged = contents(path)
-    at = Int(position) % damaged.size
-    if is_cut { damaged.truncate(at) } else { damaged[at] ^= 1 }
-    main_host().edit_disk(disk => disk.write_file(path, damaged))
-
+    crew.damage("bay/{drive.name.upper_ascii()}/dive.sealed", position, is_cut)
     result = join("ABC")
     expect result.exit_code == 1 and result.stderr.contains("is damaged")
     expect result.stdout.lines().all(line => survey(1, 60).lines().has(line))
