@@ -79,7 +79,7 @@ pub fn unreadable(title: Str, latest: Position?, whole: Span?, cause: io.Error) 
   "{title} can't be read {after(latest)}{up_to}: {cause}"
 }
 
-fn damage(drive: Drive, what: Str) -> Text { "{drive.title()} is damaged: {what}" }
+pub fn damage(drive: Drive, what: Str) -> Text { "{drive.title()} is damaged: {what}" }
 
 pub fn after(latest: Position?) -> Text {
   if latest is some(position) { "after {position}" } else { "after the dive's start" }

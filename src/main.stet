@@ -159,9 +159,8 @@ fn run(command: Command) -> Outcome {
       var bay = Bay.open(folder.path())
       recorder.finish(edit bay, options.next_is_lost)
     }
-    :show(drive) => for line in reports.overview(io.Folder.open_to_read(drive.path())) {
-      messages.announce(line)
-    }
+    :show(drive) =>
+      return report_flaws(reports.print_overview(io.Folder.open_to_read(drive.path())))
     :read(folder, options) => {
       drive = drives.load(io.Folder.open_to_read(folder.path()))
       return report_flaws(reports.print_records(drive, options.section))

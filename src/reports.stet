@@ -5,16 +5,27 @@ import ./audit
 import ./context { Context }
 import ./drives { Drive, Stage }
 import ./indexes { Index }
+import ./messages { announce }
 import ./records { Record }
 
-// Describes a drive without reading its records.
-pub fn overview(folder: io.Folder) -> List<Text> {
+// Describes a drive without reading its records, and returns the flaws that this shows.
+pub fn print_overview(folder: io.Folder) -> List<Text> {
   if drives.stage_of(folder) is some(:blank) {
     label = drives.load_blank(folder).label
-    return ["blank drive {label.tag.name}, for {label.capacity} bytes"]
+    announce("blank drive {label.tag.name}, for {label.capacity} bytes")
+    return []
   }
 
   drive = drives.load(folder)
+  for line in overview(drive) { announce(line) }
+  if drive.is_sealed and drive.index is none {
+    [audit.damage(drive, "its index can't be read")]
+  } else {
+    []
+  }
+}
+
+fn overview(drive: Drive) -> List<Text> {
   opening = drive.opening
   stage = if drive.is_sealed { "sealed" } else { "open" }
   var lines: List<Text> = ["{drive.title()} of dive {opening.dive.name}, {stage}"]
