@@ -1,5 +1,5 @@
 // A hard link keeps the name that a drive's file had, while the drive goes on to later stages.
-import server/scenarios { main_host, run_command }
+import server/scenarios { main_host, run_command, start_command, wait }
 import ./crew { link_to_backup, on_vessel, refusal, run, start_dive }
 import ./streams { survey }
 
@@ -64,5 +64,19 @@ test "a dive goes on while a backup has links to its drives" {
     for (first, last) in [(11, 25), (26, 30)] { _ = run("record bay", survey(first, last)) }
     _ = run("finish bay")
     expect run("join bay/A bay/B") == survey(1, 30)
+  })
+}
+
+test "a drive that's being recorded on isn't recorded on through a link as well" {
+  on_vessel(() => {
+    start_dive("A", 1200)
+    link_to_backup("A", "dive.open")
+    recorder = start_command("record bay")
+    wait(1s)
+    expect run_command("record backup", survey(1, 20)).exit_code == 2
+
+    recorder.type_text(survey(1, 5))
+    wait(1s)
+    expect recorder.stdout() == "recording on drive 1 (A)\nsaved 5\n"
   })
 }
