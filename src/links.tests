@@ -1,4 +1,5 @@
 // A hard link keeps the name that a drive's file had, while the drive goes on to later stages.
+import tasks
 import server/scenarios { main_host, run_command, start_command, wait }
 import ./crew { link_to_backup, on_vessel, refusal, run, start_dive }
 import ./streams { survey }
@@ -78,5 +79,23 @@ test "a drive that's being recorded on isn't recorded on through a link as well"
     recorder.type_text(survey(1, 5))
     wait(1s)
     expect recorder.stdout() == "recording on drive 1 (A)\nsaved 5\n"
+  })
+}
+
+test "recorders that reach one drive by different names lose nothing that either saved" {
+  set_time_limit(300s)
+  on_vessel(() => {
+    start_dive("A", 1200)
+    link_to_backup("A", "dive.open")
+    runs = [("bay", 5), ("backup", 20)]
+    results = simulate(
+      only: [],
+      () => tasks.map(runs, ((bay, last)) => run_command("record {bay}", survey(1, last))),
+    )
+    _ = run("finish bay")
+    expect results.any(result => result.exit_code == 0)
+    for i, (_, last) in runs {
+      if results[i].exit_code == 0 { expect run("join bay/A").starts_with(survey(1, last)) }
+    }
   })
 }
