@@ -74,7 +74,8 @@ test "a drive that's being recorded on isn't recorded on through a link as well"
     link_to_backup("A", "dive.open")
     recorder = start_command("record bay")
     wait(1s)
-    expect run_command("record backup", survey(1, 20)).exit_code == 2
+    expect run_command("record backup", survey(1, 20))
+      == refusal("another recorder is using backup/A/dive.open")
 
     recorder.type_text(survey(1, 5))
     wait(1s)

@@ -33,6 +33,7 @@ claim never uses files except [
   io.File.write_at,
   io.File.resize,
   io.File.sync,
+  Disk.lock,
   Disk.reserve,
   Disk.truncate_and_reopen,
 ]

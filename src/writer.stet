@@ -88,25 +88,39 @@ fn hold(path: Path, stage: Stage) -> Held {
   proved require stage is not :sealed
 
   (folder, lock) = lock_at(path, stage)
-  found = folder.open(stage.file_name)
-  details = file_details.metadata_of(found)
+  if stage is :open { undo_partial_seal(folder) }
+  file = folder.open_to_write(stage.file_name, create: false)
+  lock_file(file)
 
   // A rename leaves the file's other names as they were, so this one may not show its true stage.
-  if details.links > 1 and drives.has_reached_end_of(stage, found) {
+  if file_details.metadata_of(file).links > 1 and drives.has_reached_end_of(stage, file) {
     fail Refused {
-      message: "{found.name} is a hard link, and may be an old name of a drive that has gone further",
+      message: "{file.name} is a hard link, and may be an old name of a drive that has gone further",
     }
   }
 
-  // A crash may have stopped `seal` just after it changed the mode.
-  if stage is :open
-      and details.mode & owner_write == 0
-      and drives.has_reached_end_of(stage, found) {
+  Held { folder, lock, file }
+}
+
+// A crash may have stopped `seal` just after it changed the mode. A file with another name is left
+// alone, since it may be sealed under that one.
+fn undo_partial_seal(folder: io.Folder) {
+  file = folder.open(Stage.open.file_name)
+  details = file_details.metadata_of(file)
+  is_read_only = details.mode & owner_write == 0
+  if is_read_only and details.links == 1 and drives.has_reached_end_of(:open, file) {
     file_details.set_metadata(folder, Stage.open.file_name, mode: 0o644)
   }
+}
 
-  file = folder.open_to_write(stage.file_name, create: false)
-  Held { folder, lock, file }
+// Keeps out a run that has come to the file from another folder, by a hard link. The locked byte is
+// past any drive's end, since on SMB a lock keeps out readers too.
+fn lock_file(file: io.File) {
+  match Disk.lock(file.handle, 1 << 60, 1, :exclusive) {
+    :done | :failed(:unsupported) => {}
+    :failed(:busy) => fail Refused { message: "another recorder is using {file.name}" }
+    :failed(reason) => fail file.error(reason)
+  }
 }
 
 fn lock_at(path: Path, stage: Stage) -> (io.Folder, io.Lock) {
