@@ -5,7 +5,28 @@
   recorder takes it that it does both, since nothing else tells a resent record from a new one after
   a crash. So the numbers are trusted. After one that's wrongly high, lower ones are refused. If a
   source starts counting again with a new run, its records are skipped as resent until they reach
-  the overlap, where they can be compared. Either case needs a new dive.
+  the overlap, where they can be compared. A run that ends before that exits with 0, having recorded
+  nothing. Either case needs a new dive.
+- **Is a dive complete if its numbers jump?** It's taken to be, so only `record` warns, and `join`
+  passes a dive that goes from record 20 to 60. If the source never skips a number, `join` should
+  name each jump by distance.
+- **Must the loss of an open drive's latest records be noticed?** It isn't (README.md, Limits). One
+  zeroed block took 52 saved records, and `finish` and `join` both succeeded. To notice it, each
+  save would have to note its end somewhere else, which is a second write and a new layout.
+- **May the crew copy an open drive?** It's taken that they don't. An old copy that's put back once
+  the later drives have gone is finished as the whole dive. To stop that, the bay would have to keep
+  a file of its own, and recovery would no longer rest on the drives alone.
+- **Must rule 1 hold if a kill and a failed sync hit the same batch?** It doesn't: a later run
+  reports it as saved, and a power cut then loses it. Mending that means keeping a second copy of
+  the last batch while it's cut off and written again.
+- **What should `read` print after damage?** It goes on with the last calibration and section that
+  it saw, and exits with 1. If the lost records replaced those, later values are wrong and look
+  right, and `--section` prints another section's records too. It could mark them as in doubt.
+- **Should a dive go on when its open drive is damaged, or a record fits no drive?** Recording stops
+  in both cases. The first needs a new dive, and the second a larger drive, even if a shorter
+  overlap would have made room. The recorder could hand over, or leave the record out.
+- **How large is a small drive?** A restart reads the unused room to look for records beyond damage,
+  which took 1.4 s for each GB. A shorter search would erase any that lie past a long blank stretch.
 - **Are the lengths of sections known in advance?** They're taken to be unknown, so the recorder
   judges the next section by the ones that it has just seen.
 
@@ -64,5 +85,4 @@ Ashore:
   with the next.
 - Each drive remembers the 8 before it. In a longer gap, the rest are named as one stretch. If the
   drive before that has no index, the stretch is named from that drive's start.
-- After damage, `read` goes on with the last calibration and section that it saw, which the lost
-  records may have replaced.
+- `show` checks a drive's label, opening and index, and not its records.
