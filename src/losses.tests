@@ -1,6 +1,7 @@
 // The open drive decays between one run and the next.
-import server/scenarios { CommandResult, main_host, run_command }
+import server/scenarios { CommandResult, main_host, power_loss, run_command }
 import ./crew { contents, on_vessel, refusal, run, start_dive }
+import ./frames
 
 with scenarios
 
@@ -15,6 +16,7 @@ type Decay = flipped | zeroed | cut
 // Flips a bit of the byte at this offset, or loses all the bytes from there on.
 fn decay(how: Decay, at: Int) {
   var file = contents(open_file)
+  if at >= file.size { return }
   match how {
     :flipped => file[at] ^= 1
     :zeroed => for i in at..file.size { file[i] = 0 }
@@ -54,5 +56,73 @@ test "the loss of an open drive's last saved records is noticed, and named by di
       stdout: readings(1, 50).replace("\n", " => uncalibrated\n"),
       stderr,
     }
+  })
+}
+
+type BatchSize = Int where 1 <= it <= 5
+type Batches = List<BatchSize> where 1 <= it.size <= 4
+
+// Saves each batch in a run of its own, and returns the last record's number.
+fn save_batches(batches: [BatchSize]) -> Int {
+  start_dive("A", 2000)
+  var saved = 0
+  for size in batches {
+    _ = run("record bay", readings(saved + 1, saved + size))
+    saved += size
+  }
+
+  saved
+}
+
+fn end_of(number: Int) -> Int {
+  line = readings(number, number)
+  offset_of(line) + line.size
+}
+
+test "however an open drive decays, the dive is whole or doesn't pass for it" (
+  batches: Batches,
+  decays: List<(Decay, u16)>,
+) {
+  on_vessel(() => {
+    saved = save_batches(batches)
+    used = end_of(saved)
+    for (how, position) in decays.first_items(3) { decay(how, Int(position) % (used + 20)) }
+
+    damaged = contents(open_file)
+    finished = run_command("finish bay")
+    joined = run_command("join bay/A")
+    if finished.exit_code == 0 {
+      expect joined == CommandResult { stdout: readings(1, saved) }
+    } else {
+      expect finished.exit_code == 2 and contents(open_file) == damaged
+      expect joined.exit_code != 0 and joined.stderr.contains("is damaged")
+    }
+  })
+}
+
+test "whatever else has decayed, the loss of the last batch is noticed" {
+  set_time_limit(120s)
+  on_vessel(() => {
+    last = save_batches(List.filled(each(1, 2), 1))
+    batch = end_of(last) - readings(last, last).size - frames.header_size
+    decay(:flipped, 4 * each(0..offset_of("DIVB") / 4))
+    decay(:zeroed, batch)
+    expect run_command("finish bay").exit_code == 2
+    expect run_command("join bay/A").stderr.contains("is damaged")
+  })
+}
+
+test "a crash isn't damage, and no record is reported as saved before its loss would be noticed" {
+  set_time_limit(300s)
+  on_vessel(() => {
+    main_host().edit_disk(disk => disk.garbles_torn_writes = true)
+    _ = save_batches([1])
+    var output = simulate(() => run_command("record bay", readings(2, 2)).stdout)
+    expect not run_command("read bay/A").stderr.contains("is damaged")
+    if each(false, true) { output += run("record bay") }
+
+    power_loss()
+    decay(:zeroed, end_of(1) - if output.contains("saved 2") { 0 } else { 1 })
+    expect run_command("finish bay") == refusal("drive 1 (A) is damaged, so it's left as it is")
   })
 }
