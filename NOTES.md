@@ -10,9 +10,6 @@
 - **Is a dive complete if its numbers jump?** It's taken to be, so only `record` warns, and `join`
   passes a dive that goes from record 20 to 60. If the source never skips a number, `join` should
   name each jump by distance.
-- **Must the loss of an open drive's latest records be noticed?** It isn't (README.md, Limits). One
-  zeroed block took 52 saved records, and `finish` and `join` both succeeded. To notice it, each
-  save would have to note its end somewhere else, which is a second write and a new layout.
 - **May the crew copy an open drive?** It's taken that they don't. An old copy that's put back once
   the later drives have gone is finished as the whole dive. To stop that, the bay would have to keep
   a file of its own, and recovery would no longer rest on the drives alone.
@@ -39,6 +36,8 @@
 5. There's always room for the closing index, and no drive goes over its size.
 6. Joining a complete set gives every record exactly once, in order.
 7. A set that isn't complete never passes for complete, and what it lacks is named by distance.
+8. A dive that has lost a saved record doesn't pass for complete.
+9. A kill or a power cut alone never makes a drive count as damaged.
 
 ## Other rules
 Input:
@@ -73,6 +72,9 @@ Drives:
   this dive was recorded on the new drive.
 - An open drive that's damaged isn't recorded on or sealed. It can still be read and joined. If the
   next drive had already taken over, recording goes on there, with a warning.
+- An open drive is damaged if its records end before a receipt's. So it is if a receipt can't be
+  read and no batch follows the other's, since a lost batch could look like that. A closed drive is
+  damaged if either can't be read.
 - Recording and finishing are refused if the bay has a later drive of the open one's dive, or a
   sealed one with its number. The open one may be an old copy, or its index may have decayed.
 

@@ -52,17 +52,40 @@ pub fn each_record<E>(drive: Drive, visit: fn(Record) fails E | io.Error | Refus
   }
 
   latest = tally.latest(drive)
-  index = drive.index else return Audit { tally, flaws: flaws + [lacks_index(drive, latest)] }
+  index = drive.index else return Audit { tally, flaws: flaws + flaws_without_index(drive, latest) }
   expected = indexes.span_of(index.sections)
   if expected is some(span) and latest != span.last {
-    flaws.push(damage(drive, "records are lost {after(latest)}, up to {span.last}"))
+    flaws.push(lost_end(drive, latest, span.last))
   }
 
   if flaws.is_empty() and tally.span != expected {
     flaws.push(damage(drive, "its records don't match its index"))
   }
 
+  // A receipt that a crash has torn is written again before the drive is closed.
+  if drive.receipts is some(receipts) and not receipts.are_whole() {
+    flaws.push(damage(drive, "a receipt can't be read"))
+  }
+
   Audit { tally, flaws }
+}
+
+fn flaws_without_index(drive: Drive, latest: Position?) -> List<Text> {
+  var flaws = List<Text>()
+  if drive.receipts is some(receipts) {
+    saved = receipts.beyond(latest)
+    if saved is some(last) { flaws.push(lost_end(drive, latest, last)) }
+    if not receipts.are_whole() and not receipts.end_by(latest) {
+      doubt = "records may be lost {after(saved else latest)}"
+      flaws.push(damage(drive, "a receipt can't be read, and {doubt}"))
+    }
+  }
+
+  flaws + [lacks_index(drive, latest)]
+}
+
+fn lost_end(drive: Drive, latest: Position?, last: Position) -> Text {
+  damage(drive, "records are lost {after(latest)}, up to {last}")
 }
 
 fn lacks_index(drive: Drive, latest: Position?) -> Text {

@@ -9,6 +9,8 @@ import unix { FileControl, FileInfo }
 import ./frames
 import ./labels { Label }
 import ./main
+import ./receipts
+import ./records
 import ./streams
 
 pub fn on_vessel(scene: fn()) { scenarios.run(main.main, autostart: false, scene) }
@@ -62,12 +64,26 @@ pub fn rewrite_batch(path: Str, text: Str, replacement: Str) {
   require replacement.size == text.size
 
   file = contents(path)
-  label = bytes.try_decode<Label>(payload_at(file, 0)) else panic("{path} has no label")
   var at = file.find_bytes(text) else panic("{path} doesn't have {text}")
   while not file[at..].starts_with(frames.Kind.batch.magic) { at -= 1 }
-  frame = frames.encode(:batch, label.tag.id, at, payload_at(file, at).replace(text, replacement))
+  frame = frames.encode(:batch, key_of(file), at, payload_at(file, at).replace(text, replacement))
   rewritten = file[..at] + frame + file[at + frame.size..]
   main_host().edit_disk(disk => disk.write_file(path, rewritten))
+}
+
+// Leaves the file as a crash would that tore the batch with `text`, so that it got no receipt.
+// `previous` is the line of the record before that batch.
+pub fn tear_batch(path: Str, text: Str, previous: Str) {
+  file = contents(path)
+  at = frames.header_size + payload_at(file, 0).size
+  (_, earlier) = receipts.initial(key_of(file), at, records.parse(previous).at)
+  torn = file[..at] + earlier + file[at + earlier.size..]
+  main_host().edit_disk(disk => disk.write_file(path, torn))
+  corrupt(path, text)
+}
+
+fn key_of(file: [u8]) -> u64 {
+  (bytes.try_decode<Label>(payload_at(file, 0)) else panic("the file has no label")).tag.id
 }
 
 fn payload_at(file: [u8], at: Int) -> [u8] {
@@ -111,7 +127,7 @@ pub fn make_read_only(path: Path) {
 pub fn interrupt_handoff(file_of_b: Str) {
   start_dive("ABC", 1200)
   _ = run("record bay", streams.survey(1, 23))
-  corrupt("bay/B/dive.open", "DIVB")
+  tear_batch("bay/B/dive.open", "DIVB", previous: "22 22 reading cp 22")
   move_file("bay/A/dive.sealed", "bay/A/dive.open")
   if file_of_b != "dive.open" { move_file("bay/B/dive.open", "bay/B/{file_of_b}") }
 }

@@ -1,8 +1,10 @@
 // Reads drives. A drive is a folder with one file, whose name says what stage the drive is at:
 //
 //     dive.blank    label
-//     dive.open     label, opening, batch, batch, … and zeros up to the drive's size
-//     dive.sealed   label, opening, batch, batch, …, index, trailer
+//     dive.open     label, receipts, opening, batch, batch, … and zeros up to the drive's size
+//     dive.sealed   label, receipts, opening, batch, batch, …, index, trailer
+//
+// A drive that an earlier release opened has no receipts.
 import bytes
 import io
 import ./frames
@@ -10,7 +12,8 @@ import ./indexes { Index, Span, Stored }
 import ./labels { Label }
 import ./messages { Refused }
 import ./openings { Opening, Summary }
-import ./records { Record }
+import ./receipts { Receipts }
+import ./records { Position, Record }
 import ./space
 
 pub table Stage | file_name: Str {
@@ -36,6 +39,7 @@ pub type Drive {
   pub readonly is_sealed: Bool,
   pub readonly label: Label,
   pub readonly opening: Opening,
+  pub readonly receipts: Receipts?,
   first_batch: Size,
 
   // An open drive has an index just before it's sealed, and a sealed one lacks it if it's damaged.
@@ -48,18 +52,26 @@ pub fn load(folder: io.Folder) -> Drive {
   if stage is :blank { fail Refused { message: "{folder.name} is blank" } }
   file = folder.open(stage.file_name)
   (label, label_end) = read_label(file)
-  payload =
-    frames.read_at(file, :opening, label.tag.id, label_end) else fail damaged(file, "its opening")
+  (opening_at, payload) =
+    read_opening(file, label, label_end) else fail damaged(file, "its opening")
   opening = bytes.try_decode<Opening>(payload) else fail damaged(file, "its opening")
   index = read_index(file, label)
-  first_batch = label_end + frames.header_size + payload.size
+
+  // These are read after the index, so that none is still being written if there is one.
+  found = if opening_at > label_end {
+    some(receipts.read_at(file, label.tag.id, label_end))
+  } else {
+    none
+  }
+
   Drive {
     file,
     place: folder.name,
     is_sealed: stage is :sealed,
     label,
     opening,
-    first_batch,
+    receipts: found,
+    first_batch: opening_at + frames.header_size + payload.size,
     index,
   }
 }
@@ -70,10 +82,10 @@ pub data Blank { label: Label, draft: Opening? }
 pub fn load_blank(folder: io.Folder) -> Blank {
   file = folder.open(Stage.blank.file_name)
   (label, label_end) = read_label(file)
-  payload = frames.read_at(file, :opening, label.tag.id, label_end)
+  found = read_opening(file, label, label_end)
   Blank {
     label,
-    draft: if payload is some(saved) { bytes.try_decode<Opening>(saved) } else { none },
+    draft: if found is some((_, saved)) { bytes.try_decode<Opening>(saved) } else { none },
   }
 }
 
@@ -86,10 +98,19 @@ pub fn read_label(file: io.File) -> (Label, Size) {
 pub fn has_reached_end_of(stage: Stage, file: io.File) -> Bool {
   (label, label_end) = read_label(file)
   match stage {
-    :blank => frames.read_at(file, :opening, label.tag.id, label_end) is not none
+    :blank => read_opening(file, label, label_end) is not none
     :open => read_index(file, label) is not none
     :sealed => true
   }
+}
+
+// Returns the offset of the opening's frame, and its payload.
+fn read_opening(file: io.File, label: Label, label_end: Size) -> (Size, List<u8>)? {
+  for at in [label_end + receipts.room, label_end] {
+    if frames.read_at(file, :opening, label.tag.id, at) is some(payload) { return (at, payload) }
+  }
+
+  none
 }
 
 fn read_index(file: io.File, label: Label) -> Index? {
@@ -114,6 +135,11 @@ pub fn Drive.title(self) -> Text { title(@opening.number, @label.tag) }
 // The records that the drive's index describes, if it has one.
 pub fn Drive.span(self) -> Span? { indexes.span_of((try @index).sections) }
 
+// Says whether the receipts show, or leave it open, that a record after `latest` was saved.
+pub fn Drive.may_have_saved_after(self, latest: Position?) -> Bool {
+  @receipts is some(its) and not its.end_by(latest)
+}
+
 // What a scan comes across.
 pub type Found = record(Record, Stored) | damage
 
@@ -125,8 +151,8 @@ pub Unreadable is Shown {
 }
 
 // Visits the drive's own records in order, and returns where the last whole batch ends. Damage is
-// only reported if a whole batch follows it, since a crash can leave an open drive's last batch
-// torn.
+// only reported if a whole batch follows it. Whether any is lost after the last is for the receipts
+// and the index to say, since a crash can leave an open drive's last batch torn.
 pub fn Drive.scan<E>(self, visit: fn(take Found) fails E | io.Error | Refused) -> Size {
   var at = @first_batch
   loop {

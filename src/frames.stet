@@ -13,6 +13,7 @@ const search_window = 1 << 20
 
 pub table Kind | magic: Str {
   label        | "DIVL"
+  receipt      | "DIVR"
   opening      | "DIVO"
   batch        | "DIVB"
   index        | "DIVX"

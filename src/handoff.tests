@@ -1,5 +1,6 @@
 import server/scenarios { CommandResult, run_command, start_command, wait, write_file }
 import ./crew { contents, file_names, on_vessel, run, start_dive }
+import ./receipts
 import ./streams { survey }
 
 with scenarios
@@ -88,7 +89,7 @@ const full_warning =
 
 test "a full drive waits for a blank one" {
   on_vessel(() => {
-    start_dive("A", 1200)
+    start_dive("A", 1200 + receipts.room)
     recorder = start_command("record bay", piped_input: survey(1, 40).bytes)
     wait(10s)
     expect recorder.stderr() == full_warning and recorder.stdout().ends_with("saved 32\n")
@@ -102,7 +103,7 @@ test "a full drive waits for a blank one" {
 
 test "if no blank drive comes, the full one can still be sealed" {
   on_vessel(() => {
-    start_dive("A", 1200)
+    start_dive("A", 1200 + receipts.room)
     expect run_command("record bay --wait {each("0s", "5s")}", survey(1, 40)) == CommandResult {
       exit_code: 3,
       stdout: "recording on drive 1 (A)\nsaved 32\n",

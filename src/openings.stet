@@ -119,6 +119,7 @@ fn Tail.drop_oldest(edit self) {
   if @recent.pop_front() is some(oldest) { @before.apply(oldest) }
 }
 
+pub fn Tail.latest(self) -> Position? { (try @recent.last()).at }
 pub fn Tail.last_number(self) -> RecordNumber? { (try @recent.last()).at.number }
 
 // How a record from the source relates to those that are already recorded.

@@ -83,7 +83,7 @@ test "a torn last batch is dropped" {
   on_vessel(() => {
     start_dive("A", 1000)
     for number in 1..=2 { _ = run("record bay", readings(number, number)) }
-    crew.corrupt("bay/A/dive.open", "2 0 reading")
+    crew.tear_batch("bay/A/dive.open", "2 0 reading", previous: "1 0 reading cp 1")
     expect run("record bay", readings(2, 3)) == "recording on drive 1 (A)\nsaved 1\nsaved 3\n"
   })
 }

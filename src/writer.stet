@@ -13,7 +13,8 @@ import ./messages { Refused }
 import ./openings { Opening, Summary, Tail }
 import ./ownership
 import ./space { Space, Write }
-import ./records { Record }
+import ./receipts { Receipts }
+import ./records { Position, Record }
 
 const unfinished_name = "dive.new"
 const owner_write = 0o200
@@ -79,6 +80,14 @@ fn write_durably(file: io.File, write: Write) {
 
     fail e
   }
+}
+
+// Notes on the drive that its records are saved up to `latest`, and waits until that's on the disk.
+fn write_receipt(file: io.File, label: Label, edit issued: Receipts?, latest: Position?) {
+  edit pair = issued else return
+  write = pair.issue(label.tag.id, latest) else return
+  file.write_at(write.at, write.bytes)
+  file.sync()
 }
 
 // A drive that this run alone may change.
@@ -154,14 +163,16 @@ fn write_opening(
 ) -> Draft {
   claim if succeeds { identical(result.drive.opening, old opening) }
 
-  // The opening is on the disk, and the drive's batches will follow it.
+  // The receipts and the opening are on the disk, and the drive's batches will follow them.
   claim if succeeds {
     drive = result.drive
+    key = drive.label.tag.id
     any write_durably(file, write) returned _ {
       file.name == drive.held.file.name
         and write.at + write.bytes.size == drive.space.end
         and write.bytes
-          == frames.encode(:opening, drive.label.tag.id, write.at, bytes.encode(drive.opening))
+          == receipts.initial(key, write.at, drive.opening.boundary()).1
+            + frames.encode(:opening, key, write.at + receipts.room, bytes.encode(drive.opening))
     }
   }
 
@@ -170,8 +181,10 @@ fn write_opening(
   }
 
   carried = copy opening.current().section_name()
-  frame = frames.encode(:opening, label.tag.id, label_end, bytes.encode(opening))
-  space = Space.of(label.capacity, label_end + frame.size)
+  (issued, receipt_frames) = receipts.initial(label.tag.id, label_end, opening.boundary())
+  opening_at = label_end + receipts.room
+  frame = frames.encode(:opening, label.tag.id, opening_at, bytes.encode(opening))
+  space = Space.of(label.capacity, opening_at + frame.size)
     else fail Refused { message: "it's too small for an opening of {frame.size} bytes" }
 
   if first is some(record) and space.cost(record, carried) > space.free() {
@@ -181,8 +194,10 @@ fn write_opening(
 
   held.file.resize(label_end)  // An earlier draft may have been abandoned here.
   reserve(held.file, label.capacity)
-  write_durably(held.file, Write { at: label_end, bytes: frame })
-  Draft { drive: Writer { held, label, tail: opening.tail(), opening, space, carried } }
+  write_durably(held.file, Write { at: label_end, bytes: receipt_frames + frame })
+  Draft {
+    drive: Writer { held, label, tail: opening.tail(), opening, space, carried, receipts: issued },
+  }
 }
 
 pub fn Draft.tag(self) -> labels.Tag { @drive.label.tag }
@@ -205,6 +220,7 @@ pub type Writer {
   pub readonly space: Space,
   pub readonly tail: Tail,
   carried: Text,  // the section that the drive began in
+  receipts: Receipts?,
 }
   claim identical(
     @tail.stream,
@@ -224,7 +240,8 @@ pub spec fn Writer.last_written(self) -> Record? { (@opening.overlap + @space.wr
 pub fn Writer.title(self) -> Text { drives.title(@opening.number, @label.tag) }
 
 // Takes up an open drive where an earlier run left it, however that run ended. When this returns,
-// all the records that it found are on the disk, and so is the drive's being open.
+// all the records that it found are on the disk, and so are their receipt and the drive's being
+// open.
 pub fn resume(path: Path) -> Writer {
   claim if succeeds {
     result.space.waiting.is_empty() and io.File.sync returned _ and io.Folder.sync returned _
@@ -253,6 +270,8 @@ pub fn resume(path: Path) -> Writer {
     tail.push(record)
   })
 
+  if drive.may_have_saved_after(tail.latest()) { fail damaged(drive) }
+
   // An index is only written after the last batch is on the disk, so then that can't be torn.
   if drive.index is some(index) and index.sections != listing.sections { fail damaged(drive) }
 
@@ -265,7 +284,19 @@ pub fn resume(path: Path) -> Writer {
   reserve(held.file, space.capacity) catch io.Error { reason: :full, .. } { space.give_up_free() }
   held.file.sync()
   held.folder.sync()
-  Writer { held, label: drive.label, opening: drive.opening, space, tail, carried }
+
+  // A receipt that seems to be there is written again, since its sync may have failed.
+  var issued = drive.receipts
+  write_receipt(held.file, drive.label, edit issued, tail.latest())
+  Writer {
+    held,
+    label: drive.label,
+    opening: drive.opening,
+    space,
+    tail,
+    carried,
+    receipts: issued,
+  }
 }
 
 fn damaged(drive: Drive) -> Refused {
@@ -283,7 +314,7 @@ pub fn Writer.admit(edit self, record: Record) -> Bool {
   true
 }
 
-// Puts the records that are waiting on the disk.
+// Puts the records that are waiting on the disk, and then their receipt.
 pub fn Writer.flush(edit self) {
   claim if succeeds {
     identical(@space.written, old @space.written + old @space.waiting) and @space.waiting.is_empty()
@@ -303,6 +334,7 @@ pub fn Writer.flush(edit self) {
   }
 
   write_durably(@held.file, @space.batch_frame(@label.tag.id) else return)
+  write_receipt(@held.file, @label, edit @receipts, @tail.latest())
   @space.mark_written()
 }
 
