@@ -24,6 +24,14 @@ for file in bay/*/dive.sealed; do
   test "$(stat -c %a "$file")" = 444
 done
 
+# A restart doesn't read a drive's unused room. Here that's a hole, which would take minutes.
+"$PROGRAM" prepare large/A --size 1M
+"$PROGRAM" start large line-8 >> log
+for command in record finish; do
+  truncate -s 1T large/A/dive.open
+  echo "1 0 section J1" | timeout -s KILL 20 "$PROGRAM" "$command" large >> log
+done
+
 # One drive is enough to interpret, and its own records begin with a section marker.
 mv bay/C ashore
 "$PROGRAM" read ashore > records
