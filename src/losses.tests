@@ -126,3 +126,33 @@ test "a crash isn't damage, and no record is reported as saved before its loss w
     expect run_command("finish bay") == refusal("drive 1 (A) is damaged, so it's left as it is")
   })
 }
+
+// Counts the file operations of a command that has to succeed.
+fn operations_of(command: Str) -> Int {
+  plenty = 1_000_000
+  main_host().edit_disk(disk => disk.failing_calls = [plenty])
+  _ = run(command)
+  plenty - main_host().edit_disk(disk => replace(edit disk.failing_calls, [])[0])
+}
+
+type History = nothing_saved | saved | batch_torn | receipt_torn
+
+test "taking up an undamaged drive is no more work for its unused room" {
+  set_time_limit(120s)
+  (history, command) = (each(History.all), each("record", "finish"))
+  on_vessel(() => {
+    counts = [2000, 3 << 20].map(size => {
+      (bay, file) = ("bay{size}", "bay{size}/A/dive.open")
+      _ = run("prepare {bay}/A --size {size}") + run("start {bay} line-7")
+      if history is not :nothing_saved {
+        for number in 1..=2 { _ = run("record {bay}", readings(number, number)) }
+      }
+
+      if history is :batch_torn { crew.tear_batch(file, "2 2 ", previous: "1 1 reading cp 1") }
+      if history is :receipt_torn { crew.corrupt(file, "DIVR") }
+      operations_of("{command} {bay}")
+    })
+
+    expect counts[0] == counts[1] and counts[0] > 0
+  })
+}
