@@ -22,8 +22,9 @@
 - **Should a dive go on when its open drive is damaged, or a record fits no drive?** Recording stops
   in both cases. The first needs a new dive, and the second a larger drive, even if a shorter
   overlap would have made room. The recorder could hand over, or leave the record out.
-- **How large is a small drive?** A restart reads the unused room to look for records beyond damage,
-  which took 1.4 s for each GB. A shorter search would erase any that lie past a long blank stretch.
+- **Must a drive that an earlier release opened restart quickly too?** It doesn't. It has no
+  receipts, so only a search of its unused room can find records beyond damage, and a shorter one
+  would erase any that lie past a long blank stretch. That ends with its handoff.
 - **Are the lengths of sections known in advance?** They're taken to be unknown, so the recorder
   judges the next section by the ones that it has just seen.
 

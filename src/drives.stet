@@ -135,11 +135,6 @@ pub fn Drive.title(self) -> Text { title(@opening.number, @label.tag) }
 // The records that the drive's index describes, if it has one.
 pub fn Drive.span(self) -> Span? { indexes.span_of((try @index).sections) }
 
-// Says whether the receipts show, or leave it open, that a record after `latest` was saved.
-pub fn Drive.may_have_saved_after(self, latest: Position?) -> Bool {
-  @receipts is some(its) and not its.end_by(latest)
-}
-
 // What a scan comes across.
 pub type Found = record(Record, Stored) | damage
 
@@ -154,13 +149,14 @@ pub Unreadable is Shown {
 // only reported if a whole batch follows it. Whether any is lost after the last is for the receipts
 // and the index to say, since a crash can leave an open drive's last batch torn.
 pub fn Drive.scan<E>(self, visit: fn(take Found) fails E | io.Error | Refused) -> Size {
-  var at = @first_batch
+  var at = @first_batch, latest = @opening.boundary()
   loop {
     if @batch_at(at) is some(payload) {
       lines = payload.strip_suffix("\n") else fail damaged(@file, "a batch")
       var header = frames.header_size
       for line in lines.split('\n') {
         record = records.parse(line) catch _ { fail damaged(@file, "a record") }
+        latest = record.at
         visit(:record(record, Stored { offset: at, size: header + line.size + 1 }))
         header = 0
       }
@@ -169,6 +165,8 @@ pub fn Drive.scan<E>(self, visit: fn(take Found) fails E | io.Error | Refused) -
       continue
     }
 
+    // The search takes time for all the unused room, so it's only made if records may be there.
+    if @receipts is some(its) and its.end_by(latest) { return at }
     next = @find_batch(at) else return at
 
     // A running recorder may have written both batches since the first look.

@@ -270,7 +270,7 @@ pub fn resume(path: Path) -> Writer {
     tail.push(record)
   })
 
-  if drive.may_have_saved_after(tail.latest()) { fail damaged(drive) }
+  if drive.receipts is some(its) and not its.end_by(tail.latest()) { fail damaged(drive) }
 
   // An index is only written after the last batch is on the disk, so then that can't be torn.
   if drive.index is some(index) and index.sections != listing.sections { fail damaged(drive) }
