@@ -1,12 +1,6 @@
 # Notes
 
 ## Open questions
-- **Does the source number its records, and can it send them again?** SPEC.md doesn't say. The
-  recorder takes it that it does both, since nothing else tells a resent record from a new one after
-  a crash. So the numbers are trusted. After one that's wrongly high, lower ones are refused. If a
-  source starts counting again with a new run, its records are skipped as resent until they reach
-  the overlap, where they can be compared. A run that ends before that exits with 0, having recorded
-  nothing. Either case needs a new dive.
 - **Is a dive complete if its numbers jump?** It's taken to be, so only `record` warns, and `join`
   passes a dive that goes from record 20 to 60. If the source never skips a number, `join` should
   name each jump by distance.
@@ -45,10 +39,15 @@ Input:
 - The end of the input doesn't end the dive, since the source may only have died. `finish` does.
 - A line that's malformed, out of order or has no line ending is reported and left out, and
   recording goes on. `saved N` doesn't cover it. Blank lines are ignored, and CR LF becomes LF.
+- The source numbers its records, and can resend them. A wrongly high number needs a new dive.
+- A run's first record that's too old to compare gets the warning that the source went back, from
+  the latest recorded number. After the run's first new record, too-old ones are out of order.
+- Those that may be new are named once, at the first new record or when the run ends, by the first
+  and last to arrive and their lowest and highest distances. Exit codes 2 and 3 come before 1.
 - A jump in the numbers is accepted, with a warning.
 - Distances may be negative or fall. Indexes and messages round them to the millimetre.
 - A reading with no calibration is kept, as is the closing of an observation that isn't open.
-- SIGINT and SIGTERM let a handoff complete, and leave the current drive open.
+- SIGINT, SIGTERM and SIGHUP let a handoff complete, and leave the current drive open.
 
 Drives:
 - A drive's size limits its one file. K, M and G are powers of 1,024. A label has at most 64 bytes,

@@ -22,6 +22,25 @@ pub fn run(arguments: Str, input: Str = "") -> Text {
   result.stdout
 }
 
+// Records input that begins with record `first`, and that may repeat what's saved. The only warning
+// allowed is the one for going back past an overlap of 2.
+pub fn resend(first: Int, input: Str) -> Text {
+  result = run_command("record bay", input)
+  skipped = count_skipped(result.stdout)
+  warning = if skipped > 2 {
+    "dive: the source went back from record {first + skipped - 1} to record {first}\n"
+  } else {
+    ""
+  }
+
+  expect (result.exit_code, result.stderr) == (0, warning)
+  result.stdout
+}
+
+pub fn count_skipped(output: Str) -> Int {
+  output.lines().filter_map(line => line.strip_prefix("skipped ")?.cut(' ').0.to_int()).sum()
+}
+
 pub fn refusal(message: Str) -> CommandResult {
   CommandResult { exit_code: 2, stderr: "dive: {message}\n" }
 }

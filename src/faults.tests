@@ -32,7 +32,8 @@ fn complete_dive(output: Str, ships_drives: Bool) {
     for path, _ in sealed { move_file(path, prefix + path) }
   }
 
-  _ = run("record bay", survey(last_saved(output) + 1, 60))
+  first = last_saved(output) + 1
+  _ = crew.resend(first, survey(first, 60))
   power_loss()
   _ = run("finish bay")
   power_loss()

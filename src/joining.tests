@@ -36,7 +36,8 @@ test "any stream comes back exactly, however it's split among runs" (pattern: Pa
     crew.start_dive("ABCDEFGHIJKL", 2400 + (whole.size + 80 * count) / 8)
     var sent = 0
     for part in runs {
-      _ = run("record bay", lines[max(sent - part.resent, 0)..sent + part.fresh].join(""))
+      from = max(sent - part.resent, 0)
+      _ = crew.resend(from + 1, lines[from..sent + part.fresh].join(""))
       sent += part.fresh
     }
 

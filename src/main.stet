@@ -122,7 +122,7 @@ fn name_of_folder(path: Str) -> DriveName? {
 }
 
 fn record(bay: Path, options: Record) -> Outcome {
-  sockets.receive_signals([:int, :term], signals => {
+  sockets.receive_signals([:int, :term, :hup], signals => {
     var session = Session(
       Recorder.resume(Bay.open(bay), options.next_is_lost),
       signals,

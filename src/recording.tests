@@ -48,7 +48,7 @@ test "records that the source sends again are skipped" {
   on_vessel(() => {
     start_dive("A", 1000)
     _ = run("record bay", readings(1, 5))
-    expect run("record bay", readings(1, 6))
+    expect crew.resend(1, readings(1, 6))
       == "recording on drive 1 (A)\nsaved 5\nskipped 5 resent records\nsaved 6\n"
   })
 }
@@ -63,6 +63,7 @@ test "a bad line is reported, and recording goes on" {
       stderr: """
         dive: line 5 isn't recorded: expected NUMBER METRES KIND NAME
         dive: line 6 isn't recorded: record 4 doesn't match what's already recorded
+        dive: the source went back from record 4 to record 1
         dive: line 7 isn't recorded: record 1 is out of order
         dive: the source went from record 4 to record 7
         dive: line 9 isn't recorded: the input ended before the line did

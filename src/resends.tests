@@ -112,10 +112,7 @@ test "each record that isn't recorded is shown to be resent, or is reported" (li
     expect result.stderr.lines().sorted().join("\n")
       == expected.map(each => "dive: {each}").sorted().join("\n")
     expect result.exit_code == if refused.is_empty() and unproven.is_empty() { 0 } else { 1 }
-
-    counts =
-      result.stdout.lines().filter_map(line => line.strip_prefix("skipped ")?.cut(' ').0.to_int())
-    expect counts.sum() == skipped
+    expect crew.count_skipped(result.stdout) == skipped
 
     _ = run("finish bay")
     expect run("join bay/A") == survey(1, last)

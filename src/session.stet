@@ -4,6 +4,7 @@ import sockets { SignalQueue }
 import system { Stdin }
 import tasks
 import unix { SignalKind }
+import ./indexes { Span }
 import ./messages { warn }
 import ./recorder { Recorder }
 import ./records { Record }
@@ -22,6 +23,8 @@ pub type Session {
   unfinished_line: List<u8> = [],
   line_number: Int = 0,
   has_caught_up: Bool = false,  // whether the source has got past what it's sending again
+  has_gone_back: Bool = false,  // whether it has sent a record that's too old to compare
+  unconfirmed: Span? = none,    // such records that no exact repeat has yet shown to be resent
   skipped: Int = 0,
   pub readonly refused: Int = 0,
 }
@@ -34,9 +37,19 @@ pub fn Session.new(take recorder: Recorder, signals: SignalQueue, patience: Dura
 }
 
 // Records until the input ends. That doesn't end the dive, since the source may only have died.
+pub fn Session.run(edit self) {
+  @take_input() catch e {
+    @report_unconfirmed()
+    fail e
+  }
+
+  @report_unconfirmed()
+  @report_skipped()
+}
+
 // Whatever arrives together is saved together, so a fast source shares each sync among many
 // records.
-pub fn Session.run(edit self) {
+fn Session.take_input(edit self) {
   loop {
     (input, signal) = tasks.race(() => Stdin.read(chunk_size), () => @signals.next())
     @stop_signal = signal
@@ -57,8 +70,6 @@ pub fn Session.run(edit self) {
     @line_number += 1
     @refuse("the input ended before the line did")
   }
-
-  @report_skipped()
 }
 
 fn Session.take_chunk(edit self, chunk: [u8]) {
@@ -73,15 +84,27 @@ fn Session.take_line(edit self, line: [u8]) {
   record = records.parse(line) catch e { return @refuse(e.message) }
   match @recorder.classify(record) {
     :fresh => @store(record)
-    :repeat => @skipped += 1
-    :older if not @has_caught_up => @skipped += 1
-    :older => @refuse("record {record.at.number} is out of order")
+    :repeat => @skipped += 1 + (@unconfirmed.take()?.count else 0)
+    :older => @take_older(record)
     :conflict => @refuse("record {record.at.number} doesn't match what's already recorded")
   }
 }
 
+// A source that has started counting again looks just like one that's resending, until it gets to
+// the records that can be compared.
+fn Session.take_older(edit self, record: Record) {
+  if not @has_gone_back and @recorder.last_number() is some(last) {
+    warn("the source went back from record {last} to record {record.at.number}")
+    @has_gone_back = true
+  }
+
+  if @has_caught_up { return @refuse("record {record.at.number} is out of order") }
+  @unconfirmed = indexes.joined(@unconfirmed, Span.of(record.at))
+}
+
 fn Session.store(edit self, take record: Record) {
   @has_caught_up = true
+  @report_unconfirmed()
   @report_skipped()
   if @recorder.last_number() is some(last) and record.at.number - last > 1 {
     warn("the source went from record {last} to record {record.at.number}")
@@ -109,6 +132,12 @@ fn Session.wait_to_add(edit self, record: Record) {
 fn Session.refuse(edit self, reason: Str) {
   @refused += 1
   warn("line {@line_number} isn't recorded: {reason}")
+}
+
+fn Session.report_unconfirmed(edit self) {
+  span = @unconfirmed.take() else return
+  @refused += span.count
+  warn("not recorded, and may be new: {span}")
 }
 
 fn Session.report_skipped(edit self) {
