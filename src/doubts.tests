@@ -1,6 +1,7 @@
 // What `read` prints of the records that follow lost ones.
 import server/scenarios { CommandResult, run_command }
 import ./crew { on_vessel, run, start_dive }
+import ./streams { Name, Step }
 
 with scenarios
 
@@ -29,5 +30,94 @@ test "after damage, a value is in doubt, and a record is in the section that the
     lost = "records are lost after record 3 at 1.000 m and before record 6 at 13.000 m"
     expect run_command("read bay/A{option}")
       == CommandResult { exit_code: 1, stdout, stderr: "dive: drive 1 (A) is damaged: {lost}\n" }
+  })
+}
+
+data Batch { steps: List<Step>, is_lost: Bool } where 1 <= steps.size <= 5
+type Batches = List<Batch> where it.size <= 6
+
+// A record, and whether it's lost.
+data Fate { step: Step, is_lost: Bool }
+
+// Finds the latest record that matches, unless one has been lost since.
+fn since_loss(fates: [Fate], matches: fn(Step) -> Bool) -> Step? {
+  latest = try fates.last_where(each => each.is_lost or matches(each.step))
+  if latest.is_lost { none } else { latest.step }
+}
+
+// What `read` should print for the last of these records, whose line is given.
+fn printed(fates: [Fate], line: Str) -> Text {
+  :reading(sensor, raw) = fates[fates.size - 1].step else return line
+  calibration = fates.last_where(
+    each => not each.is_lost and each.step is :calibrate(name, _) and name == sensor
+  )
+  value = if calibration?.step is some(:calibrate(_, gain)) {
+    "{Int(raw) * Int(gain) + 1} mV"
+  } else {
+    "uncalibrated"
+  }
+
+  is_in_doubt = fates.any(each => each.is_lost)
+    and since_loss(fates, step => step is :calibrate(name, _) and name == sensor) is none
+  "{line} => {value}{if is_in_doubt { " (in doubt)" } else { "" }}"
+}
+
+fn section_of(fates: [Fate], has_index: Bool) -> Name? {
+  marker = if has_index {
+    fates.last_where(each => each.step is :section(_))?.step
+  } else {
+    since_loss(fates, step => step is :section(_))
+  }
+
+  if marker is some(:section(name)) { name } else { none }
+}
+
+test "whichever batches are lost, no wrong value is unmarked, and no record is in a wrong section" (
+  batches: Batches,
+  has_index: Bool,
+) {
+  fates = batches.flat_map(batch => batch.steps.map(step => Fate { step, is_lost: batch.is_lost }))
+  lines = streams.lines_of(fates.map(each => each.step))
+  var inputs = List<Text>(), sent = 0
+  for batch in batches {
+    inputs.push(lines[sent..][..batch.steps.size].join("\n") + "\n")
+    sent += batch.steps.size
+  }
+
+  on_vessel(() => {
+    record_batches(inputs)
+    intact = run("read bay/A")
+    for i, batch in batches {
+      if batch.is_lost { crew.corrupt(sealed_file, inputs[i]) }
+    }
+
+    if not has_index { crew.corrupt(sealed_file, "DIVX") }
+    expect run_command("read bay/A").stdout
+      .lines()
+      .all(line => line.ends_with(" (in doubt)") or intact.lines().has(line))
+
+    for section in [none, some(Name.a), some(Name.b), some(Name.c)] {
+      var expected = ""
+      for i, fate in fates {
+        if not fate.is_lost and (section is none or section == section_of(fates[..=i], has_index)) {
+          expected += printed(fates[..=i], lines[i]) + "\n"
+        }
+      }
+
+      option = if section is some(name) { " --section {name.name}" } else { "" }
+      expect run_command("read bay/A{option}").stdout == expected
+    }
+  })
+}
+
+test "what a drive carries is in doubt too, once its first records are lost" {
+  on_vessel(() => {
+    crew.record_three_drives()
+    crew.corrupt("bay/B/dive.sealed", "25 25")
+    expect run_command("read bay/B").stdout.lines()[4..7] == [
+      "overlap: 22 22 reading cp 22 => 45 mV",
+      "33 33 section J4",
+      "34 34 reading cp 34 => 69 mV (in doubt)",
+    ]
   })
 }
