@@ -10,9 +10,6 @@
 - **Must rule 1 hold if a kill and a failed sync hit the same batch?** It doesn't: a later run
   reports it as saved, and a power cut then loses it. Mending that means keeping a second copy of
   the last batch while it's cut off and written again.
-- **What should `read` print after damage?** It goes on with the last calibration and section that
-  it saw, and exits with 1. If the lost records replaced those, later values are wrong and look
-  right, and `--section` prints another section's records too. It could mark them as in doubt.
 - **Should a dive go on when its open drive is damaged, or a record fits no drive?** Recording stops
   in both cases. The first needs a new dive, and the second a larger drive, even if a shorter
   overlap would have made room. The recorder could hand over, or leave the record out.
@@ -33,6 +30,7 @@
 7. A set that isn't complete never passes for complete, and what it lacks is named by distance.
 8. A dive that has lost a saved record doesn't pass for complete.
 9. A kill or a power cut alone never makes a drive count as damaged.
+10. `read` never prints a wrong value unmarked.
 
 ## Other rules
 Input:
@@ -87,4 +85,6 @@ Ashore:
   with the next.
 - Each drive remembers the 8 before it. In a longer gap, the rest are named as one stretch. If the
   drive before that has no index, the stretch is named from that drive's start.
+- `read --section` goes by the drive's index. Without one it goes by the markers, and the records
+  from a loss to the next marker are in no section.
 - `show` checks a drive's label, opening and index, and not its records.

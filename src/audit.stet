@@ -25,8 +25,8 @@ pub fn Tally.latest(self, drive: Drive) -> Position? { @span?.last else drive.op
 // `flaws` has a message for each place where records may be absent.
 pub data Audit { tally: Tally, flaws: List<Text> }
 
-// Visits the records that the drive owns.
-pub fn each_record<E>(drive: Drive, visit: fn(Record) fails E | io.Error | Refused) -> Audit {
+// Visits the records that the drive owns, and says of each whether some are lost just before it.
+pub fn each_record<E>(drive: Drive, visit: fn(Record, Bool) fails E | io.Error | Refused) -> Audit {
   // A drive only passes if it has an index, which describes just the records that were found.
   claim if succeeds and result.flaws.is_empty() {
     drive.index is some(index)
@@ -40,10 +40,10 @@ pub fn each_record<E>(drive: Drive, visit: fn(Record) fails E | io.Error | Refus
       if is_after_damage {
         lost = "{after(tally.latest(drive))} and before {record.at}"
         flaws.push(damage(drive, "records are lost {lost}"))
-        is_after_damage = false
       }
 
-      visit(record)
+      visit(record, is_after_damage)
+      is_after_damage = false
       tally.add(record)
     }
   }) catch Unreadable(e) {

@@ -89,6 +89,12 @@ pub fn span_of(sections: [Section]) -> Span? {
   whole
 }
 
+// Returns the name of the section that has this record, or none if the index doesn't list it.
+pub fn Index.section_of(self, number: RecordNumber) -> Str? {
+  section = try @sections.get(@sections.partition_point(each => each.span.last.number < number))
+  if section.span.first.number <= number { section.name } else { none }
+}
+
 // Returns the name of the entry that this record would add, or none if it belongs to the last one.
 // `carried` names the section that the drive began in.
 pub fn new_entry(sections: [Section], record: Record, carried: Str) -> Text? {

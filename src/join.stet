@@ -105,7 +105,7 @@ fn Printer.print_drive(edit self, drive: Drive, add: fn([u8]) fails io.Error) ->
       and Tally.add.calls.size == records.parse.calls.size
   }
 
-  audit.each_record(drive, record => @print(record, drive.place, add))
+  audit.each_record(drive, (record, _) => @print(record, drive.place, add))
 }
 
 fn Printer.print(edit self, record: Record, place: Str, add: fn([u8]) fails io.Error) {

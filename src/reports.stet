@@ -2,7 +2,7 @@
 import io
 import printf
 import ./audit
-import ./context { Context }
+import ./doubts { Knowledge }
 import ./drives { Drive, Stage }
 import ./indexes { Index }
 import ./messages { announce }
@@ -54,19 +54,20 @@ fn index_lines(index: Index, number: Int) -> List<Text> {
 // Prints the records, or the drive's own records of one section, and returns the drive's flaws.
 // Those that belong to earlier drives are marked.
 pub fn print_records(drive: Drive, section: Text?) -> List<Text> {
-  var context = Context.after([]), flaws = List<Text>(), has_printed = false
+  var known = Knowledge(), flaws = List<Text>(), has_printed = false
   io.with_stdout(add => {
     for (mark, copies) in [("carried", drive.opening.context), ("overlap", drive.opening.overlap)] {
       for record in copies {
-        context.apply(record)
-        if section is none { add("{mark}: {interpreted_line(context, record)}") }
+        known.learn(record)
+        if section is none { add("{mark}: {interpreted_line(known, record)}") }
       }
     }
 
-    flaws = audit.each_record(drive, record => {
-      context.apply(record)
-      if section is some(name) and name != context.section_name() { return }
-      add(interpreted_line(context, record))
+    flaws = audit.each_record(drive, (record, is_after_loss) => {
+      if is_after_loss { known.note_loss() }
+      known.learn(record)
+      if section is some(name) and not is_in_section(record, name, drive, known) { return }
+      add(interpreted_line(known, record))
       has_printed = true
     }).flaws
   })
@@ -78,6 +79,12 @@ pub fn print_records(drive: Drive, section: Text?) -> List<Text> {
   flaws
 }
 
-fn interpreted_line(context: Context, record: Record) -> Text {
-  "{printf.replace_control_chars(context.interpret(record).replace("\t", " "))}\n"
+// The index knows of a marker even if that's lost.
+fn is_in_section(record: Record, name: Str, drive: Drive, known: Knowledge) -> Bool {
+  index = drive.index else return known.section_name() == name
+  index.section_of(record.at.number) == name
+}
+
+fn interpreted_line(known: Knowledge, record: Record) -> Text {
+  "{printf.replace_control_chars(known.interpret(record).replace("\t", " "))}\n"
 }

@@ -419,7 +419,7 @@ fn Writer.close(edit self, ending: Ending) {
 pub fn seal_closed(path: Path) {
   (folder, _lock) = lock_at(path, :open)
   drive = drives.load(folder)
-  if not audit.each_record(drive, _ => {}).flaws.is_empty() { fail damaged(drive) }
+  if not audit.each_record(drive, (_, _) => {}).flaws.is_empty() { fail damaged(drive) }
   seal(folder)
 }
 

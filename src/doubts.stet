@@ -1,0 +1,51 @@
+// What a reader still knows once some records are lost, since those may have changed anything.
+import ./context { Context, in_force }
+import ./records { Record }
+
+// `context` is what the surviving records leave in force, and `since_loss` is what those after the
+// latest loss do.
+pub type Knowledge { context: Context, since_loss: Context? = none }
+
+// Each calibration that isn't in doubt is the one in force after `stream`, which has lost nothing.
+spec fn Knowledge.is_true_of(self, stream: [Record]) -> Bool {
+  every sensor: Text {
+    @doubts(sensor) or identical(@context.about(:sensor(sensor)), in_force(stream, :sensor(sensor)))
+  }
+}
+
+pub fn Knowledge.new() -> Knowledge {
+  claim result.is_true_of([])
+
+  Knowledge { context: Context.after([]) }
+}
+
+pub fn Knowledge.learn(edit self, record: Record) {
+  claim every stream: List<Record> {
+    if (old self).is_true_of(stream) { @is_true_of(stream + [record]) }
+  }
+
+  @context.apply(record)
+  if edit @since_loss is some(later) { later.apply(record) }
+}
+
+pub fn Knowledge.note_loss(edit self) {
+  // It doesn't matter what was lost.
+  claim every stream: List<Record> { @is_true_of(stream) }
+
+  @since_loss = Context.after([])
+}
+
+fn Knowledge.doubts(self, sensor: Str) -> Bool {
+  @since_loss is some(later) and not later.calibrations.has(sensor)
+}
+
+// Returns none from a loss until the next marker.
+pub fn Knowledge.section_name(self) -> Str? {
+  if @since_loss is some(later) and later.section is none { none } else { @context.section_name() }
+}
+
+// Returns the record's line, followed for a reading by its value, and by a mark if that's in doubt.
+pub fn Knowledge.interpret(self, record: Record) -> Text {
+  is_in_doubt = record.event is :reading(sensor, _) and @doubts(sensor)
+  @context.interpret(record) + if is_in_doubt { " (in doubt)" } else { "" }
+}
