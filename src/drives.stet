@@ -48,6 +48,13 @@ pub type Drive {
 
 // Reads all of a drive but its records.
 pub fn load(folder: io.Folder) -> Drive {
+  // Writing a receipt touches neither the label nor the opening, nor anything after that.
+  claim if succeeds and result.receipts is some(its) {
+    any read_opening(_, _, label_end) returned some((opening_at, _)) {
+      its.at == label_end and its.at + receipts.room == opening_at
+    }
+  }
+
   stage = stage_of(folder) else fail Refused { message: "{folder.name} isn't a drive" }
   if stage is :blank { fail Refused { message: "{folder.name} is blank" } }
   file = folder.open(stage.file_name)

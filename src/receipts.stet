@@ -44,19 +44,55 @@ pub fn Receipts.end_by(self, latest: Position?) -> Bool {
   @first.is_before(latest) or @second.is_before(latest)
 }
 
-// Returns the write that gives a receipt for `latest`, or none if that isn't the drive's own
-// record. The receipt for the batch before is left alone.
-pub fn Receipts.issue(edit self, key: u64, latest: Position?) -> Write? {
+// The receipts agree that `saved` is the latest record, so the loss of any up to it is noticed.
+pub spec fn Receipts.guard(self, saved: Position?) -> Bool {
+  @are_whole()
+    and max(number_of(@first.position()), number_of(@second.position())) == number_of(saved)
+}
+
+pub proof fn loss_is_noticed(receipts: Receipts, saved: Position?, found: Position?) {
+  require receipts.guard(saved)
+  claim receipts.end_by(found) == (number_of(found) >= number_of(saved))
+  claim if not receipts.end_by(found) { number_of(receipts.beyond(found)) == number_of(saved) }
+}
+
+// The write takes the place of just one receipt.
+pub spec fn Receipts.is_place_of(self, write_at: Int, size: Int) -> Bool {
+  size == receipt_size and (write_at == @at or write_at == @at + receipt_size)
+}
+
+spec fn Receipts.with_one(self, at: Int, receipt: Receipt) -> Receipts {
+  if at == @at { Receipts { ..self, first: receipt } } else { Receipts { ..self, second: receipt } }
+}
+
+// Returns the receipts with one for `latest`, and the write that makes them so. The one for the
+// batch before is left alone. Returns none if `latest` isn't a record of the drive's own.
+pub fn Receipts.issue(self, key: u64, latest: Position?) -> (Receipts, Write)? {
+  claim if @end_by(latest) {
+    (if result is some((issued, _)) { issued } else { self }).guard(latest)
+  }
+
+  claim if result is some((issued, write)) {
+    @is_place_of(write.at, write.bytes.size)
+      and write.bytes == encode(key, write.at, latest)
+      and issued == @with_one(write.at, :up_to(latest))
+  }
+
+  // A crash that tears the write doesn't make the drive look damaged.
+  claim if result is some((_, write)) { @with_one(write.at, :unreadable).end_by(latest) }
+
   is_second_nearer =
     @second.is_before(latest) and number_of(@second.position()) > number_of(@first.position())
   if @first.is_before(latest) and not is_second_nearer {
-    @second = :up_to(latest)
-    return Write { at: @at + receipt_size, bytes: encode(key, @at + receipt_size, latest) }
+    at = @at + receipt_size
+    return (
+      Receipts { ..self, second: :up_to(latest) },
+      Write { at, bytes: encode(key, at, latest) },
+    )
   }
 
   if not @second.is_before(latest) { return none }
-  @first = :up_to(latest)
-  Write { at: @at, bytes: encode(key, @at, latest) }
+  (Receipts { ..self, first: :up_to(latest) }, Write { at: @at, bytes: encode(key, @at, latest) })
 }
 
 // Returns the receipts of a drive whose own records will follow `boundary`, and their frames.

@@ -83,11 +83,21 @@ fn write_durably(file: io.File, write: Write) {
 }
 
 // Notes on the drive that its records are saved up to `latest`, and waits until that's on the disk.
-fn write_receipt(file: io.File, label: Label, edit issued: Receipts?, latest: Position?) {
-  edit pair = issued else return
-  write = pair.issue(label.tag.id, latest) else return
+// Returns the receipts as they then are.
+fn write_receipt(file: io.File, label: Label, before: Receipts?, latest: Position?) -> Receipts? {
+  claim if succeeds and result != before { io.File.sync returned _ }
+  claim before io.File.sync(synced) { synced.name == file.name and io.File.write_at returned _ }
+  claim before io.File.write_at(target, at, data) {
+    last Receipts.issue returned some((_, write))
+      and target.name == file.name
+      and at == write.at
+      and data == write.bytes
+  }
+
+  (issued, write) = (try before).issue(label.tag.id, latest) else return before
   file.write_at(write.at, write.bytes)
   file.sync()
+  issued
 }
 
 // A drive that this run alone may change.
@@ -162,6 +172,7 @@ fn write_opening(
   first: read Record?,
 ) -> Draft {
   claim if succeeds { identical(result.drive.opening, old opening) }
+  claim if succeeds { result.drive.receipts is not none }
 
   // The receipts and the opening are on the disk, and the drive's batches will follow them.
   claim if succeeds {
@@ -231,6 +242,9 @@ pub type Writer {
   claim @space.capacity <= @label.capacity
   claim ownership.may_own(@opening, @space.listing.records)
 
+  // Every record that counts as written has a receipt, unless an earlier release opened the drive.
+  claim if @receipts is some(its) { its.guard((@opening.overlap + @space.written).last()?.at) }
+
 // The drive's own records, with any that are waiting to be written.
 pub spec fn Writer.owned(self) -> [Record] { @space.listing.records }
 
@@ -247,9 +261,16 @@ pub fn resume(path: Path) -> Writer {
     result.space.waiting.is_empty() and io.File.sync returned _ and io.Folder.sync returned _
   }
 
-  // Nothing is erased before the end of the last whole batch.
+  // Nothing but a receipt is erased before the end of the last whole batch.
   claim before io.File.resize(_, size) { last Drive.scan returned end and size >= end }
-  claim before io.File.write_at(_, at, _) { last Drive.scan returned end and at >= end }
+  claim before io.File.write_at(_, at, data) {
+    (last Drive.scan returned end and at >= end) or any drives.load returned drive {
+      drive.receipts is some(its) and its.is_place_of(at, data.size)
+    }
+  }
+
+  // A receipt never gets to the disk before its records.
+  claim before write_receipt(_, _, _, _) { io.File.sync returned _ }
 
   held = hold(path, :open)
   drive = drives.load(held.folder)
@@ -286,8 +307,7 @@ pub fn resume(path: Path) -> Writer {
   held.folder.sync()
 
   // A receipt that seems to be there is written again, since its sync may have failed.
-  var issued = drive.receipts
-  write_receipt(held.file, drive.label, edit issued, tail.latest())
+  issued = write_receipt(held.file, drive.label, drive.receipts, tail.latest())
   Writer {
     held,
     label: drive.label,
@@ -333,8 +353,12 @@ pub fn Writer.flush(edit self) {
     }
   }
 
+  // A receipt never gets to the disk before its records, and a drive that has receipts keeps them.
+  claim before write_receipt(_, _, _, _) { write_durably returned _ }
+  claim (@receipts is none) == (old @receipts is none)
+
   write_durably(@held.file, @space.batch_frame(@label.tag.id) else return)
-  write_receipt(@held.file, @label, edit @receipts, @tail.latest())
+  @receipts = write_receipt(@held.file, @label, @receipts, @tail.latest())
   @space.mark_written()
 }
 
