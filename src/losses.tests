@@ -1,5 +1,6 @@
 // The open drive decays between one run and the next.
-import server/scenarios { CommandResult, main_host, power_loss, run_command }
+import tasks
+import server/scenarios { CommandResult, main_host, power_loss, run_command, write_file }
 import ./crew { contents, on_vessel, refusal, run, start_dive }
 import ./frames
 
@@ -124,6 +125,37 @@ test "a crash isn't damage, and no record is reported as saved before its loss w
     power_loss()
     decay(:zeroed, end_of(1) - if output.contains("saved 2") { 0 } else { 1 })
     expect run_command("finish bay") == refusal("drive 1 (A) is damaged, so it's left as it is")
+  })
+}
+
+test "a drive that's read while it's being recorded on isn't taken for damaged" {
+  set_time_limit(300s)
+  on_vessel(() => {
+    _ = save_batches([1])
+    outputs = simulate(only: [], () => tasks.map_index(3, task => {
+      var stderr = ""
+      for number in 2..=4 {
+        command = if task == 0 { "record bay" } else { "read bay/A" }
+        stderr += run_command(command, readings(number, number)).stderr
+      }
+
+      stderr
+    }))
+
+    expect outputs[0].is_empty()
+    expect outputs[1..].all(each => each.lines().all(line => line.contains("isn't sealed")))
+  })
+}
+
+// The first release with receipts wrote this, so don't regenerate it. It saved 1 to 5, and then 6.
+const with_receipts: [u8] = embed "with_receipts"
+
+test "the receipts that an earlier release wrote are still read" {
+  on_vessel(() => {
+    write_file(open_file, with_receipts)
+    decay(:cut, end_of(5))
+    expect run_command("join bay/A").stderr.lines()[0]
+      == "dive: drive 1 (A) is damaged: records are lost after record 5 at 5.000 m, up to record 6 at 6.000 m"
   })
 }
 
