@@ -1,27 +1,13 @@
 # Notes
 
 ## Open questions
-- **Is a dive complete if its numbers jump?** It's taken to be, so only `record` warns, and `join`
-  passes a dive that goes from record 20 to 60. If the source never skips a number, `join` should
-  name each jump by distance.
-- **May the crew copy an open drive?** It's taken that they don't. An old copy that's put back once
-  the later drives have gone is finished as the whole dive. To stop that, the bay would have to keep
-  a file of its own, and recovery would no longer rest on the drives alone.
-- **Must rule 1 hold if a kill and a failed sync hit the same batch?** It doesn't: a later run
-  reports it as saved, and a power cut then loses it. Mending that means keeping a second copy of
-  the last batch while it's cut off and written again.
-- **Should a dive go on when its open drive is damaged, or a record fits no drive?** Recording stops
-  in both cases. The first needs a new dive, and the second a larger drive, even if a shorter
-  overlap would have made room. The recorder could hand over, or leave the record out.
 - **Must a drive that an earlier release opened restart quickly too?** It doesn't. It has no
   receipts, so only a search of its unused room can find records beyond damage, and a shorter one
   would erase any that lie past a long blank stretch. That ends with its handoff.
-- **Are the lengths of sections known in advance?** They're taken to be unknown, so the recorder
-  judges the next section by the ones that it has just seen.
 
 ## Rules that must always hold
 1. A record that was reported as saved is never lost, whenever the recorder is killed or the power
-   fails.
+   fails. The owner allows one exception: a kill and a failed sync on the same batch may lose it.
 2. Every record belongs to exactly one drive, even if the crash came during a handoff.
 3. A sealed drive can be interpreted without any other.
 4. A sealed drive is never written again.
@@ -42,7 +28,7 @@ Input:
   the latest recorded number. After the run's first new record, too-old ones are out of order.
 - Those that may be new are named once, at the first new record or when the run ends, by the first
   and last to arrive and their lowest and highest distances. Exit codes 2 and 3 come before 1.
-- A jump in the numbers is accepted, with a warning.
+- A jump in the numbers is accepted, with a warning, and the dive is still complete.
 - Distances may be negative or fall. Indexes and messages round them to the millimetre.
 - A reading with no calibration is kept, as is the closing of an observation that isn't open.
 - SIGINT, SIGTERM and SIGHUP let a handoff complete, and leave the current drive open.
@@ -58,7 +44,9 @@ Drives:
 - At a section marker, the recorder changes drives if a blank one is there, this one is over half
   full, and it lacks room for a section a quarter larger than its largest. Otherwise it changes when
   a record doesn't fit.
-- With no blank drive, the recorder stops reading and waits, forever unless it has `--wait`.
+- The lengths of sections aren't known in advance.
+- With no blank drive, or none that the next record fits, the recorder stops reading and waits,
+  forever unless it has `--wait`.
 - The overlap is 8 records, or what `start --overlap` says. It's shortened, down to one record, so
   that its lines take no more than a quarter of the new drive. It also reaches back no further than
   the drive before does, with that drive's own overlap, so a large drive after a small one may
@@ -73,6 +61,7 @@ Drives:
 - An open drive is damaged if its records end before a receipt's. So it is if a receipt can't be
   read and no batch follows the other's, since a lost batch could look like that. A closed drive is
   damaged if either can't be read.
+- The crew doesn't copy open drives.
 - Recording and finishing are refused if the bay has a later drive of the open one's dive, or a
   sealed one with its number. The open one may be an old copy, or its index may have decayed.
 
