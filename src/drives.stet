@@ -13,7 +13,7 @@ import ./labels { Label }
 import ./messages { Refused }
 import ./openings { Opening, Summary }
 import ./receipts { Receipts }
-import ./records { Position, Record }
+import ./records { Record }
 import ./space
 
 pub table Stage | file_name: Str {

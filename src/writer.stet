@@ -12,9 +12,9 @@ import ./labels { Label }
 import ./messages { Refused }
 import ./openings { Opening, Summary, Tail }
 import ./ownership
-import ./space { Space, Write }
 import ./receipts { Receipts }
 import ./records { Position, Record }
+import ./space { Space, Write }
 
 const unfinished_name = "dive.new"
 const owner_write = 0o200
@@ -269,7 +269,11 @@ pub fn resume(path: Path) -> Writer {
     }
   }
 
-  // A receipt never gets to the disk before its records.
+  // A receipt never gets to the disk before its records, and only counts once it's there.
+  claim if succeeds {
+    last write_receipt returned issued and issued == result.receipts
+  }
+
   claim before write_receipt(_, _, _, _) { io.File.sync returned _ }
 
   held = hold(path, :open)
@@ -353,8 +357,9 @@ pub fn Writer.flush(edit self) {
     }
   }
 
-  // A receipt never gets to the disk before its records, and a drive that has receipts keeps them.
+  // A receipt never gets to the disk before its records, and only counts once it's there.
   claim before write_receipt(_, _, _, _) { write_durably returned _ }
+  claim @receipts == old @receipts or (last write_receipt returned issued and issued == @receipts)
   claim (@receipts is none) == (old @receipts is none)
 
   write_durably(@held.file, @space.batch_frame(@label.tag.id) else return)
