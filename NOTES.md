@@ -1,14 +1,16 @@
 # Notes
 
 ## Open questions
-- **Must a drive that an earlier release opened restart quickly too?** It doesn't. It has no
-  receipts, so only a search of its unused room can find records beyond damage, and a shorter one
-  would erase any that lie past a long blank stretch. That ends with its handoff.
+- **What if the drive that a rescue opened becomes unreadable before it's sealed?** The latest
+  readable drive is then the first rescue's DRIVE, which shows no trace of that rescue. A second one
+  from it can't know of the lost drive, so rule 12 doesn't cover that drive's records. It counts as
+  a DRIVE that wasn't the latest (README.md, Limits). Should the crew have a way to declare it?
 
 ## Rules that must always hold
 1. A record that was reported as saved is never lost, whenever the recorder is killed or the power
    fails. The owner allows one exception: a kill and a failed sync on the same batch may lose it.
-2. Every record belongs to exactly one drive, even if the crash came during a handoff.
+2. Every record belongs to exactly one drive, even if the crash came during a handoff. A given-up
+   drive only keeps those before the first that's recorded after the rescue.
 3. A sealed drive can be interpreted without any other.
 4. A sealed drive is never written again.
 5. There's always room for the closing index, and no drive goes over its size.
@@ -17,6 +19,10 @@
 8. A dive that has lost a saved record doesn't pass for complete.
 9. A kill or a power cut alone never makes a drive count as damaged.
 10. `read` never prints a wrong value unmarked.
+11. A rescue never changes DRIVE or the drive that it gives up. A kill leaves it done or not begun.
+12. A rescue never hides a loss: the set doesn't pass for complete, and no later drive shows a wrong
+    value unmarked.
+13. `join` never gives a record twice or out of order, even if a given-up drive comes back.
 
 ## Other rules
 Input:
@@ -56,14 +62,31 @@ Drives:
 - If a handoff was interrupted, and its new drive is gone or has been put to another use, the
   recorder refuses to guess. `--next-is-lost` undoes that handoff, and is only right if nothing of
   this dive was recorded on the new drive.
-- An open drive that's damaged isn't recorded on or sealed. It can still be read and joined. If the
-  next drive had already taken over, recording goes on there, with a warning.
+- An open drive that's damaged isn't recorded on or sealed. It can still be read, joined and
+  rescued. If the next drive had already taken over, recording goes on there, with a warning.
 - An open drive is damaged if its records end before a receipt's. So it is if a receipt can't be
   read and no batch follows the other's, since a lost batch could look like that. A closed drive is
   damaged if either can't be read.
 - The crew doesn't copy open drives.
 - Recording and finishing are refused if the bay has a later drive of the open one's dive, or a
   sealed one with its number. The open one may be an old copy, or its index may have decayed.
+- A drive that has no receipts may restart slowly, since its unused room has to be searched.
+
+Rescues:
+- DRIVE is in mid-handoff if it's open and its index names a next drive. It's unreadable if its
+  label or opening is damaged, or if the disk fails to read any of its batches.
+- DRIVE is also refused while a recorder is using it. An open one is refused if the bay has a copy
+  of it, open or sealed, since that may have gone further.
+- An open DRIVE is synced, since `saved N` will cover its records. If that fails, the rescue goes on
+  with a warning.
+- The overlap is the last of the surviving records, even across damage. Those of its readings that
+  come before any loss aren't in doubt. A record that was lost between survivors can't be resent.
+- A given-up drive is remembered by the 8 drives after it, but doubt never expires. For `rescue`,
+  what DRIVE remembers counts too, wherever it is.
+- `start` knows a given-up drive whose opening is damaged by its label, and if that's damaged too,
+  by a folder that has the label's name.
+- `show` doesn't list a marker from before a loss as in force. It says if the drive before was given
+  up.
 
 Ashore:
 - `join` prints what it has even if the dive is incomplete. It never fills a gap from an overlap,
@@ -74,6 +97,11 @@ Ashore:
   with the next.
 - Each drive remembers the 8 before it. In a longer gap, the rest are named as one stretch. If the
   drive before that has no index, the stretch is named from that drive's start.
+- A break is named from the last record that's joined from the given-up drive. If there's none, or
+  the drive is absent, it's named from the last one known before that drive. The record that the
+  dive goes on at may be one that's only known from an index, or from a later drive's opening.
+- A given-up drive is joined even if it has been sealed. The set isn't complete if it ends sooner
+  than the rescue knew it to, or hands over to a drive other than the one that the rescue opened.
 - `read --section` goes by the drive's index. Without one it goes by the markers, and the records
   from a loss to the next marker are in no section.
 - `show` checks a drive's label, opening and index, and not its records.
