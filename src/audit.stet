@@ -12,7 +12,9 @@ pub type Tally {
 }
   claim indexes.describes(@span, @records)
 
-fn Tally.add(edit self, record: Record) {
+pub fn Tally.empty() -> Tally { Tally {} }
+
+pub fn Tally.add(edit self, record: Record) {
   claim identical(@records, old @records + [record])
 
   @span = indexes.joined(@span, Span.of(record.at))

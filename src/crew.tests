@@ -62,6 +62,8 @@ pub fn file_names() -> List<Text> {
   main_host().edit_disk(disk => disk.files.keys().filter(key => not key.has(0)).sorted())
 }
 
+pub fn all_files() -> List<(Text, List<u8>)> { file_names().map(path => (path, contents(path))) }
+
 // Changes the first byte of `text` in the file, as a failing disk might.
 pub fn corrupt(path: Str, text: Str) {
   var damaged = contents(path)
@@ -118,6 +120,16 @@ pub fn record_three_drives() {
   }
 
   _ = run("finish bay")
+}
+
+// Leaves A sealed with records 1 to 22, B open with 23 to 30 in three batches, and C to E blank.
+pub fn record_onto_b() {
+  start_dive("AB", 1200)
+  for (first, last) in [(1, 24), (25, 27), (28, 30)] {
+    _ = run("record bay", streams.survey(first, last))
+  }
+
+  prepare("CDE", 1400)
 }
 
 pub fn move_file(from: Str, to: Str) {

@@ -5,7 +5,6 @@
 //     dive.sealed   label, receipts, opening, batch, batch, …, index, trailer
 //
 // A drive that an earlier release opened has no receipts.
-import bytes
 import io
 import ./frames
 import ./indexes { Index, Span, Stored }
@@ -32,6 +31,13 @@ pub fn stage_of(folder: io.Folder) -> Stage? {
   none
 }
 
+// Refuses a folder that isn't part of a dive.
+pub fn stage_in_dive(folder: io.Folder) -> Stage {
+  stage = stage_of(folder) else fail Refused { message: "{folder.name} isn't a drive" }
+  if stage is :blank { fail Refused { message: "{folder.name} is blank" } }
+  stage
+}
+
 // A drive that's part of a dive.
 pub type Drive {
   file: io.File,
@@ -55,13 +61,12 @@ pub fn load(folder: io.Folder) -> Drive {
     }
   }
 
-  stage = stage_of(folder) else fail Refused { message: "{folder.name} isn't a drive" }
-  if stage is :blank { fail Refused { message: "{folder.name} is blank" } }
+  stage = stage_in_dive(folder)
   file = folder.open(stage.file_name)
   (label, label_end) = read_label(file)
   (opening_at, payload) =
     read_opening(file, label, label_end) else fail damaged(file, "its opening")
-  opening = bytes.try_decode<Opening>(payload) else fail damaged(file, "its opening")
+  opening = openings.decode(payload) else fail damaged(file, "its opening")
   index = read_index(file, label)
 
   // These are read after the index, so that none is still being written if there is one.
@@ -90,10 +95,7 @@ pub fn load_blank(folder: io.Folder) -> Blank {
   file = folder.open(Stage.blank.file_name)
   (label, label_end) = read_label(file)
   found = read_opening(file, label, label_end)
-  Blank {
-    label,
-    draft: if found is some((_, saved)) { bytes.try_decode<Opening>(saved) } else { none },
-  }
+  Blank { label, draft: if found is some((_, saved)) { openings.decode(saved) } else { none } }
 }
 
 // Returns the label, and where its frame ends.

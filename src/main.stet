@@ -12,6 +12,7 @@ import ./messages { Refused }
 import ./openings { Dive, OverlapCount }
 import ./recorder { Recorder }
 import ./reports
+import ./rescue
 import ./session { Session, Stopped }
 import ./space { Space }
 import ./writer { Draft, Writer }
@@ -60,7 +61,7 @@ claim before io.Folder.rename_new(_, _, to, _, _) { to == "dive.sealed" }
 claim never uses Writer.admit except [Recorder.add]
 claim never uses Space.mark_written except [Writer.flush]
 claim never uses Writer.hand_over except [Recorder.change_drive]
-claim never uses Draft.commit except [recorder.start, Writer.hand_over]
+claim never uses Draft.commit except [recorder.start, rescue.carry_on, Writer.hand_over]
 
 // Records one inspection dive across many small drives.
 type Command =
@@ -68,6 +69,7 @@ type Command =
   | start(bay: cli.File, name: Text, Start)  // begin a dive on the bay's first blank drive
   | record(bay: cli.File, Record)  // add the records on standard input to the bay's dive
   | finish(bay: cli.File, Finish)  // seal the open drive as the last of its dive
+  | rescue(bay: cli.File, drive: cli.File)  // carry a dive on from its latest readable drive
   | show(drive: cli.File)  // describe a drive, from its opening and its index
   | read(drive: cli.File, Read)  // check a drive, and print its records with calibrated values
   | join(drives: Drives)  // print the whole dive, and name any drives that are missing
@@ -159,6 +161,10 @@ fn run(command: Command) -> Outcome {
     :finish(folder, options) => {
       var bay = Bay.open(folder.path())
       recorder.finish(edit bay, options.next_is_lost)
+    }
+    :rescue(folder, drive) => {
+      var bay = Bay.open(folder.path())
+      rescue.carry_on(edit bay, drive.path())
     }
     :show(drive) =>
       return report_flaws(reports.print_overview(io.Folder.open_to_read(drive.path())))

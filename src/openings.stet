@@ -4,6 +4,7 @@ import ./context { Context, stands_for }
 import ./indexes { Span }
 import ./labels { Tag }
 import ./records { Position, Record, RecordNumber }
+import ./setbacks { Setbacks }
 
 // How many earlier drives an opening describes. To list them all would in time fill a small drive.
 pub const remembered_drives = 8
@@ -23,9 +24,31 @@ pub data Opening {
   earlier: List<Summary> = [],
   context: List<Record> = [],
   overlap: List<Record> = [],
+  setbacks: Setbacks = Setbacks {},
 }
 
-pub Opening is Bytes { is_saved = true }
+pub Opening is Bytes {
+  is_saved = true
+  skip setbacks
+}
+
+// Any setbacks are a second value, and not a field. A release that knows nothing of rescues would
+// skip a field and show doubtful values unmarked, but it refuses this.
+pub fn Opening.encode(self) -> List<u8> {
+  var saved = bytes.encode(self)
+  if @setbacks != (Setbacks {}) { bytes.encode_to(@setbacks, edit saved) }
+  saved
+}
+
+pub fn decode(saved: [u8]) -> Opening? {
+  var at = 0
+  var opening = try bytes.try_decode_at<Opening>(saved, edit at)
+  if at < saved.size {
+    opening.setbacks = try bytes.try_decode<Setbacks>(saved[at..])
+  }
+
+  opening
+}
 
 // What's in force at the drive's first record of its own.
 pub fn Opening.current(self) -> Context {
@@ -90,6 +113,9 @@ pub fn Opening.next(self, ended: Summary, take tail: Tail, capacity: Size) -> Op
     earlier: @earlier.last_items(remembered_drives - 1) + [ended],
     context: tail.before.records(),
     overlap: tail.recent.map(record => record),
+    setbacks: Setbacks {
+      given_up: @setbacks.given_up.filter(each => each.number > @number - remembered_drives),
+    },
   }
 }
 

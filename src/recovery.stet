@@ -1,7 +1,7 @@
 // Completes or undoes whatever handoff a crash has interrupted.
 import io
 import ./bays { Bay }
-import ./drives { Stage }
+import ./drives { Drive, Stage }
 import ./indexes { Ending }
 import ./messages { Refused, announce }
 import ./openings { Opening, Summary }
@@ -101,6 +101,25 @@ fn resume(bay: Bay, drive: OpenDrive) -> Writer {
 fn seal(bay: Bay, drive: OpenDrive) {
   writer.seal_closed(bay.path_of(drive.name))
   announce("sealed {drives.describe(drive.summary)}")
+}
+
+// Refuses a rescue from the drive at `path` if the bay shows that it isn't its dive's latest, or
+// would be left with two drives to record on.
+pub fn check_rescue(edit bay: Bay, drive: Drive, path: Path) {
+  found = survey(edit bay)
+  role = role_in(drive.opening)
+  others = found.seen.filter(other => not (drive.is_sealed and other.role == role))
+  if settling.overtaker(role, others) is some(other) {
+    fail Refused {
+      message: "{drive.title()} isn't the latest: its dive has gone further on {other.name}",
+    }
+  }
+
+  for other in found.open {
+    if not io.is_same_file(bay.path_of(other.name), path) {
+      fail Refused { message: "{other.name} is still open, and isn't given up: take it out" }
+    }
+  }
 }
 
 // A drive that can't be read counts as absent, which never settles anything.

@@ -1,6 +1,5 @@
 // Every change to a drive is made here. A drive goes from blank to open to sealed, and each step is
 // one rename of its file, after the bytes that it stands for are on the disk.
-import bytes
 import file_details
 import io
 import system { Disk }
@@ -109,7 +108,7 @@ fn hold(path: Path, stage: Stage) -> Held {
   (folder, lock) = lock_at(path, stage)
   if stage is :open { undo_partial_seal(folder) }
   file = folder.open_to_write(stage.file_name, create: false)
-  lock_file(file)
+  lock_file(file, :exclusive)
 
   // A rename leaves the file's other names as they were, so this one may not show its true stage.
   if file_details.metadata_of(file).links > 1 and drives.has_reached_end_of(stage, file) {
@@ -134,8 +133,8 @@ fn undo_partial_seal(folder: io.Folder) {
 
 // Keeps out a run that has come to the file from another folder, by a hard link. The locked byte is
 // past any drive's end, since on SMB a lock keeps out readers too.
-fn lock_file(file: io.File) {
-  match Disk.lock(file.handle, 1 << 60, 1, :exclusive) {
+fn lock_file(file: io.File, mode: system.Lock) {
+  match Disk.lock(file.handle, 1 << 60, 1, mode) {
     :done | :failed(:unsupported) => {}
     :failed(:busy) => fail Refused { message: "another recorder is using {file.name}" }
     :failed(reason) => fail file.error(reason)
@@ -150,6 +149,17 @@ fn lock_at(path: Path, stage: Stage) -> (io.Folder, io.Lock) {
   }
 
   (folder, lock)
+}
+
+// No run can change this drive until the result is dropped. The drive may be read-only.
+pub fn keep_out_recorders(folder: io.Folder) -> (io.Lock, io.File) {
+  file = folder.open(drives.stage_in_dive(folder).file_name)
+  lock = folder.lock(lock_wait, shared: true) catch io.Error { reason: :busy, .. } {
+    fail Refused { message: "another recorder is using {folder.name}" }
+  }
+
+  lock_file(file, :shared)
+  (lock, file)
 }
 
 // A drive that has its opening, but is still blank, so that nothing depends on it yet.
@@ -183,7 +193,7 @@ fn write_opening(
         and write.at + write.bytes.size == drive.space.end
         and write.bytes
           == receipts.initial(key, write.at, drive.opening.boundary()).1
-            + frames.encode(:opening, key, write.at + receipts.room, bytes.encode(drive.opening))
+            + frames.encode(:opening, key, write.at + receipts.room, drive.opening.encode())
     }
   }
 
@@ -194,7 +204,7 @@ fn write_opening(
   carried = copy opening.current().section_name()
   (issued, receipt_frames) = receipts.initial(label.tag.id, label_end, opening.boundary())
   opening_at = label_end + receipts.room
-  frame = frames.encode(:opening, label.tag.id, opening_at, bytes.encode(opening))
+  frame = frames.encode(:opening, label.tag.id, opening_at, opening.encode())
   space = Space.of(label.capacity, opening_at + frame.size)
     else fail Refused { message: "it's too small for an opening of {frame.size} bytes" }
 

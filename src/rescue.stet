@@ -1,0 +1,105 @@
+// Carries a dive on from its latest readable drive, which is only ever read.
+import io
+import ./audit { Tally }
+import ./bays { Bay }
+import ./drives { Drive, Stage }
+import ./labels { Tag }
+import ./messages { Refused, announce }
+import ./openings { Opening, Summary, Tail }
+import ./records { Position, Record }
+import ./recovery
+import ./setbacks { GivenUp }
+import ./writer
+
+// Gives up the drive at `path`, or the one after it if it's sealed, and opens the next in the bay.
+pub fn carry_on(edit bay: Bay, path: Path) {
+  folder = io.Folder.open_to_read(path)
+  _locks = writer.keep_out_recorders(folder)
+  drive = drives.load(folder)
+  recovery.check_rescue(edit bay, drive, path)
+  remains = if drive.is_sealed { after_sealed(drive) } else { of_open(drive) }
+  if not drive.is_sealed { sync(folder) }
+
+  draft = bay.draft(none, capacity => remains.next_opening(capacity))
+    else fail Refused { message: "the bay has no blank drive to go on with" }
+  opened = draft.commit()
+  announce("gave up {drives.title(remains.opening.number, remains.tag)}")
+  announce("opened {opened.title()}")
+}
+
+// A killed recorder may have left its last batch in memory only, and `saved N` will cover that.
+fn sync(folder: io.Folder) {
+  for name in [Stage.open.file_name, ""] {
+    folder.sync(name) catch e { return messages.warn("{folder.name} can't be synced: {e}") }
+  }
+}
+
+// What's known of the drive that's given up.
+type Remains {
+  opening: Opening,
+  tag: Tag,
+  tail: Tail,
+  tally: Tally = Tally.empty(),
+  lost_end: Position? = none,  // the last record that was saved, if that hasn't survived
+}
+
+fn Remains.new(take opening: Opening, take tag: Tag) -> Remains {
+  Remains { tail: opening.tail(), opening, tag }
+}
+
+fn Remains.keep(edit self, take record: Record) {
+  @tally.add(record)
+  @tail.push(record)
+}
+
+fn Remains.summary(self) -> Summary {
+  Summary { number: @opening.number, tag: @tag, span: @tally.span }
+}
+
+// Returns the opening of the drive that takes over, whose size is `capacity`.
+fn Remains.next_opening(self, capacity: Size) -> Opening {
+  var next = @opening.next(@summary(), @tail, capacity)
+  next.setbacks.given_up.push(GivenUp {
+    number: @opening.number,
+    tag: @tag,
+    boundary: @opening.boundary(),
+    reached: @lost_end else @tail.latest(),
+  })
+
+  next
+}
+
+fn of_open(drive: Drive) -> Remains {
+  match drive.index?.ending {
+    none => {}
+    some(:finished) => fail ends_dive(drive)
+    some(:handoff(next)) => fail Refused {
+      message: "{drive.title()} was handing over to {next.name}: settle that with `dive record`",
+    }
+  }
+
+  var remains = Remains(drive.opening, drive.label.tag)
+  _ = drive.scan(found => match take found {
+    :record(record, _) if remains.tail.classify(record) is :fresh => remains.keep(record)
+    else => {}
+  })
+
+  remains.lost_end = drive.receipts?.beyond(remains.tail.latest())
+  remains
+}
+
+// All that's known of the drive after a sealed one is how it began.
+fn after_sealed(drive: Drive) -> Remains {
+  index = drive.index else fail Refused { message: audit.damage(drive, "its index can't be read") }
+  :handoff(next) = index.ending else fail ends_dive(drive)
+  var sealed = Remains(drive.opening, drive.label.tag)
+  flaws = audit.each_record(drive, (record, _) => sealed.keep(record)).flaws
+  if flaws.first() is some(flaw) { fail Refused { message: flaw } }
+
+  Remains(drive.opening.next(sealed.summary(), sealed.tail, unknown_capacity), next)
+}
+
+// The overlap is only shortened for the drive that it's written to.
+const unknown_capacity: Size = 1 << 56
+
+fn ends_dive(drive: Drive) -> Refused { Refused { message: "{drive.title()} ends its dive" } }
