@@ -98,7 +98,7 @@ test "undoing a handoff doesn't erase a damaged last batch" {
   on_vessel(() => {
     interrupt_handoff("dive.blank")
     crew.corrupt("bay/A/dive.open", "22 22")
-    expect run_command("record bay") == refusal("drive 1 (A) is damaged, so it's left as it is")
+    expect run_command("record bay") == crew.needs_rescue("drive 1 (A)")
   })
 }
 

@@ -45,6 +45,10 @@ pub fn refusal(message: Str) -> CommandResult {
   CommandResult { exit_code: 2, stderr: "dive: {message}\n" }
 }
 
+pub fn needs_rescue(title: Str) -> CommandResult {
+  refusal("{title} is damaged, so it's left as it is: carry the dive on with `dive rescue`")
+}
+
 // Each letter of `names` is a drive.
 pub fn prepare(names: Str, size: Int) {
   for name in names.chars { _ = run("prepare bay/{name} --size {size}") }
@@ -161,4 +165,13 @@ pub fn interrupt_handoff(file_of_b: Str) {
   tear_batch("bay/B/dive.open", "DIVB", previous: "22 22 reading cp 22")
   move_file("bay/A/dive.sealed", "bay/A/dive.open")
   if file_of_b != "dive.open" { move_file("bay/B/dive.open", "bay/B/{file_of_b}") }
+}
+
+// Leaves B on the shelf, closed with records 23 to 42. C has its opening, and is still blank.
+pub fn mislay_b_in_handoff() {
+  record_onto_b()
+  _ = run("record bay", streams.survey(31, 43))
+  tear_batch("bay/C/dive.open", "DIVB", previous: "42 42 reading cp 42")
+  move_file("bay/C/dive.open", "bay/C/dive.blank")
+  move_file("bay/B/dive.sealed", "shelf/B/dive.open")
 }

@@ -134,6 +134,8 @@ fn damaged(file: io.File, what: Str) -> Refused {
 
 pub fn title(number: Int, tag: labels.Tag) -> Text { "drive {number} ({tag.name})" }
 
+pub fn was_given_up(number: Int, tag: labels.Tag) -> Text { "{title(number, tag)} was given up" }
+
 pub fn describe(drive: Summary) -> Text {
   contents = if drive.span is some(span) { "{span}" } else { "no records" }
   "{title(drive.number, drive.tag)}: {contents}"

@@ -40,8 +40,7 @@ test "the loss of an open drive's last saved records is noticed, and named by di
 
     damaged = contents(open_file)
     for command in ["record bay", "finish bay"] {
-      expect run_command(command, readings(101, 101))
-        == refusal("drive 1 (A) is damaged, so it's left as it is")
+      expect run_command(command, readings(101, 101)) == crew.needs_rescue("drive 1 (A)")
       expect contents(open_file) == damaged
     }
 
@@ -124,7 +123,7 @@ test "a crash isn't damage, and no record is reported as saved before its loss w
 
     power_loss()
     decay(:zeroed, end_of(1) - if output.contains("saved 2") { 0 } else { 1 })
-    expect run_command("finish bay") == refusal("drive 1 (A) is damaged, so it's left as it is")
+    expect run_command("finish bay") == crew.needs_rescue("drive 1 (A)")
   })
 }
 

@@ -14,12 +14,7 @@ pub fn start(edit bay: Bay, dive: Dive) {
     identical(first.drive.opening, Opening { dive, number: 1 })
   }
 
-  for (name, stage) in bay.drives() {
-    if stage is :open {
-      fail Refused { message: "{name} is still open: finish its dive first" }
-    }
-  }
-
+  recovery.check_start(edit bay)
   draft = bay.draft(none, _ => Opening { dive, number: 1 })
     else fail Refused { message: "the bay has no blank drive to start on" }
   announce("opened {draft.commit().title()}")

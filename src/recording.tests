@@ -95,7 +95,7 @@ test "damage isn't taken for a torn end, which would erase the records after it"
     for number in 1..=2 { _ = run("record bay", readings(number, number)) }
     crew.corrupt("bay/A/dive.open", "1 0 reading")
     before = contents("bay/A/dive.open")
-    expect run_command("record bay") == refusal("drive 1 (A) is damaged, so it's left as it is")
+    expect run_command("record bay") == crew.needs_rescue("drive 1 (A)")
     expect contents("bay/A/dive.open") == before
   })
 }
@@ -105,6 +105,6 @@ test "a drive whose records are out of order isn't recorded on" {
     start_dive("A", 1000)
     _ = run("record bay", readings(1, 3))
     crew.rewrite_batch("bay/A/dive.open", "3 0 reading", "2 0 reading")
-    expect run_command("record bay") == refusal("drive 1 (A) is damaged, so it's left as it is")
+    expect run_command("record bay") == crew.needs_rescue("drive 1 (A)")
   })
 }

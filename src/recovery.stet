@@ -1,8 +1,10 @@
-// Completes or undoes whatever handoff a crash has interrupted.
+// Deals with the open drives that a command finds in the bay, and completes or undoes whatever
+// handoff a crash has interrupted.
 import io
 import ./bays { Bay }
 import ./drives { Drive, Stage }
 import ./indexes { Ending }
+import ./labels
 import ./messages { Refused, announce }
 import ./openings { Opening, Summary }
 import ./settling { Role, Seen, Verdict }
@@ -13,6 +15,10 @@ data Survey { seen: List<Seen> = [], open: List<OpenDrive> = [] }
 
 fn Survey.verdict(self, drive: OpenDrive) -> Verdict {
   settling.settle(drive.role, drive.ending, @seen)
+}
+
+fn Survey.is_given_up(self, drive: OpenDrive) -> Bool {
+  settling.is_given_up(drive.role, drive.summary.tag, @seen)
 }
 
 spec fn Survey.may_resume(self, drive: OpenDrive, is_next_lost: Bool) -> Bool {
@@ -51,6 +57,11 @@ pub fn recover(edit bay: Bay, is_next_lost: Bool) -> Writer? {
   found = survey(edit bay)
   var to_resume = List<OpenDrive>(), to_seal = List<OpenDrive>()
   for drive in found.open {
+    if found.is_given_up(drive) {
+      bay.pass_over(drive.name, drives.was_given_up(drive.role.number, drive.summary.tag))
+      continue
+    }
+
     match found.verdict(drive) {
       :resume => to_resume.push(drive)
       :seal => to_seal.push(drive)
@@ -103,10 +114,49 @@ fn seal(bay: Bay, drive: OpenDrive) {
   announce("sealed {drives.describe(drive.summary)}")
 }
 
+// Refuses a new dive while the bay has an open drive that isn't given up.
+pub fn check_start(edit bay: Bay) {
+  present = bay.drives()
+  if not present.any(((_, stage)) => stage is :open) { return }
+
+  var found = Survey {}
+  for (name, stage) in present {
+    found.add(bay.path_of(name), name, stage) catch _ {}  // It can't show that any was given up.
+  }
+
+  for (name, stage) in present {
+    if stage is not :open { continue }
+    reason = found.reason_to_pass_over(bay.path_of(name), name)
+      else fail Refused { message: "{name} is still open: finish its dive first" }
+    bay.pass_over(name, reason)
+  }
+}
+
+// A given-up drive may be too damaged to tell its role, or even to have a label.
+fn Survey.reason_to_pass_over(self, path: Path, name: Str) -> Text? {
+  if @open.first_where(each => each.name == name) is some(drive) {
+    if not @is_given_up(drive) { return none }
+    return drives.was_given_up(drive.role.number, drive.summary.tag)
+  }
+
+  label = labels.read_from(io.Folder.open_to_read(path).open(Stage.open.file_name)) catch _ {
+    return none
+  }
+
+  remembered = @seen.flat_map(other => other.given_up)
+  lost = try remembered.first_where(each => if label is some((its, _)) {
+    each.tag == its.tag
+  } else {
+    each.tag.name == name
+  })
+
+  drives.was_given_up(lost.number, lost.tag)
+}
+
 // Refuses a rescue from the drive at `path` if the bay shows that it isn't its dive's latest, or
 // would be left with two drives to record on.
 pub fn check_rescue(edit bay: Bay, drive: Drive, path: Path) {
-  found = survey(edit bay)
+  var found = survey(edit bay)
   role = role_in(drive.opening)
   others = found.seen.filter(other => not (drive.is_sealed and other.role == role))
   if settling.overtaker(role, others) is some(other) {
@@ -115,8 +165,9 @@ pub fn check_rescue(edit bay: Bay, drive: Drive, path: Path) {
     }
   }
 
+  found.seen.push(seen_in_dive(drive, drive.place))
   for other in found.open {
-    if not io.is_same_file(bay.path_of(other.name), path) {
+    if not found.is_given_up(other) and not io.is_same_file(bay.path_of(other.name), path) {
       fail Refused { message: "{other.name} is still open, and isn't given up: take it out" }
     }
   }
@@ -142,11 +193,21 @@ fn Survey.add(edit self, path: Path, name: Str, stage: Stage) {
 
   drive = drives.load(folder)
   role = role_in(drive.opening)
-  @seen.push(Seen { name, id: drive.label.tag.id, role, is_sealed: drive.is_sealed })
+  @seen.push(seen_in_dive(drive, name))
   if drive.is_sealed { return }
 
   summary = Summary { number: role.number, tag: drive.label.tag, span: drive.span() }
   @open.push(OpenDrive { name, role, ending: drive.index?.ending, summary })
+}
+
+fn seen_in_dive(drive: Drive, name: Str) -> Seen {
+  Seen {
+    name,
+    id: drive.label.tag.id,
+    role: role_in(drive.opening),
+    is_sealed: drive.is_sealed,
+    given_up: drive.opening.setbacks.given_up,
+  }
 }
 
 fn role_in(opening: Opening) -> Role { Role { dive_id: opening.dive.id, number: opening.number } }

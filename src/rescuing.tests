@@ -136,3 +136,81 @@ test "a drive that's being recorded on isn't given up, by any of its names" {
     expect_refusal("spare backup/B", "another recorder is using backup/B/dive.open")
   })
 }
+
+const passing_over_b = "dive: passing over B: drive 2 (B) was given up\n"
+
+test "a given-up drive is passed over while a drive in the bay remembers it" {
+  on_vessel(() => {
+    record_onto_b()
+    if each(true, false) { crew.corrupt("bay/B/dive.open", "27 27") }
+    before = contents("bay/B/dive.open")
+    _ = run("rescue bay bay/B")
+    for (command, stdout) in [
+      ("record bay", "recording on drive 3 (C)\nsaved 30\n"),
+      ("finish bay", "sealed drive 3 (C): no records\n"),
+      ("start bay line-8", "opened drive 1 (D)\n"),
+      ("finish bay", "sealed drive 1 (D): no records\n"),
+    ] {
+      expect run_command(command) == CommandResult { stdout, stderr: passing_over_b }
+    }
+
+    expect run_command("record bay").stderr == passing_over_b + "dive: the bay has no open drive\n"
+    expect contents("bay/B/dive.open") == before
+
+    move_file("bay/C/dive.sealed", "shore/C/dive.sealed")
+    expect run_command("start bay line-9") == refusal("B is still open: finish its dive first")
+  })
+}
+
+test "a new dive passes over an unreadable open drive only if it was given up" {
+  on_vessel(() => {
+    record_onto_b()
+    frame = each("DIVL", "DIVO")
+    crew.corrupt("bay/B/dive.open", frame)
+    expect run_command("rescue bay bay/A").stdout == gave_up_b
+    expect run_command("finish bay").exit_code == 0
+    expect run_command("start bay line-8")
+      == CommandResult { stdout: "opened drive 1 (D)\n", stderr: passing_over_b }
+
+    crew.corrupt("bay/D/dive.open", frame)
+    expect run_command("start bay line-9").stderr
+      == passing_over_b + "dive: D is still open: finish its dive first\n"
+  })
+}
+
+test "a given-up drive that comes back in mid-handoff is neither sealed nor reopened" {
+  on_vessel(() => {
+    crew.mislay_b_in_handoff()
+    before = contents("shelf/B/dive.open")
+    expect run("rescue bay bay/A") == gave_up_b
+    move_file("shelf/B/dive.open", "bay/B/dive.open")
+    expect run_command("record bay{each("", " --next-is-lost")}")
+      == CommandResult { stdout: "recording on drive 3 (C)\nsaved 22\n", stderr: passing_over_b }
+    expect contents("bay/B/dive.open") == before
+  })
+}
+
+test "a dive on a copy of a given-up drive's blank file isn't passed over" {
+  on_vessel(() => {
+    crew.prepare("A", 1200)
+    write_file("bay/C/dive.blank", contents("bay/A/dive.blank"))
+    crew.start_dive("B", 1200)
+    move_file("bay/A/dive.open", "shelf/A/dive.open")
+    _ = run("rescue bay shelf/A") + run("finish bay") + run("start bay line-8")
+    expect run("record bay") == "recording on drive 1 (A)\n"
+  })
+}
+
+test "rescues can follow one another, while the drives that were given up stay in the bay" {
+  on_vessel(() => {
+    record_onto_b()
+    _ = run("rescue bay bay/B")
+    move_file("bay/C/dive.open", "shelf/C/dive.open")
+    expect run("rescue bay shelf/C") == "gave up drive 3 (C)\nopened drive 4 (D)\n"
+    expect run("rescue bay bay/D") == "gave up drive 4 (D)\nopened drive 5 (E)\n"
+    expect run_command("record bay") == CommandResult {
+      stdout: "recording on drive 5 (E)\nsaved 30\n",
+      stderr: passing_over_b + "dive: passing over D: drive 4 (D) was given up\n",
+    }
+  })
+}

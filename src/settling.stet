@@ -2,13 +2,29 @@
 import ./indexes { Ending }
 import ./labels { Tag }
 import ./openings { DriveNumber }
+import ./setbacks { GivenUp }
 
 // A drive's place in a dive.
 pub data Role { dive_id: u64, number: DriveNumber }
 
 // A drive in the bay. It has no role while it's blank, but may have an opening that's `drafted` for
-// one.
-pub data Seen { name: Text, id: u64, role: Role?, is_sealed: Bool = false, drafted: Role? = none }
+// one. `given_up` has the earlier drives that it remembers were given up.
+pub data Seen {
+  name: Text,
+  id: u64,
+  role: Role?,
+  is_sealed: Bool = false,
+  drafted: Role? = none,
+  given_up: List<GivenUp> = [],
+}
+
+// The role counts too, since a copy of the drive's blank file may have begun another dive.
+pub fn is_given_up(role: Role, tag: Tag, bay: [Seen]) -> Bool {
+  bay.any(
+    other => other.role?.dive_id == role.dive_id
+      and other.given_up.any(each => each.number == role.number and each.tag == tag)
+  )
+}
 
 pub type Verdict =
   | resume            // The next record is this drive's.

@@ -34,7 +34,7 @@ test "a drive without receipts still drops a torn end, and still notices damage 
       expect run("record bay") == "recording on drive 1 (A)\nsaved 12\n"
     } else {
       crew.corrupt("bay/A/dive.open", "12 12")
-      expect run_command("record bay") == refusal("drive 1 (A) is damaged, so it's left as it is")
+      expect run_command("record bay") == crew.needs_rescue("drive 1 (A)")
     }
   })
 }
@@ -45,6 +45,6 @@ test "a drive that an earlier release prepared gets receipts" {
     write_file("bay/B/dive.blank", blank_b)
     _ = run("record bay", survey(23, 30))
     crew.corrupt("bay/B/dive.open", "30 30")
-    expect run_command("finish bay") == refusal("drive 2 (B) is damaged, so it's left as it is")
+    expect run_command("finish bay") == crew.needs_rescue("drive 2 (B)")
   })
 }

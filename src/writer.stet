@@ -299,16 +299,16 @@ pub fn resume(path: Path) -> Writer {
     invariant tail.recent.size == min(tail.stream.size - drive.opening.context.size, tail.limit)
     invariant ownership.may_own(drive.opening, listing.records)
 
-    :record(record, stored) = take found else fail damaged(drive)
-    if tail.classify(record) is not :fresh { fail damaged(drive) }
+    :record(record, stored) = take found else fail needs_rescue(drive)
+    if tail.classify(record) is not :fresh { fail needs_rescue(drive) }
     listing.enter(record, carried, stored)
     tail.push(record)
   })
 
-  if drive.receipts is some(its) and not its.end_by(tail.latest()) { fail damaged(drive) }
+  if drive.receipts is some(its) and not its.end_by(tail.latest()) { fail needs_rescue(drive) }
 
   // An index is only written after the last batch is on the disk, so then that can't be torn.
-  if drive.index is some(index) and index.sections != listing.sections { fail damaged(drive) }
+  if drive.index is some(index) and index.sections != listing.sections { fail needs_rescue(drive) }
 
   var space = Space.of(drive.label.capacity, end, listing)
     else fail Refused { message: "{drive.title()} holds more than its label allows" }
@@ -335,6 +335,10 @@ pub fn resume(path: Path) -> Writer {
 
 fn damaged(drive: Drive) -> Refused {
   Refused { message: "{drive.title()} is damaged, so it's left as it is" }
+}
+
+fn needs_rescue(drive: Drive) -> Refused {
+  Refused { message: "{damaged(drive)}: carry the dive on with `dive rescue`" }
 }
 
 // Takes a record, which the next `flush` saves. Returns false if the drive has no room for it.
