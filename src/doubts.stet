@@ -47,5 +47,9 @@ pub fn Knowledge.section_name(self) -> Str? {
 // Returns the record's line, followed for a reading by its value, and by a mark if that's in doubt.
 pub fn Knowledge.interpret(self, record: Record) -> Text {
   is_in_doubt = record.event is :reading(sensor, _) and @doubts(sensor)
-  @context.interpret(record) + if is_in_doubt { " (in doubt)" } else { "" }
+  @context.interpret(record) + mark(is_in_doubt)
+}
+
+pub fn mark(is_in_doubt: Bool) -> Str {
+  if is_in_doubt { " (in doubt)" } else { "" }
 }

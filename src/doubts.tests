@@ -121,3 +121,116 @@ test "what a drive carries is in doubt too, once its first records are lost" {
     ]
   })
 }
+
+test "after a rescue, each later drive shows by itself what's in doubt" {
+  on_vessel(() => {
+    crew.record_onto_b()
+    crew.move_file("bay/B/dive.open", "shelf/B/dive.open")
+    _ = run("rescue bay bay/A")
+    _ = run(
+      "record bay",
+      "23 23 close w\n24 24 calibrate depth 1 0 m\n25 25 open dent\n26 26 close x {"x".repeat(500)}\n",
+    )
+    _ = run("prepare bay/D --size 4K")
+    input = """
+      27 27 close y {"y".repeat(500)}
+      28 28 reading cp 1
+      29 29 reading depth 1
+      30 30 reading heat 1
+      31 31 section J4
+      32 32 calibrate cp 3 0 mV
+      33 33 reading cp 1
+
+      """
+    _ = run("record bay", input) + run("finish bay")
+
+    expect run("show bay/C").lines() == [
+      "drive 3 (C) of dive line-7, sealed",
+      "follows drive 2 (B), which was given up",
+      "in force: 1 1 calibrate cp 2 1 mV (in doubt)",
+      "in force: 2 2 open span-1 free span (in doubt)",
+      "overlap: from record 21 at 21.000 m",
+      "unknown section: records 23 to 26, 23.000 m to 26.000 m",
+      "continues on drive 4 (D)",
+    ]
+
+    expect run("show bay/D").lines()[2..] == [
+      "in force: 1 1 calibrate cp 2 1 mV (in doubt)",
+      "in force: 2 2 open span-1 free span (in doubt)",
+      "in force: 24 24 calibrate depth 1 0 m",
+      "in force: 25 25 open dent",
+      "overlap: from record 25 at 25.000 m",
+      "unknown section: records 27 to 30, 27.000 m to 30.000 m",
+      "section J4: records 31 to 33, 31.000 m to 33.000 m",
+      "the dive ends here",
+    ]
+
+    expect run("read bay/D").lines().filter(line => line.contains("reading")) == [
+      "28 28 reading cp 1 => 3 mV (in doubt)",
+      "29 29 reading depth 1 => 1 m",
+      "30 30 reading heat 1 => uncalibrated (in doubt)",
+      "33 33 reading cp 1 => 3 mV",
+    ]
+
+    for name in ["J2", ""] {
+      expect run_command("read bay/D --section={name}").stdout == ""
+    }
+  })
+}
+
+test "a rescued overlap is in doubt from just where each loss was" {
+  on_vessel(() => {
+    crew.prepare("AB", 2000)
+    _ = run("start bay line-7")
+    for batch in [
+      "1 1 calibrate cp 1 0 mV\n2 2 reading cp 1\n",
+      "3 3 calibrate cp 2 0 mV\n",
+      "4 4 reading cp 1\n5 5 calibrate cp 3 0 mV\n6 6 reading cp 1\n",
+      "7 7 calibrate cp 4 0 mV\n",
+      "8 8 reading cp 1\n9 9 section J1\n",
+    ] {
+      _ = run("record bay", batch)
+    }
+
+    for lost in ["3 3 ", "7 7 "] { crew.corrupt("bay/A/dive.open", lost) }
+    _ = run("rescue bay bay/A")
+    expect run_command("read bay/B").stdout.lines().filter(line => line.contains("reading")) == [
+      "overlap: 2 2 reading cp 1 => 1 mV",
+      "overlap: 4 4 reading cp 1 => 1 mV (in doubt)",
+      "overlap: 6 6 reading cp 1 => 3 mV",
+      "overlap: 8 8 reading cp 1 => 3 mV (in doubt)",
+    ]
+
+    expect run("show bay/B").lines()[2..4]
+      == ["in force: 5 5 calibrate cp 3 0 mV (in doubt)", "in force: 9 9 section J1"]
+  })
+}
+
+type End = whole | torn | lost
+
+test "giving up an open drive only adds doubt if it's damaged" {
+  on_vessel(() => {
+    crew.record_onto_b()
+    end = each(End.all)
+    match end {
+      :whole => {}
+      :torn => crew.tear_batch("bay/B/dive.open", "30 30", previous: "27 27 reading cp 27")
+      :lost => crew.corrupt("bay/B/dive.open", "30 30")
+    }
+
+    crew.move_file("bay/B/dive.open", "shelf/B/dive.open")
+    next = if end is :whole { 31 } else { 28 }
+    _ = run("rescue bay shelf/B")
+      + run("record bay", "{next} 31 reading cp 1\n")
+      + run("finish bay")
+    (mark, section) = if end is :lost {
+      (" (in doubt)", "unknown section")
+    } else {
+      ("", "section J3")
+    }
+
+    expect run("read bay/C").ends_with(" mV\n{next} 31 reading cp 1 => 3 mV{mark}\n")
+    expect run("show bay/C").contains("free span{mark}\n")
+    expect run("show bay/C").contains("\n{section}: records {next} to {next}")
+  })
+}

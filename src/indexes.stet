@@ -11,7 +11,7 @@ pub data Span { first: Position, last: Position, count: Int, low: Metres, high: 
 
 // A drive's part of a pipe section. `offset` is that of the batch that has its first record, and
 // `size` is the bytes that it takes. The name is empty for records that came before the dive's
-// first marker.
+// first marker, or between a loss and the next marker. The drive's opening says which.
 pub data Section { name: Text, offset: Size, size: Size, span: Span }
 
 pub type Ending = finished | handoff(next: Tag)

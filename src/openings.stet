@@ -57,6 +57,13 @@ pub fn Opening.current(self) -> Context {
   Context.after(@context + @overlap)
 }
 
+// The section that the drive begins in, or none if no marker has come since a loss.
+pub fn Opening.section_name(self) -> Text? {
+  current = @current()
+  marker = current.section?.at.number else setbacks.dive_start
+  if @setbacks.has_loss_after(marker) { none } else { current.section_name() }
+}
+
 // Where the stream had got to before this drive, unless it hadn't begun.
 pub fn Opening.boundary(self) -> Position? { (try @overlap.last()).at }
 
@@ -113,9 +120,10 @@ pub fn Opening.next(self, ended: Summary, take tail: Tail, capacity: Size) -> Op
     earlier: @earlier.last_items(remembered_drives - 1) + [ended],
     context: tail.before.records(),
     overlap: tail.recent.map(record => record),
-    setbacks: Setbacks {
-      given_up: @setbacks.given_up.filter(each => each.number > @number - remembered_drives),
-    },
+    setbacks: @setbacks.since(
+      @number + 1 - remembered_drives,
+      tail.recent.first()?.at.number else setbacks.dive_start,
+    ),
   }
 }
 

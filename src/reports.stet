@@ -6,7 +6,9 @@ import ./doubts { Knowledge }
 import ./drives { Drive, Stage }
 import ./indexes { Index }
 import ./messages { announce }
+import ./openings { Opening }
 import ./records { Record }
+import ./setbacks
 
 // Describes a drive without reading its records, and returns the flaws that this shows.
 pub fn print_overview(folder: io.Folder) -> List<Text> {
@@ -29,23 +31,43 @@ fn overview(drive: Drive) -> List<Text> {
   opening = drive.opening
   stage = if drive.is_sealed { "sealed" } else { "open" }
   var lines: List<Text> = ["{drive.title()} of dive {opening.dive.name}, {stage}"]
-  if opening.earlier.last() is some(previous) { lines.push("follows {drives.describe(previous)}") }
-  for record in opening.current().records() { lines.push("in force: {record.line}") }
+  if opening.earlier.last() is some(previous) {
+    lines.push(
+      if opening.setbacks.note_of(previous.number) is none {
+        "follows {drives.describe(previous)}"
+      } else {
+        "follows {drives.title(previous.number, previous.tag)}, which was given up"
+      }
+    )
+  }
+
+  for record in opening.current().records() {
+    is_in_doubt = opening.setbacks.has_loss_after(record.at.number)
+    if is_in_doubt and record.event is :section(_) { continue }
+    lines.push("in force: {record.line}{doubts.mark(is_in_doubt)}")
+  }
+
   if opening.overlap.first() is some(first) { lines.push("overlap: from {first.at}") }
-  if drive.index is some(index) { lines += index_lines(index, opening.number) }
+  if drive.index is some(index) { lines += index_lines(index, opening) }
   lines
 }
 
-fn index_lines(index: Index, number: Int) -> List<Text> {
+fn index_lines(index: Index, opening: Opening) -> List<Text> {
+  unnamed = if opening.section_name() is none {
+    "unknown section"
+  } else {
+    "before the first section"
+  }
+
   var lines = index.sections.map(section => if section.name.is_empty() {
-    "before the first section: {section.span}"
+    "{unnamed}: {section.span}"
   } else {
     "section {section.name}: {section.span}"
   })
 
   lines.push(match index.ending {
     :finished => "the dive ends here"
-    :handoff(next) => "continues on {drives.title(number + 1, next)}"
+    :handoff(next) => "continues on {drives.title(opening.number + 1, next)}"
   })
 
   lines
@@ -54,15 +76,9 @@ fn index_lines(index: Index, number: Int) -> List<Text> {
 // Prints the records, or the drive's own records of one section, and returns the drive's flaws.
 // Those that belong to earlier drives are marked.
 pub fn print_records(drive: Drive, section: Text?) -> List<Text> {
-  var known = Knowledge(), flaws = List<Text>(), has_printed = false
+  var flaws = List<Text>(), has_printed = false
   io.with_stdout(add => {
-    for (mark, copies) in [("carried", drive.opening.context), ("overlap", drive.opening.overlap)] {
-      for record in copies {
-        known.learn(record)
-        if section is none { add("{mark}: {interpreted_line(known, record)}") }
-      }
-    }
-
+    var known = read_opening(drive.opening, line => if section is none { add(line) })
     flaws = audit.each_record(drive, (record, is_after_loss) => {
       if is_after_loss { known.note_loss() }
       known.learn(record)
@@ -79,9 +95,26 @@ pub fn print_records(drive: Drive, section: Text?) -> List<Text> {
   flaws
 }
 
-// The index knows of a marker even if that's lost.
+// Passes on a line for each record in the opening, and returns what's known after them.
+fn read_opening(opening: Opening, add: fn(Str) fails io.Error) -> Knowledge {
+  var known = Knowledge(), previous: Int = setbacks.dive_start
+  for (mark, copies) in [("carried", opening.context), ("overlap", opening.overlap)] {
+    for record in copies {
+      if opening.setbacks.has_loss_between(previous, record.at.number) { known.note_loss() }
+      known.learn(record)
+      add("{mark}: {interpreted_line(known, record)}")
+      previous = record.at.number
+    }
+  }
+
+  if opening.setbacks.has_loss_after(previous) { known.note_loss() }
+  known
+}
+
+// The index knows of a marker even if that's lost. After a loss, its unnamed entry is no section.
 fn is_in_section(record: Record, name: Str, drive: Drive, known: Knowledge) -> Bool {
   index = drive.index else return known.section_name() == name
+  if name.is_empty() and not drive.opening.setbacks.losses.is_empty() { return false }
   index.section_of(record.at.number) == name
 }
 

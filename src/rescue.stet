@@ -8,7 +8,7 @@ import ./messages { Refused, announce }
 import ./openings { Opening, Summary, Tail }
 import ./records { Position, Record }
 import ./recovery
-import ./setbacks { GivenUp }
+import ./setbacks { GivenUp, Loss }
 import ./writer
 
 // Gives up the drive at `path`, or the one after it if it's sealed, and opens the next in the bay.
@@ -34,7 +34,7 @@ fn sync(folder: io.Folder) {
   }
 }
 
-// What's known of the drive that's given up.
+// What's known of the drive that's given up. Its opening has the losses on it too.
 type Remains {
   opening: Opening,
   tag: Tag,
@@ -50,6 +50,12 @@ fn Remains.new(take opening: Opening, take tag: Tag) -> Remains {
 fn Remains.keep(edit self, take record: Record) {
   @tally.add(record)
   @tail.push(record)
+}
+
+// Notes that records are lost after those that have been kept.
+fn Remains.note_loss(edit self) {
+  loss: Loss = @tail.last_number() else setbacks.dive_start
+  if @opening.setbacks.losses.last() != loss { @opening.setbacks.losses.push(loss) }
 }
 
 fn Remains.summary(self) -> Summary {
@@ -81,10 +87,14 @@ fn of_open(drive: Drive) -> Remains {
   var remains = Remains(drive.opening, drive.label.tag)
   _ = drive.scan(found => match take found {
     :record(record, _) if remains.tail.classify(record) is :fresh => remains.keep(record)
-    else => {}
+    else => remains.note_loss()
   })
 
-  remains.lost_end = drive.receipts?.beyond(remains.tail.latest())
+  if drive.receipts is some(receipts) and not receipts.end_by(remains.tail.latest()) {
+    remains.lost_end = receipts.beyond(remains.tail.latest())
+    remains.note_loss()
+  }
+
   remains
 }
 
@@ -96,7 +106,9 @@ fn after_sealed(drive: Drive) -> Remains {
   flaws = audit.each_record(drive, (record, _) => sealed.keep(record)).flaws
   if flaws.first() is some(flaw) { fail Refused { message: flaw } }
 
-  Remains(drive.opening.next(sealed.summary(), sealed.tail, unknown_capacity), next)
+  var remains = Remains(drive.opening.next(sealed.summary(), sealed.tail, unknown_capacity), next)
+  remains.note_loss()
+  remains
 }
 
 // The overlap is only shortened for the drive that it's written to.

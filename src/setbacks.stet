@@ -8,6 +8,29 @@ import ./records { Position }
 // `reached`, and they may have gone further.
 pub data GivenUp { number: DriveNumber, tag: Tag, boundary: Position?, reached: Position? }
 
-pub data Setbacks { given_up: List<GivenUp> = [] }
+// A place where records count as lost: the number of the last survivor before it, or `dive_start`.
+pub type Loss = Int where it >= dive_start
+
+pub const dive_start = -1
+
+pub data Setbacks { given_up: List<GivenUp> = [], losses: List<Loss> = [] }
 
 pub Setbacks is Bytes { is_saved = true }
+
+pub fn Setbacks.note_of(self, drive: Int) -> GivenUp? {
+  @given_up.first_where(each => each.number == drive)
+}
+
+pub fn Setbacks.has_loss_after(self, number: Int) -> Bool { @losses.any(loss => number <= loss) }
+
+pub fn Setbacks.has_loss_between(self, earlier: Int, later: Int) -> Bool {
+  @losses.any(loss => earlier <= loss < later)
+}
+
+// Returns what still matters to an opening that remembers the drives from `first_drive` on, and
+// whose overlap begins at `first_record`. To keep it all would in time fill a small drive.
+pub fn Setbacks.since(self, first_drive: Int, first_record: Int) -> Setbacks {
+  var losses = @losses.filter(loss => loss >= first_record)
+  if @losses.filter(loss => loss < first_record).max() is some(latest) { losses.insert(0, latest) }
+  Setbacks { given_up: @given_up.filter(each => each.number >= first_drive), losses }
+}

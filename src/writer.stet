@@ -201,7 +201,7 @@ fn write_opening(
     fail Refused { message: "it's a copy of {label.tag.name}, so prepare it again" }
   }
 
-  carried = copy opening.current().section_name()
+  carried = opening.section_name() else ""
   (issued, receipt_frames) = receipts.initial(label.tag.id, label_end, opening.boundary())
   opening_at = label_end + receipts.room
   frame = frames.encode(:opening, label.tag.id, opening_at, opening.encode())
@@ -288,7 +288,7 @@ pub fn resume(path: Path) -> Writer {
 
   held = hold(path, :open)
   drive = drives.load(held.folder)
-  carried = copy drive.opening.current().section_name()
+  carried = drive.opening.section_name() else ""
   var listing = Listing.empty(), tail = drive.opening.tail()
   end = drive.scan(found => {
     invariant identical(
