@@ -28,7 +28,12 @@ pub fn Tally.latest(self, drive: Drive) -> Position? { @span?.last else drive.op
 pub data Audit { tally: Tally, flaws: List<Text> }
 
 // Visits the records that the drive owns, and says of each whether some are lost just before it.
-pub fn each_record<E>(drive: Drive, visit: fn(Record, Bool) fails E | io.Error | Refused) -> Audit {
+// It's a flaw for a drive to be open, unless it was given up.
+pub fn each_record<E>(
+  drive: Drive,
+  visit: fn(Record, Bool) fails E | io.Error | Refused,
+  is_given_up: Bool = false,
+) -> Audit {
   // A drive only passes if it has an index, which describes just the records that were found.
   claim if succeeds and result.flaws.is_empty() {
     drive.index is some(index)
@@ -54,7 +59,12 @@ pub fn each_record<E>(drive: Drive, visit: fn(Record, Bool) fails E | io.Error |
   }
 
   latest = tally.latest(drive)
-  index = drive.index else return Audit { tally, flaws: flaws + flaws_without_index(drive, latest) }
+  index = drive.index else {
+    flaws += flaws_by_receipts(drive, latest)
+    if drive.is_sealed or not is_given_up { flaws.push(lacks_index(drive, latest)) }
+    return Audit { tally, flaws }
+  }
+
   expected = indexes.span_of(index.sections)
   if expected is some(span) and latest != span.last {
     flaws.push(lost_end(drive, latest, span.last))
@@ -72,7 +82,7 @@ pub fn each_record<E>(drive: Drive, visit: fn(Record, Bool) fails E | io.Error |
   Audit { tally, flaws }
 }
 
-fn flaws_without_index(drive: Drive, latest: Position?) -> List<Text> {
+fn flaws_by_receipts(drive: Drive, latest: Position?) -> List<Text> {
   var flaws = List<Text>()
   if drive.receipts is some(receipts) {
     saved = receipts.beyond(latest)
@@ -83,7 +93,7 @@ fn flaws_without_index(drive: Drive, latest: Position?) -> List<Text> {
     }
   }
 
-  flaws + [lacks_index(drive, latest)]
+  flaws
 }
 
 fn lost_end(drive: Drive, latest: Position?, last: Position) -> Text {

@@ -83,6 +83,11 @@ fn mismatch(earlier: Link, later: Link) -> Text? {
 }
 
 fn can_follow(earlier: Link, later: Link) -> Bool {
+  // A given-up drive may have gone on, and been sealed, without the rescue's knowing.
+  if later.opening.setbacks.note_of(earlier.opening.number) is some(given_up) {
+    return given_up.tag == earlier.tag
+  }
+
   if earlier.index?.ending is some(:finished) { return false }
   is_adjacent = later.opening.number - 1 == earlier.opening.number
   if is_adjacent and earlier.next() is some(next) and next != later.tag { return false }

@@ -167,11 +167,30 @@ pub fn interrupt_handoff(file_of_b: Str) {
   if file_of_b != "dive.open" { move_file("bay/B/dive.open", "bay/B/{file_of_b}") }
 }
 
-// Leaves B on the shelf, closed with records 23 to 42. C has its opening, and is still blank.
+// Leaves B on the shelf, closed with records 23 to 32. C has its opening, and is still blank.
 pub fn mislay_b_in_handoff() {
   record_onto_b()
-  _ = run("record bay", streams.survey(31, 43))
-  tear_batch("bay/C/dive.open", "DIVB", previous: "42 42 reading cp 42")
+  _ = run("record bay", streams.survey(31, 33))
+  tear_batch("bay/C/dive.open", "DIVB", previous: "32 32 reading cp 32")
   move_file("bay/C/dive.open", "bay/C/dive.blank")
   move_file("bay/B/dive.sealed", "shelf/B/dive.open")
+}
+
+pub fn join(names: Str) -> CommandResult {
+  run_command("join {names.char_list().map(name => "bay/{name}").join(" ")}")
+}
+
+pub fn incomplete(stdout: Str, flaws: [Text]) -> CommandResult {
+  CommandResult { exit_code: 1, stdout, stderr: flaws.map(flaw => "dive: {flaw}\n").join("") }
+}
+
+// Joins the drives once for each file operation that this takes, with that one failing.
+pub fn joins_on_a_failing_disk(names: Str) -> List<CommandResult> {
+  var results = List<CommandResult>()
+  loop {
+    main_host().edit_disk(disk => disk.failing_calls = [results.size])
+    result = join(names)
+    if not main_host().edit_disk(disk => disk.failing_calls.is_empty()) { return results }
+    results.push(result)
+  }
 }

@@ -12,7 +12,7 @@ import ./labels { Label }
 import ./messages { Refused }
 import ./openings { Opening, Summary }
 import ./receipts { Receipts }
-import ./records { Record }
+import ./records { Position, Record }
 import ./space
 
 pub table Stage | file_name: Str {
@@ -186,6 +186,15 @@ pub fn Drive.scan<E>(self, visit: fn(take Found) fails E | io.Error | Refused) -
       at = next
     }
   }
+}
+
+// Finds the first of the drive's own records that survives, and reads no further.
+pub fn Drive.first_record(self) -> Position? {
+  _ = @scan(found => if found is :record(record, _) { fail record.at }) catch Position(at) {
+    return at
+  }
+
+  none
 }
 
 fn Drive.batch_at(self, at: Size) -> List<u8>? {

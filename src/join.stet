@@ -1,13 +1,14 @@
 // Rebuilds a dive from its drives.
 import io
 import ./audit { Audit, Tally }
+import ./breaks { Rescue }
 import ./chain { Link }
-import ./drives { Drive }
-import ./gaps
-import ./indexes
+import ./drives { Drive, Unreadable }
+import ./gaps { Gap }
+import ./indexes { Span }
 import ./messages { Refused }
 import ./ownership
-import ./records { Record, RecordNumber }
+import ./records { Position, Record }
 
 // The drives run from the first of a dive to the one that ends it, each handing over to the next.
 spec fn is_whole(links: [Link]) -> Bool {
@@ -35,7 +36,7 @@ fn print_sources(sources: [Source], add: fn([u8]) fails io.Error) -> List<Text> 
   }
 
   // Each drive is printed once, in turn.
-  claim before Printer.print_source(_, source, _) {
+  claim before Printer.print_source(_, source, _, _) {
     identical(sources.get(Printer.print_source.calls.size), some(source))
   }
 
@@ -44,7 +45,8 @@ fn print_sources(sources: [Source], add: fn([u8]) fails io.Error) -> List<Text> 
   links = sources.map(source => source.link)
   chain.check(links)
 
-  var flaws = List<Text>(), printer = Printer {}
+  firsts = sources.map(source => source.first)
+  var flaws = List<Text>(), printer = Printer {}, joined_before = List<Position?>()
   for i, source in sources {
     invariant Printer.print_source.calls.size == i
     invariant if flaws.is_empty() {
@@ -55,16 +57,32 @@ fn print_sources(sources: [Source], add: fn([u8]) fails io.Error) -> List<Text> 
       every Printer.print_source returned found { found.is_empty() }
     }
 
-    flaws += printer.print_source(source, add)
+    joined_before.push(printer.latest)
+    rescue = breaks.rescue_of(source.link.opening.number, links[i + 1..], firsts[i + 1..])
+    flaws += printer.print_source(source, rescue, add)
   }
 
-  gaps.missing(links).map(gap => gap.message()) + flaws
+  gaps.missing(links).map(gap => name_gap(gap, links, firsts, joined_before)) + flaws
 }
 
-type Printer { latest: RecordNumber? = none, printed: ProofOnly<List<Record>> = proof_only([]) }
-  claim ownership.rises(@printed) and @latest == @printed.last()?.at.number
+// A given-up drive isn't called missing. For each link, `firsts` has its first record, and
+// `joined_before` has the last that was printed before its turn.
+fn name_gap(gap: Gap, links: [Link], firsts: [Position?], joined_before: [Position?]) -> Text {
+  :drive(absent) = gap else return gap.message()
+  next = links.partition_point(link => link.opening.number < absent.number)
+  rescue = breaks.rescue_of(absent.number, links[next..], firsts[next..]) else return gap.message()
+  rescue.break_message(joined_before[next])
+}
 
-fn Printer.print_source(edit self, source: Source, add: fn([u8]) fails io.Error) -> List<Text> {
+type Printer { latest: Position? = none, printed: ProofOnly<List<Record>> = proof_only([]) }
+  claim ownership.rises(@printed) and @latest == @printed.last()?.at
+
+fn Printer.print_source(
+  edit self,
+  source: Source,
+  rescue: Rescue?,
+  add: fn([u8]) fails io.Error,
+) -> List<Text> {
   // A drive has no flaws only if its records are those that its neighbours were checked against.
   claim if succeeds and result.is_empty() {
     source.link.index is not none
@@ -74,16 +92,43 @@ fn Printer.print_source(edit self, source: Source, add: fn([u8]) fails io.Error)
   }
 
   link = source.link
-  drive = drives.load(io.Folder.open_to_read(source.path)) catch io.Error(cause) {
+  drive = source.load() catch io.Error(cause) {
     title = drives.title(link.opening.number, link.tag)
-    return [audit.unreadable(title, link.opening.boundary(), link.span, cause)]
+    flaw = audit.unreadable(title, link.opening.boundary(), link.span, cause)
+    return if rescue is some(its) { [its.break_message(@latest), flaw] } else { [flaw] }
   }
 
   if Link.of(drive) != link {
     fail Refused { message: "{drive.place} changed while it was being joined" }
   }
 
-  @print_drive(drive, add).flaws
+  if rescue is some(its) {
+    @print_given_up(drive, its, add)
+  } else {
+    @print_drive(drive, add).flaws
+  }
+}
+
+fn Printer.print_given_up(
+  edit self,
+  drive: Drive,
+  rescue: Rescue,
+  add: fn([u8]) fails io.Error,
+) -> List<Text> {
+  var left_out: Span? = none
+  found = audit.each_record(drive, (record, _) => {
+    if rescue.keeps(record.at) {
+      @print(record, drive.place, add)
+    } else {
+      left_out = indexes.joined(left_out, Span.of(record.at))
+    }
+  }, is_given_up: true)
+
+  lacks_end = rescue.lacks_end(Link.of(drive), found.tally.latest(drive))
+  var flaws = found.flaws
+  if left_out is some(span) { flaws.push(rescue.left_out_message(span)) }
+  if lacks_end or not flaws.is_empty() { flaws.insert(0, rescue.break_message(@latest)) }
+  flaws
 }
 
 fn Printer.print_drive(edit self, drive: Drive, add: fn([u8]) fails io.Error) -> Audit {
@@ -111,28 +156,35 @@ fn Printer.print_drive(edit self, drive: Drive, add: fn([u8]) fails io.Error) ->
 fn Printer.print(edit self, record: Record, place: Str, add: fn([u8]) fails io.Error) {
   claim if succeeds { identical(@printed, old @printed + [record]) }
 
-  if @latest is some(number) and record.at.number <= number {
-    fail Refused { message: "{place} has {record.at}, which can't follow record {number}" }
+  if @latest is some(last) and record.at.number <= last.number {
+    fail Refused { message: "{place} has {record.at}, which can't follow record {last.number}" }
   }
 
-  @latest = record.at.number
+  @latest = record.at
   @printed = proof_only(@printed + [record])
   add(record.line)
   add("\n")
 }
 
-data Source { path: Path, link: Link }
+// `first` is the drive's first record, if that's known. `fault` is why it couldn't be looked for.
+data Source { path: Path, link: Link, first: Position? = none, fault: io.Error? = none }
+
+// A failed read isn't tried again, since a given-up drive may have given the same records by now.
+fn Source.load(self) -> Drive {
+  if @fault is some(cause) { fail cause }
+  drives.load(io.Folder.open_to_read(@path))
+}
 
 // A drive that can't be read is left out, so that the others name it as missing.
 fn in_dive_order(paths: [Path]) -> List<Source> {
   var sources = List<Source>()
   for path in paths {
-    link = link_at(path) catch e {
+    source = source_at(path) catch e {
       messages.warn("{e}")
       continue
     }
 
-    sources.push(Source { path, link: link else continue })
+    sources.push(source else continue)
   }
 
   if sources.is_empty() {
@@ -144,7 +196,16 @@ fn in_dive_order(paths: [Path]) -> List<Source> {
 
 // Returns none for a blank drive. The file isn't kept open, since a dive may have more drives than
 // a process may have files.
-fn link_at(path: Path) -> Link? {
+fn source_at(path: Path) -> Source? {
   folder = io.Folder.open_to_read(path)
-  if drives.stage_of(folder) is some(:blank) { none } else { Link.of(drives.load(folder)) }
+  if drives.stage_of(folder) is some(:blank) { return none }
+  drive = drives.load(folder)
+  link = Link.of(drive)
+  if drive.index is not none or drive.opening.setbacks.given_up.is_empty() {
+    return Source { path, first: link.span?.first, link }
+  }
+
+  // A given-up drive's records are only joined up to this one.
+  first = drive.first_record() catch Unreadable(e) { return Source { path, link, fault: e.cause } }
+  Source { path, link, first }
 }

@@ -1,16 +1,8 @@
-import server/scenarios { CommandResult, main_host, run_command, write_file }
-import ./crew { contents, on_vessel, record_three_drives, refusal, run }
+import server/scenarios { CommandResult, run_command, write_file }
+import ./crew { contents, incomplete, join, on_vessel, record_three_drives, refusal, run }
 import ./streams { Step, survey }
 
 with scenarios
-
-fn join(names: Str) -> CommandResult {
-  run_command("join {names.char_list().map(name => "bay/{name}").join(" ")}")
-}
-
-fn incomplete(stdout: Str, flaws: [Str]) -> CommandResult {
-  CommandResult { exit_code: 1, stdout, stderr: flaws.map(flaw => "dive: {flaw}\n").join("") }
-}
 
 test "a complete set is joined in any order, and a blank drive is ignored" {
   on_vessel(() => {
@@ -155,21 +147,10 @@ test "no changed byte or lost end passes for a complete dive" (
   })
 }
 
-// Joins A to C once for each file operation that this takes, with that one failing.
-fn joins_on_a_failing_disk() -> List<CommandResult> {
-  var results = List<CommandResult>()
-  loop {
-    main_host().edit_disk(disk => disk.failing_calls = [results.size])
-    result = join("ABC")
-    if not main_host().edit_disk(disk => disk.failing_calls.is_empty()) { return results }
-    results.push(result)
-  }
-}
-
 test "a join goes on past a batch that the disk can't read" {
   on_vessel(() => {
     record_three_drives()
-    result = joins_on_a_failing_disk().first_where(
+    result = crew.joins_on_a_failing_disk("ABC").first_where(
       each => each.stdout.contains("\n32 32 ") and not each.stdout.contains("\n33 33 ")
     )
     expect result == incomplete(survey(1, 32) + survey(43, 60), [
@@ -181,7 +162,7 @@ test "a join goes on past a batch that the disk can't read" {
 test "whichever read fails, a join loses only one drive's records, and says where they end" {
   on_vessel(() => {
     record_three_drives()
-    for result in joins_on_a_failing_disk() {
+    for result in crew.joins_on_a_failing_disk("ABC") {
       printed = result.stdout.lines()
       short = [(1, 22), (23, 42), (43, 60)].filter(
         ((first, last)) => not survey(first, last).lines().all(line => printed.has(line))

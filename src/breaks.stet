@@ -1,0 +1,56 @@
+// Works out how much of a given-up drive is part of its dive, and whether the dive breaks there.
+import ./audit
+import ./chain { Link }
+import ./drives
+import ./indexes { Span }
+import ./labels { Tag }
+import ./records { Position }
+import ./setbacks { GivenUp }
+
+// A rescue that a set remembers. `opened` is the drive that it opened, and `goes_on_at` is the
+// lowest record that's known on that or any later one.
+pub data Rescue { given_up: GivenUp, opened: Tag, goes_on_at: Position? }
+
+// Finds the rescue that gave up this drive. `later` has the set's drives after it, and `firsts` has
+// the first record of each, where that's known.
+pub fn rescue_of(number: Int, later: [Link], firsts: [Position?]) -> Rescue? {
+  witness = try later.first()
+  given_up = try witness.opening.setbacks.note_of(number)
+
+  // The next drive's first record needn't be the lowest, if that drive was given up too.
+  remembered = later.flat_map(link => link.opening.earlier.filter(each => each.number > number))
+  known = firsts.filter_map(first => first) + remembered.filter_map(each => each.span?.first)
+  Rescue {
+    given_up,
+    opened: witness.memory_of(number + 1)?.tag else witness.tag,
+    goes_on_at: known.min_by(first => first.number),
+  }
+}
+
+// Says whether this record of the given-up drive is part of the dive.
+pub fn Rescue.keeps(self, record: Position) -> Bool {
+  first = @goes_on_at else return true
+  record.number < first.number
+}
+
+// Says whether the dive may have got further before the rescue than the given-up drive shows,
+// though that's undamaged. Its records end at `latest`.
+pub fn Rescue.lacks_end(self, drive: Link, latest: Position?) -> Bool {
+  is_before(latest, @given_up.reached) or (drive.next() is some(next) and next != @opened)
+}
+
+fn is_before(first: Position?, second: Position?) -> Bool {
+  (first?.number else setbacks.dive_start) < (second?.number else setbacks.dive_start)
+}
+
+// `joined` is the last record that's taken from the given-up drive, or from any before it.
+pub fn Rescue.break_message(self, joined: Position?) -> Text {
+  last = if is_before(joined, @given_up.boundary) { @given_up.boundary } else { joined }
+  goes_on = if @goes_on_at is some(first) { ", and goes on at {first}" } else { "" }
+  cause = drives.was_given_up(@given_up.number, @given_up.tag)
+  "{cause}: the dive breaks {audit.after(last)}{goes_on}"
+}
+
+pub fn Rescue.left_out_message(self, span: Span) -> Text {
+  "left out of {drives.title(@given_up.number, @given_up.tag)}: {span}"
+}
