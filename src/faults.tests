@@ -160,3 +160,49 @@ test "recorders that are started at once don't spoil the dive" {
     complete_dive("saved 30\n", ships_drives: false)
   })
 }
+
+test "whatever fails during a rescue, it's done or not begun, and the old drives don't change" {
+  set_time_limit(300s)
+  on_vessel(() => {
+    start_dive("ABCDEF", drive_size)
+    output = run("record bay", survey(1, 30))
+    move_file("bay/B/dive.open", "shelf/B/dive.open")
+    old_drives = crew.all_files().filter(((path, _)) => not path.ends_with("blank"))
+    command = "rescue bay {each("bay/A", "shelf/B")}"
+    result = simulate(() => run_command(command))
+    power_loss()
+    if not file_names().any(path => path.starts_with("bay/") and path.ends_with("open")) {
+      expect result.exit_code != 0 and result.stdout == ""
+      _ = run(command)
+    }
+
+    expect run_command("record bay", survey(last_saved(output) + 1, 40)).exit_code == 0
+    _ = run("finish bay")
+    expect join_all() == survey(1, 40)
+    for (path, before) in old_drives { expect contents(path) == before }
+  })
+}
+
+test "a record that's only reported as saved after a rescue survives a power cut" {
+  set_time_limit(300s)
+  on_vessel(() => {
+    start_dive("A", drive_size)
+    _ = run("record bay", survey(1, 5)) + run("prepare spare/B --size {drive_size}")
+    _ = simulate(() => run_command("record bay", survey(6, 10)))
+    output = run("rescue spare bay/A") + run("record spare")
+    power_loss()
+    _ = run("record spare", survey(last_saved(output) + 1, 12)) + run("finish spare")
+    expect join_all() == survey(1, 12) and not run("read spare/B").contains("in doubt")
+  })
+}
+
+test "of rescues that are started at once, just one opens a drive" {
+  set_time_limit(300s)
+  on_vessel(() => {
+    start_dive("ABCD", drive_size)
+    results = simulate(only: [], () => tasks.map_index(3, _ => run_command("rescue bay bay/A")))
+    expect results.map(result => result.exit_code).sorted() == [0, 2, 2]
+    expect file_names().filter(path => path.ends_with("open"))
+      == ["bay/A/dive.open", "bay/B/dive.open"]
+  })
+}

@@ -214,3 +214,23 @@ test "rescues can follow one another, while the drives that were given up stay i
     }
   })
 }
+
+test "doubt outlasts the memory of a rescue, and many rescues don't fill a small drive" {
+  on_vessel(() => {
+    _ = run("prepare bay1/D --size 1200") + run("start bay1 line-7 --overlap 2")
+    for n in 1..=30 {
+      _ = run("record bay{n}", "{n} 0 reading cp 1\n") + run("prepare bay{n + 1}/D --size 1200")
+      if n <= 20 {
+        _ = run("record bay{n}", "{n + 1} 0 section lost\n")
+        crew.corrupt("bay{n}/D/dive.open", "lost")
+      }
+
+      _ = run("rescue bay{n + 1} bay{n}/D")
+    }
+
+    _ = run("record bay31", "31 0 reading cp 1\n") + run("finish bay31")
+    expect run("read bay31/D").lines().count(line => line.ends_with("(in doubt)")) == 3
+    flaws = run_command("join bay31/D").stderr
+    expect flaws.starts_with("dive: missing drives 1 to 22: ") and flaws.count("was given up") == 8
+  })
+}

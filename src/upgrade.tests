@@ -48,3 +48,17 @@ test "a drive that an earlier release prepared gets receipts" {
     expect run_command("finish bay") == crew.needs_rescue("drive 2 (B)")
   })
 }
+
+test "a drive without receipts can be rescued, and an end that it loses afterwards is noticed" {
+  on_vessel(() => {
+    write_file("old/A/dive.open", open_a)
+    write_file("bay/B/dive.blank", blank_b)
+    _ = run("rescue bay old/A") + run("record bay", survey(23, 25)) + run("finish bay")
+    expect run("join old/A bay/B") == survey(1, 25)
+
+    crew.corrupt("old/A/dive.open", "22 22")
+    expect run_command("join old/A bay/B") == crew.incomplete(survey(1, 12) + survey(23, 25), [
+      "drive 1 (A) was given up: the dive breaks after record 12 at 12.000 m, and goes on at record 23 at 23.000 m",
+    ])
+  })
+}
