@@ -35,9 +35,15 @@ pub fn each_record<E>(
   is_given_up: Bool = false,
 ) -> Audit {
   // A drive only passes if it has an index, which describes just the records that were found.
+  // An open one that was given up has to have all that its receipts say were saved.
   claim if succeeds and result.flaws.is_empty() {
-    drive.index is some(index)
-      and indexes.describes(indexes.span_of(index.sections), result.tally.records)
+    if drive.index is some(index) {
+      indexes.describes(indexes.span_of(index.sections), result.tally.records)
+    } else {
+      is_given_up
+        and not drive.is_sealed
+        and if drive.receipts is some(its) { its.end_by(result.tally.latest(drive)) }
+    }
   }
 
   var flaws = List<Text>(), tally = Tally {}, is_after_damage = false

@@ -13,9 +13,9 @@ pub data Rescue { given_up: GivenUp, opened: Tag, goes_on_at: Position? }
 
 // Finds the rescue that gave up this drive. `later` has the set's drives after it, and `firsts` has
 // the first record of each, where that's known.
-pub fn rescue_of(number: Int, later: [Link], firsts: [Position?]) -> Rescue? {
+pub fn rescue_of(number: Int, tag: Tag, later: [Link], firsts: [Position?]) -> Rescue? {
   witness = try later.first()
-  given_up = try witness.opening.setbacks.note_of(number)
+  given_up = try witness.opening.setbacks.note_of(number, tag)
 
   // The next drive's first record needn't be the lowest, if that drive was given up too.
   remembered = later.flat_map(link => link.opening.earlier.filter(each => each.number > number))

@@ -43,15 +43,27 @@ pub spec fn hands_over(earlier: Link, later: Link) -> Bool {
     and later.opening.boundary() == (earlier.span?.last else earlier.opening.boundary())
 }
 
+// The later drive remembers that a rescue gave up the earlier one.
+pub spec fn gave_up(earlier: Link, later: Link) -> Bool {
+  later.opening.setbacks.note_of(earlier.opening.number, earlier.tag) is not none
+    and later.opening.dive.id == earlier.opening.dive.id
+    and later.opening.number > earlier.opening.number
+}
+
 // Refuses drives that can't all be part of one dive. `links` is sorted by drive number.
 pub fn check(links: [Link]) {
-  claim if every i in 1..links.size { hands_over(links[i - 1], links[i]) } { succeeds }
+  claim if every i in 1..links.size {
+    hands_over(links[i - 1], links[i]) or gave_up(links[i - 1], links[i])
+  } {
+    succeeds
+  }
 
-  // No drive follows a dive's last, and neighbours agree about their handoff.
+  // No drive follows a dive's last, and neighbours agree about their handoff, unless one was given
+  // up.
   claim if succeeds {
     every i in 1..links.size {
       (earlier, later) = (links[i - 1], links[i])
-      if earlier.index is some(index) {
+      if earlier.index is some(index) and not gave_up(earlier, later) {
         index.ending is not :finished
           and (later.opening.number > earlier.opening.number + 1 or hands_over(earlier, later))
       }
@@ -84,9 +96,7 @@ fn mismatch(earlier: Link, later: Link) -> Text? {
 
 fn can_follow(earlier: Link, later: Link) -> Bool {
   // A given-up drive may have gone on, and been sealed, without the rescue's knowing.
-  if later.opening.setbacks.note_of(earlier.opening.number) is some(given_up) {
-    return given_up.tag == earlier.tag
-  }
+  if later.opening.setbacks.note_of(earlier.opening.number, earlier.tag) is not none { return true }
 
   if earlier.index?.ending is some(:finished) { return false }
   is_adjacent = later.opening.number - 1 == earlier.opening.number

@@ -10,11 +10,15 @@ import ./messages { Refused }
 import ./ownership
 import ./records { Position, Record }
 
-// The drives run from the first of a dive to the one that ends it, each handing over to the next.
+// The drives run from the first of a dive to the one that ends it, each handing over to the next or
+// given up for it.
 spec fn is_whole(links: [Link]) -> Bool {
   links.first()?.opening.number == 1
     and links.last()?.index?.ending is some(:finished)
-    and every i in 1..links.size { chain.hands_over(links[i - 1], links[i]) }
+    and every i in 1..links.size {
+      chain.hands_over(links[i - 1], links[i])
+        or (chain.gave_up(links[i - 1], links[i]) and links[i].opening.number == i + 1)
+    }
 }
 
 // Prints each drive's own records, which leaves out the overlaps. Returns what's missing or
@@ -42,6 +46,13 @@ fn print_sources(sources: [Source], add: fn([u8]) fails io.Error) -> List<Text> 
 
   claim if succeeds { Printer.print_source.calls.size == sources.size }
 
+  // It's treated as given up just if the next drive in the set says so.
+  claim before Printer.print_source(_, source, rescue, _) {
+    (rescue is not none)
+      == (sources.get(Printer.print_source.calls.size + 1) is some(next)
+        and chain.gave_up(source.link, next.link))
+  }
+
   links = sources.map(source => source.link)
   chain.check(links)
 
@@ -50,7 +61,10 @@ fn print_sources(sources: [Source], add: fn([u8]) fails io.Error) -> List<Text> 
   for i, source in sources {
     invariant Printer.print_source.calls.size == i
     invariant if flaws.is_empty() {
-      every done in 0..i { sources[done].link.index is not none }
+      every done in 0..i {
+        links[done].index is not none
+          or (done + 1 < links.size and chain.gave_up(links[done], links[done + 1]))
+      }
     }
 
     invariant if flaws.is_empty() {
@@ -58,7 +72,8 @@ fn print_sources(sources: [Source], add: fn([u8]) fails io.Error) -> List<Text> 
     }
 
     joined_before.push(printer.latest)
-    rescue = breaks.rescue_of(source.link.opening.number, links[i + 1..], firsts[i + 1..])
+    rescue =
+      breaks.rescue_of(source.link.opening.number, source.link.tag, links[i + 1..], firsts[i + 1..])
     flaws += printer.print_source(source, rescue, add)
   }
 
@@ -70,7 +85,8 @@ fn print_sources(sources: [Source], add: fn([u8]) fails io.Error) -> List<Text> 
 fn name_gap(gap: Gap, links: [Link], firsts: [Position?], joined_before: [Position?]) -> Text {
   :drive(absent) = gap else return gap.message()
   next = links.partition_point(link => link.opening.number < absent.number)
-  rescue = breaks.rescue_of(absent.number, links[next..], firsts[next..]) else return gap.message()
+  rescue = breaks.rescue_of(absent.number, absent.tag, links[next..], firsts[next..])
+    else return gap.message()
   rescue.break_message(joined_before[next])
 }
 
@@ -84,11 +100,15 @@ fn Printer.print_source(
   add: fn([u8]) fails io.Error,
 ) -> List<Text> {
   // A drive has no flaws only if its records are those that its neighbours were checked against.
-  claim if succeeds and result.is_empty() {
+  claim if succeeds and result.is_empty() and rescue is none {
     source.link.index is not none
       and any Printer.print_drive returned found {
         indexes.describes(source.link.span, found.tally.records)
       }
+  }
+
+  claim if succeeds and result.is_empty() and rescue is some(its) {
+    any Printer.print_given_up(_, _, given, _) returned flaws { given == its and flaws.is_empty() }
   }
 
   link = source.link
@@ -115,6 +135,28 @@ fn Printer.print_given_up(
   rescue: Rescue,
   add: fn([u8]) fails io.Error,
 ) -> List<Text> {
+  // Only records that are read from the drive, and come before the rescue's first, are printed.
+  claim before Printer.print(_, record, _, _) {
+    last records.parse returned parsed
+      and identical(parsed, record)
+      and if rescue.goes_on_at is some(first) { record.at.number < first.number }
+  }
+
+  // Each of those is printed before the next is read.
+  claim before Tally.add(_, record) {
+    if rescue.keeps(record.at) { last Printer.print(_, record, _, _) returned _ }
+  }
+
+  // The drive has no flaw only if it's undamaged, and goes as far as the rescue knew it to.
+  claim if succeeds and result.is_empty() {
+    any audit.each_record returned found {
+      found.flaws.is_empty()
+        and if rescue.given_up.reached is some(reached) {
+          found.tally.latest(drive) is some(latest) and latest.number >= reached.number
+        }
+    }
+  }
+
   var left_out: Span? = none
   found = audit.each_record(drive, (record, _) => {
     if rescue.keeps(record.at) {

@@ -98,6 +98,11 @@ pub fn Opening.next(self, ended: Summary, take tail: Tail, capacity: Size) -> Op
     context.still_stands_for(result.context, stream[..stream.size - count], result.overlap)
   }
 
+  // What's in force is in doubt on the next drive just if it is on this one.
+  claim every number: Int {
+    result.setbacks.has_loss_after(number) == @setbacks.has_loss_after(number)
+  }
+
   // It's shortened to a quarter of the drive, and no further.
   claim count <= 1 or text_size(result.overlap) <= capacity / 4
   claim count == (old tail).recent.size

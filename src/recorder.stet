@@ -80,6 +80,7 @@ fn Recorder.change_drive(edit self, first: Record) -> Bool {
   claim if succeeds and result { Writer.hand_over returned _ }
   claim if succeeds and not result { Bay.draft returned none }
   claim if succeeds { @last_number() == (old self).last_number() }
+  claim if succeeds and (old self).classify(first) is :fresh { @classify(first) is :fresh }
 
   ended = @drive.summary()
   next = @bay.draft(first, capacity => @drive.next_opening(capacity)) else return false

@@ -39,7 +39,16 @@ pub fn recover(edit bay: Bay, is_next_lost: Bool) -> Writer? {
 
   claim before resume(_, _) { resume never called and seal never called }
 
-  // It's never one whose place in the dive another drive in the bay has sealed or passed.
+  // A drive that another in the bay remembers as given up is neither resumed nor sealed.
+  claim before resume(_, drive) {
+    any survey returned surveyed { not surveyed.is_given_up(drive) }
+  }
+
+  claim before seal(_, drive) {
+    any survey returned surveyed { not surveyed.is_given_up(drive) }
+  }
+
+  // Nor is one resumed whose place in the dive another drive in the bay has sealed or passed.
   claim before resume(_, drive) {
     any survey returned surveyed {
       every other in surveyed.seen {
@@ -143,7 +152,7 @@ fn Survey.reason_to_pass_over(self, path: Path, name: Str) -> Text? {
     return none
   }
 
-  remembered = @seen.flat_map(other => other.given_up)
+  remembered = @seen.flat_map(other => other.setbacks.given_up)
   lost = try remembered.first_where(each => if label is some((its, _)) {
     each.tag == its.tag
   } else {
@@ -206,7 +215,7 @@ fn seen_in_dive(drive: Drive, name: Str) -> Seen {
     id: drive.label.tag.id,
     role: role_in(drive.opening),
     is_sealed: drive.is_sealed,
-    given_up: drive.opening.setbacks.given_up,
+    setbacks: drive.opening.setbacks,
   }
 }
 

@@ -33,7 +33,7 @@ fn overview(drive: Drive) -> List<Text> {
   var lines: List<Text> = ["{drive.title()} of dive {opening.dive.name}, {stage}"]
   if opening.earlier.last() is some(previous) {
     lines.push(
-      if opening.setbacks.note_of(previous.number) is none {
+      if opening.setbacks.note_of(previous.number, previous.tag) is none {
         "follows {drives.describe(previous)}"
       } else {
         "follows {drives.title(previous.number, previous.tag)}, which was given up"

@@ -1,4 +1,5 @@
 // Carries a dive on from its latest readable drive, which is only ever read.
+import file_details
 import io
 import ./audit { Tally }
 import ./bays { Bay }
@@ -9,10 +10,24 @@ import ./openings { Opening, Summary, Tail }
 import ./records { Position, Record }
 import ./recovery
 import ./setbacks { GivenUp, Loss }
-import ./writer
+import ./writer { Draft }
 
 // Gives up the drive at `path`, or the one after it if it's sealed, and opens the next in the bay.
 pub fn carry_on(edit bay: Bay, path: Path) {
+  // Only blank drives are opened for writing or renamed, and just one is renamed.
+  claim before io.Folder.open_to_write(_, name, _, _, _) { name == "dive.blank" }
+  claim before io.Folder.rename(_, from, _, _, _) {
+    from == "dive.blank" and io.Folder.rename never called
+  }
+
+  claim io.Folder.remove never called
+    and io.Folder.rename_new never called
+    and io.Folder.create_new never called
+    and file_details.set_metadata never called
+
+  // Nothing is said to be given up until that's on the disk.
+  claim before announce(_) { Draft.commit returned _ }
+
   folder = io.Folder.open_to_read(path)
   _locks = writer.keep_out_recorders(folder)
   drive = drives.load(folder)
@@ -100,6 +115,10 @@ fn of_open(drive: Drive) -> Remains {
 
 // All that's known of the drive after a sealed one is how it began.
 fn after_sealed(drive: Drive) -> Remains {
+  claim if succeeds {
+    result.opening.setbacks.has_loss_after(result.tail.last_number() else setbacks.dive_start)
+  }
+
   index = drive.index else fail Refused { message: audit.damage(drive, "its index can't be read") }
   :handoff(next) = index.ending else fail ends_dive(drive)
   var sealed = Remains(drive.opening, drive.label.tag)

@@ -17,8 +17,8 @@ pub data Setbacks { given_up: List<GivenUp> = [], losses: List<Loss> = [] }
 
 pub Setbacks is Bytes { is_saved = true }
 
-pub fn Setbacks.note_of(self, drive: Int) -> GivenUp? {
-  @given_up.first_where(each => each.number == drive)
+pub fn Setbacks.note_of(self, number: Int, tag: Tag) -> GivenUp? {
+  @given_up.first_where(each => each.number == number and each.tag == tag)
 }
 
 pub fn Setbacks.has_loss_after(self, number: Int) -> Bool { @losses.any(loss => number <= loss) }
@@ -30,6 +30,18 @@ pub fn Setbacks.has_loss_between(self, earlier: Int, later: Int) -> Bool {
 // Returns what still matters to an opening that remembers the drives from `first_drive` on, and
 // whose overlap begins at `first_record`. To keep it all would in time fill a small drive.
 pub fn Setbacks.since(self, first_drive: Int, first_record: Int) -> Setbacks {
+  // Whatever came before a loss still does, and nothing else.
+  claim every number: Int { result.has_loss_after(number) == @has_loss_after(number) }
+
+  // Each record from the overlap on is cut off by a loss from just the records that it was.
+  claim every earlier: Int {
+    every later: Int {
+      if later >= first_record {
+        result.has_loss_between(earlier, later) == @has_loss_between(earlier, later)
+      }
+    }
+  }
+
   var losses = @losses.filter(loss => loss >= first_record)
   if @losses.filter(loss => loss < first_record).max() is some(latest) { losses.insert(0, latest) }
   Setbacks { given_up: @given_up.filter(each => each.number >= first_drive), losses }

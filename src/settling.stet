@@ -2,27 +2,27 @@
 import ./indexes { Ending }
 import ./labels { Tag }
 import ./openings { DriveNumber }
-import ./setbacks { GivenUp }
+import ./setbacks { Setbacks }
 
 // A drive's place in a dive.
 pub data Role { dive_id: u64, number: DriveNumber }
 
 // A drive in the bay. It has no role while it's blank, but may have an opening that's `drafted` for
-// one. `given_up` has the earlier drives that it remembers were given up.
+// one.
 pub data Seen {
   name: Text,
   id: u64,
   role: Role?,
   is_sealed: Bool = false,
   drafted: Role? = none,
-  given_up: List<GivenUp> = [],
+  setbacks: Setbacks = Setbacks {},
 }
 
 // The role counts too, since a copy of the drive's blank file may have begun another dive.
 pub fn is_given_up(role: Role, tag: Tag, bay: [Seen]) -> Bool {
   bay.any(
     other => other.role?.dive_id == role.dive_id
-      and other.given_up.any(each => each.number == role.number and each.tag == tag)
+      and other.setbacks.note_of(role.number, tag) is not none
   )
 }
 
