@@ -43,3 +43,19 @@ code=0
 "$PROGRAM" join bay/* > joined 2> errors || code=$?
 test "$code" = 1
 grep -Eq '^dive: missing drive 3 \(C\): records [0-9]+ to [0-9]+, [0-9.]+ m to [0-9.]+ m$' errors
+
+# A large open drive is mislaid, and comes back after the source has resent its last records.
+"$PROGRAM" prepare rescued/A --size 4M
+for name in B C; do "$PROGRAM" prepare "rescued/$name" --size 32M; done
+"$PROGRAM" start rescued line-9 >> log
+head -n 900000 stream | "$PROGRAM" record rescued >> log
+mv rescued/B mislaid
+"$PROGRAM" rescue rescued rescued/A >> log
+tail -n 200000 stream | "$PROGRAM" record rescued >> log 2>&1
+"$PROGRAM" finish rescued >> log
+
+code=0
+"$PROGRAM" join rescued/* mislaid > joined 2> errors || code=$?
+test "$code" = 1
+cmp stream joined
+grep -q '^dive: left out of drive 2 (B): records 800001 to 900000,' errors
