@@ -1,10 +1,9 @@
 # Notes
 
 ## Open questions
-- **What if the drive that a rescue opened becomes unreadable before it's sealed?** The latest
-  readable drive is then the first rescue's DRIVE, which shows no trace of that rescue. A second one
-  from it can't know of the lost drive, so rule 12 doesn't cover that drive's records. It counts as
-  a DRIVE that wasn't the latest (README.md, Limits). Should the crew have a way to declare it?
+- **Should `read` trust a mislaid drive whose last records were resent?** `join` calls that a break,
+  and nothing shows that the records it leaves out are the ones that came again. So the values after
+  it use that drive's calibrations but stay in doubt, and are in no section until the next marker.
 
 ## Rules that must always hold
 1. A record that was reported as saved is never lost, whenever the recorder is killed or the power
@@ -23,6 +22,7 @@
 12. A rescue never hides a loss: the set doesn't pass for complete, and no later drive shows a wrong
     value unmarked.
 13. `join` never gives a record twice or out of order, even if a given-up drive comes back.
+14. A complete set reads just as the same stream would from a single drive, even after a rescue.
 
 ## Other rules
 Input:
@@ -87,6 +87,8 @@ Rescues:
   by a folder that has the label's name.
 - `show` doesn't list a marker from before a loss as in force. It says if the drive before was given
   up.
+- The crew has no way to declare a drive that has left no trace, so rule 12 doesn't cover its
+  records. A rescue that can't know of it counts as one from a DRIVE that wasn't the latest.
 
 Ashore:
 - `join` prints what it has even if the dive is incomplete. It never fills a gap from an overlap,
@@ -102,6 +104,14 @@ Ashore:
   dive goes on at may be one that's only known from an index, or from a later drive's opening.
 - A given-up drive is joined even if it has been sealed. The set isn't complete if it ends sooner
   than the rescue knew it to, or hands over to a drive other than the one that the rescue opened.
-- `read --section` goes by the drive's index. Without one it goes by the markers, and the records
-  from a loss to the next marker are in no section.
+- `read --section` of one drive goes by its index. Without one it goes by the markers, and the
+  records from a loss to the next marker are in no section.
+- `read` makes one listing whenever it's given more than one folder, even if all but one are blank.
+- In a listing, what's known carries over from a drive in which `join` finds no flaw to the very
+  next one. Any other drive starts from its own opening, with the doubts that it has alone. A
+  calibration that was listed, and is later than the opening's, is used instead, and is in doubt.
+- If a given-up drive went further than its rescue knew, a listing counts that as a loss in every
+  later opening that it starts from.
+- A listing's `--section` goes by the markers, and from a loss to the next marker by the drive's
+  index. It still checks every drive, and says last if the section wasn't found.
 - `show` checks a drive's label, opening and index, and not its records.
