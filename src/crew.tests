@@ -176,9 +176,11 @@ pub fn mislay_b_in_handoff() {
   move_file("bay/B/dive.sealed", "shelf/B/dive.open")
 }
 
-pub fn join(names: Str) -> CommandResult {
-  run_command("join {names.char_list().map(name => "bay/{name}").join(" ")}")
+pub fn run_on(command: Str, names: Str) -> CommandResult {
+  run_command("{command} {names.char_list().map(name => "bay/{name}").join(" ")}")
 }
+
+pub fn join(names: Str) -> CommandResult { run_on("join", names) }
 
 pub fn incomplete(stdout: Str, flaws: [Text]) -> CommandResult {
   CommandResult { exit_code: 1, stdout, stderr: flaws.map(flaw => "dive: {flaw}\n").join("") }

@@ -8,6 +8,7 @@ import ./gaps { Gap }
 import ./indexes { Span }
 import ./messages { Refused }
 import ./ownership
+import ./readouts { Readout }
 import ./records { Position, Record }
 
 // The drives run from the first of a dive to the one that ends it, each handing over to the next or
@@ -21,16 +22,20 @@ spec fn is_whole(links: [Link]) -> Bool {
     }
 }
 
-// Prints each drive's own records, which leaves out the overlaps. Returns what's missing or
-// damaged.
-pub fn print_dive(paths: [Path]) -> List<Text> {
+// Prints each drive's own records, which leaves out the overlaps. They're printed as they were
+// recorded, unless there's a `readout`. Returns what's missing or damaged.
+pub fn print_dive(paths: [Path], take readout: Readout? = none) -> List<Text> {
   sources = in_dive_order(paths)
-  var flaws = List<Text>()
-  io.with_stdout(add => flaws = print_sources(sources, add))
+  var flaws = List<Text>(), printer = Printer { readout }
+  io.with_stdout(add => flaws = print_sources(sources, edit printer, add))
   flaws
 }
 
-fn print_sources(sources: [Source], add: fn([u8]) fails io.Error) -> List<Text> {
+fn print_sources(
+  sources: [Source],
+  edit printer: Printer,
+  add: fn([u8]) fails io.Error,
+) -> List<Text> {
   require not sources.is_empty()
 
   // A set only passes for complete if it's a whole dive, and each drive was printed without a flaw.
@@ -57,7 +62,8 @@ fn print_sources(sources: [Source], add: fn([u8]) fails io.Error) -> List<Text> 
   chain.check(links)
 
   firsts = sources.map(source => source.first)
-  var flaws = List<Text>(), printer = Printer {}, joined_before = List<Position?>()
+  var flaws = List<Text>(), joined_before = List<Position?>()
+  var flawless: Int? = 0  // the number of the drive that was printed last, unless it had a flaw
   for i, source in sources {
     invariant Printer.print_source.calls.size == i
     invariant if flaws.is_empty() {
@@ -72,9 +78,15 @@ fn print_sources(sources: [Source], add: fn([u8]) fails io.Error) -> List<Text> 
     }
 
     joined_before.push(printer.latest)
-    rescue =
-      breaks.rescue_of(source.link.opening.number, source.link.tag, links[i + 1..], firsts[i + 1..])
-    flaws += printer.print_source(source, rescue, add)
+    number = source.link.opening.number
+    if edit printer.readout is some(readout) {
+      readout.begin_drive(source.link, is_after_gap: flawless != number - 1)
+    }
+
+    rescue = breaks.rescue_of(number, source.link.tag, links[i + 1..], firsts[i + 1..])
+    found = printer.print_source(source, rescue, add)
+    flawless = if found.is_empty() { number } else { none }
+    flaws += found
   }
 
   gaps.missing(links).map(gap => name_gap(gap, links, firsts, joined_before)) + flaws
@@ -90,7 +102,11 @@ fn name_gap(gap: Gap, links: [Link], firsts: [Position?], joined_before: [Positi
   rescue.break_message(joined_before[next])
 }
 
-type Printer { latest: Position? = none, printed: ProofOnly<List<Record>> = proof_only([]) }
+type Printer {
+  readout: Readout?,
+  latest: Position? = none,
+  printed: ProofOnly<List<Record>> = proof_only([]),
+}
   claim ownership.rises(@printed) and @latest == @printed.last()?.at
 
 fn Printer.print_source(
@@ -136,7 +152,7 @@ fn Printer.print_given_up(
   add: fn([u8]) fails io.Error,
 ) -> List<Text> {
   // Only records that are read from the drive, and come before the rescue's first, are printed.
-  claim before Printer.print(_, record, _, _) {
+  claim before Printer.print(_, record, _, _, _) {
     last records.parse returned parsed
       and identical(parsed, record)
       and if rescue.goes_on_at is some(first) { record.at.number < first.number }
@@ -144,7 +160,7 @@ fn Printer.print_given_up(
 
   // Each of those is printed before the next is read.
   claim before Tally.add(_, record) {
-    if rescue.keeps(record.at) { last Printer.print(_, record, _, _) returned _ }
+    if rescue.keeps(record.at) { last Printer.print(_, record, _, _, _) returned _ }
   }
 
   // The drive has no flaw only if it's undamaged, and goes as far as the rescue knew it to.
@@ -158,9 +174,9 @@ fn Printer.print_given_up(
   }
 
   var left_out: Span? = none
-  found = audit.each_record(drive, (record, _) => {
+  found = audit.each_record(drive, (record, is_after_loss) => {
     if rescue.keeps(record.at) {
-      @print(record, drive.place, add)
+      @print(record, is_after_loss, drive.place, add)
     } else {
       left_out = indexes.joined(left_out, Span.of(record.at))
     }
@@ -175,7 +191,7 @@ fn Printer.print_given_up(
 
 fn Printer.print_drive(edit self, drive: Drive, add: fn([u8]) fails io.Error) -> Audit {
   // Each record that's read from a batch is printed and tallied just once, before the next is read.
-  claim before Printer.print(_, record, _, _) {
+  claim before Printer.print(_, record, _, _, _) {
     last records.parse returned parsed
       and identical(parsed, record)
       and Printer.print.calls.size + 1 == records.parse.calls.size
@@ -192,10 +208,19 @@ fn Printer.print_drive(edit self, drive: Drive, add: fn([u8]) fails io.Error) ->
       and Tally.add.calls.size == records.parse.calls.size
   }
 
-  audit.each_record(drive, (record, _) => @print(record, drive.place, add))
+  audit.each_record(
+    drive,
+    (record, is_after_loss) => @print(record, is_after_loss, drive.place, add),
+  )
 }
 
-fn Printer.print(edit self, record: Record, place: Str, add: fn([u8]) fails io.Error) {
+fn Printer.print(
+  edit self,
+  record: Record,
+  is_after_loss: Bool,
+  place: Str,
+  add: fn([u8]) fails io.Error,
+) {
   claim if succeeds { identical(@printed, old @printed + [record]) }
 
   if @latest is some(last) and record.at.number <= last.number {
@@ -204,6 +229,7 @@ fn Printer.print(edit self, record: Record, place: Str, add: fn([u8]) fails io.E
 
   @latest = record.at
   @printed = proof_only(@printed + [record])
+  if edit @readout is some(readout) { return readout.print(record, is_after_loss, add) }
   add(record.line)
   add("\n")
 }

@@ -10,6 +10,7 @@ import ./join
 import ./labels { DriveName, Label, Tag }
 import ./messages { Refused }
 import ./openings { Dive, OverlapCount }
+import ./readouts { Readout }
 import ./recorder { Recorder }
 import ./reports
 import ./rescue
@@ -71,7 +72,7 @@ type Command =
   | finish(bay: cli.File, Finish)  // seal the open drive as the last of its dive
   | rescue(bay: cli.File, drive: cli.File)  // carry a dive on from its latest readable drive
   | show(drive: cli.File)  // describe a drive, from its opening and its index
-  | read(drive: cli.File, Read)  // check a drive, and print its records with calibrated values
+  | read(drives: Drives, Read)  // check drives, and print their records with calibrated values
   | join(drives: Drives)  // print the whole dive, and name any drives that are missing
 
 type Drives = List<cli.File> where it.size > 0
@@ -143,6 +144,11 @@ fn record(bay: Path, options: Record) -> Outcome {
   }
 }
 
+fn print_values(paths: [Path], section: Text?) -> List<Text> {
+  [path] = paths else return join.print_dive(paths, Readout())
+  reports.print_records(drives.load(io.Folder.open_to_read(path)), section)
+}
+
 fn report_flaws(flaws: [Text]) -> Outcome {
   claim (result.exit_code == 0) == flaws.is_empty()
 
@@ -168,10 +174,8 @@ fn run(command: Command) -> Outcome {
     }
     :show(drive) =>
       return report_flaws(reports.print_overview(io.Folder.open_to_read(drive.path())))
-    :read(folder, options) => {
-      drive = drives.load(io.Folder.open_to_read(folder.path()))
-      return report_flaws(reports.print_records(drive, options.section))
-    }
+    :read(folders, options) =>
+      return report_flaws(print_values(folders.map(each => each.path()), options.section))
     :join(folders) => return report_flaws(join.print_dive(folders.map(each => each.path())))
   }
 

@@ -96,7 +96,7 @@ pub fn print_records(drive: Drive, section: Text?) -> List<Text> {
 }
 
 // Passes on a line for each record in the opening, and returns what's known after them.
-fn read_opening(opening: Opening, add: fn(Str) fails io.Error) -> Knowledge {
+pub fn read_opening(opening: Opening, add: fn(Str) fails io.Error) -> Knowledge {
   var known = Knowledge(), previous: Int = setbacks.dive_start
   for (mark, copies) in [("carried", opening.context), ("overlap", opening.overlap)] {
     for record in copies {
@@ -118,6 +118,6 @@ fn is_in_section(record: Record, name: Str, drive: Drive, known: Knowledge) -> B
   index.section_of(record.at.number) == name
 }
 
-fn interpreted_line(known: Knowledge, record: Record) -> Text {
+pub fn interpreted_line(known: Knowledge, record: Record) -> Text {
   "{printf.replace_control_chars(known.interpret(record).replace("\t", " "))}\n"
 }

@@ -1,0 +1,112 @@
+// Reads several drives as one listing.
+import server/scenarios { CommandResult, run_command }
+import ./crew { join, move_file, on_vessel, run, run_on }
+
+with scenarios
+
+const long_reading = "4 4 reading cp 104" + " note".repeat(420)
+
+const section_j1 = "2 0 section J1\n3 3 reading cp 100 => -1050 mV\n"
+  + "{long_reading} => -1048 mV\n5 5 reading ut 7 => uncalibrated\n"
+
+// Drive A has records 1 to 3, and B has the rest.
+fn record_split_section() {
+  _ = run("prepare bay/A --size 2K") + run("prepare bay/B --size 16K") + run("start bay line-7")
+  input = "1 0 calibrate cp 0.5 -1100 mV\n2 0 section J1\n3 3 reading cp 100\n{long_reading}\n"
+    + "5 5 reading ut 7\n6 6 section J2\n7 6 calibrate cp 2 10 mV\n8 7 reading cp 20\n"
+  _ = run("record bay", input)
+  expect run("finish bay") == "sealed drive 2 (B): records 4 to 8, 4.000 m to 7.000 m\n"
+}
+
+test "drives are read as one listing in any order, and a blank one is ignored" {
+  on_vessel(() => {
+    record_split_section()
+    crew.prepare("C", 1000)
+    expect run_on("read", each("AB", "BA", "CBA")) == CommandResult {
+      stdout: "1 0 calibrate cp 0.5 -1100 mV\n{section_j1}"
+        + "6 6 section J2\n7 6 calibrate cp 2 10 mV\n8 7 reading cp 20 => 50 mV\n",
+    }
+  })
+}
+
+test "a listing has the records, warnings, refusals and exit code of a join" {
+  on_vessel(() => {
+    crew.record_three_drives()
+    crew.start_dive("DE", 1000)
+    if each(true, false) { crew.corrupt("bay/B/dive.sealed", "25 25") }
+    for names in ["ABC", "AC", "AXC", "CB", "BE", "DE", "ABBC", "DBC", "EE", "XY"] {
+      result = run_on("read", names)
+      raw = result.stdout.lines().map(line => "{line.cut_text(" => ").0}\n").join("")
+      expect CommandResult { ..result, stdout: raw } == join(names)
+    }
+  })
+}
+
+fn record(batches: [Text]) {
+  for batch in batches {
+    expect run_command("record bay --wait 0s", batch).exit_code == 0
+  }
+}
+
+// A drive only has room for one of these.
+fn filler(number: Int) -> Text { "{number} {number} close filler {"x".repeat(2000)}\n" }
+
+// Hands over to a new drive, whose first record is a filler.
+fn change_to(name: Str, number: Int) {
+  crew.prepare(name, 3500)
+  expect run_command("record bay --wait 0s", filler(number)).stdout.contains("sealed")
+}
+
+// Leaves A sealed, and B open with a new section and a new calibration, each in a batch of its own.
+fn recalibrate_on_b() {
+  crew.start_dive("A", 3500)
+  record([filler(1), "2 2 calibrate cp 1 0 mV\n3 3 section J1\n4 4 reading cp 10\n"])
+  change_to("B", 5)
+  record(["6 6 section J2\n", "7 7 calibrate cp 2 0 mV\n", "8 8 reading cp 10\n"])
+}
+
+// Gives up B for C, and then puts B back.
+fn rescue_from(drive: Str) {
+  crew.prepare("C", 3500)
+  move_file("bay/B/dive.open", "shelf/B/dive.open")
+  _ = run("rescue bay {drive}")
+  move_file("shelf/B/dive.open", "bay/B/dive.open")
+}
+
+// Returns what follows each reading in the listing.
+fn values(names: Str) -> List<Text> {
+  run_on("read", names).stdout.lines().filter_map(line => line.cut_text(" => ").1.map(v => copy v))
+}
+
+test "after a drive that's missing or damaged, the next one's opening gives the calibration" {
+  on_vessel(() => {
+    recalibrate_on_b()
+    change_to("C", 9)
+    record(["10 10 reading cp 10\n"])
+    crew.prepare("D", 3500)
+    expect values("ABC") == ["10 mV", "20 mV", "20 mV"]
+    expect values("AC") == ["10 mV", "20 mV"]
+    expect values("CD") == ["20 mV"]
+
+    crew.corrupt("bay/B/dive.sealed", "7 7 ")
+    expect values("ABC") == ["10 mV", "10 mV (in doubt)", "20 mV"]
+
+    // Nothing on B comes after the loss now.
+    crew.corrupt("bay/B/dive.sealed", "8 8 ")
+    expect values("ABC") == ["10 mV", "20 mV"]
+  })
+}
+
+test "a mislaid drive that completes the set calibrates the later drives, with nothing in doubt" {
+  on_vessel(() => {
+    recalibrate_on_b()
+    rescue_from("bay/A")
+    record([filler(9), "10 10 reading cp 10\n"])
+    change_to("D", 11)
+    record(["12 12 reading cp 10\n"])
+    _ = run_command("finish bay")
+    expect run_on("read", "ABCD").exit_code == 0
+    expect values("ABCD") == ["10 mV", "20 mV", "20 mV", "20 mV"]
+    expect values("ACD") == ["10 mV", "10 mV (in doubt)", "10 mV (in doubt)"]
+  })
+}
