@@ -28,6 +28,7 @@ pub fn print_dive(paths: [Path], take readout: Readout? = none) -> List<Text> {
   sources = in_dive_order(paths)
   var flaws = List<Text>(), printer = Printer { readout }
   io.with_stdout(add => flaws = print_sources(sources, edit printer, add))
+  if printer.readout is some(its) and its.flaw() is some(flaw) { flaws.push(flaw) }
   flaws
 }
 

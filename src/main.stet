@@ -145,7 +145,7 @@ fn record(bay: Path, options: Record) -> Outcome {
 }
 
 fn print_values(paths: [Path], section: Text?) -> List<Text> {
-  [path] = paths else return join.print_dive(paths, Readout())
+  [path] = paths else return join.print_dive(paths, Readout(section))
   reports.print_records(drives.load(io.Folder.open_to_read(path)), section)
 }
 

@@ -2,12 +2,18 @@
 import io
 import ./chain { Link }
 import ./doubts { Knowledge }
+import ./indexes { Index }
 import ./records { Record }
 import ./reports
 
-pub type Readout { known: Knowledge }
+pub type Readout {
+  section: Text?,  // the only one to print
+  known: Knowledge,
+  index: Index? = none,  // that of the drive that's being read
+  has_printed: Bool = false,
+}
 
-pub fn Readout.new() -> Readout { Readout { known: Knowledge() } }
+pub fn Readout.new(take section: Text?) -> Readout { Readout { section, known: Knowledge() } }
 
 // Gets ready for a drive's records. If any may be absent just before them, its opening knows more
 // than those that were printed.
@@ -15,10 +21,40 @@ pub fn Readout.begin_drive(edit self, link: Link, is_after_gap: Bool) {
   if is_after_gap {
     @known = reports.read_opening(link.opening, _ => {})
   }
+
+  @index = corrected_index(link, @known.section_name())
+}
+
+// An index takes the section that its drive began in from the opening, which may know less than the
+// listing does. A name that's out of date is dropped, since a marker may have given it again.
+fn corrected_index(link: Link, began_in: Str?) -> Index? {
+  var index = try link.index
+  carried = link.opening.section_name() else ""
+  if index.sections.first()?.name != carried or began_in == carried { return index }
+
+  if carried.is_empty() and began_in is some(name) {
+    index.sections[0].name = name
+  } else {
+    _ = index.sections.remove(0)
+  }
+
+  index
 }
 
 pub fn Readout.print(edit self, record: Record, is_after_loss: Bool, add: fn([u8]) fails io.Error) {
   if is_after_loss { @known.note_loss() }
   @known.learn(record)
+  if @section is some(name) and @section_of(record) != name { return }
   add(reports.interpreted_line(@known, record))
+  @has_printed = true
+}
+
+// The index knows of a marker even if that's lost.
+fn Readout.section_of(self, record: Record) -> Str? {
+  @known.section_name() else (try @index).section_of(record.at.number)
+}
+
+// Returns a message if a section was asked for, and no drive had any of it.
+pub fn Readout.flaw(self) -> Text? {
+  if @has_printed { none } else { "no record of section {try @section} was found" }
 }

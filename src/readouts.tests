@@ -6,8 +6,8 @@ with scenarios
 
 const long_reading = "4 4 reading cp 104" + " note".repeat(420)
 
-const section_j1 = "2 0 section J1\n3 3 reading cp 100 => -1050 mV\n"
-  + "{long_reading} => -1048 mV\n5 5 reading ut 7 => uncalibrated\n"
+const j1_on_b = "{long_reading} => -1048 mV\n5 5 reading ut 7 => uncalibrated\n"
+const section_j1 = "2 0 section J1\n3 3 reading cp 100 => -1050 mV\n" + j1_on_b
 
 // Drive A has records 1 to 3, and B has the rest.
 fn record_split_section() {
@@ -26,6 +26,20 @@ test "drives are read as one listing in any order, and a blank one is ignored" {
       stdout: "1 0 calibrate cp 0.5 -1100 mV\n{section_j1}"
         + "6 6 section J2\n7 6 calibrate cp 2 10 mV\n8 7 reading cp 20 => 50 mV\n",
     }
+  })
+}
+
+test "a section is read from every drive that has some of it" {
+  on_vessel(() => {
+    record_split_section()
+    expect run("read bay/A bay/B --section J1") == section_j1
+    not_found = "no record of section J9 was found"
+    expect run_on("read --section J9", "AB") == crew.incomplete("", [not_found])
+
+    crew.prepare("C", 1000)
+    missing = "missing drive 1 (A): records 1 to 3, 0.000 m to 3.000 m"
+    expect run_on("read --section J1", "BC") == crew.incomplete(j1_on_b, [missing])
+    expect run_on("read --section J9", "BC") == crew.incomplete("", [missing, not_found])
   })
 }
 
@@ -78,6 +92,11 @@ fn values(names: Str) -> List<Text> {
   run_on("read", names).stdout.lines().filter_map(line => line.cut_text(" => ").1.map(v => copy v))
 }
 
+// Returns the numbers of the section's records.
+fn section(name: Str, names: Str) -> List<Int> {
+  run_on("read --section={name}", names).stdout.lines().filter_map(line => line.cut(' ').0.to_int())
+}
+
 test "after a drive that's missing or damaged, the next one's opening gives the calibration" {
   on_vessel(() => {
     recalibrate_on_b()
@@ -108,5 +127,33 @@ test "a mislaid drive that completes the set calibrates the later drives, with n
     expect run_on("read", "ABCD").exit_code == 0
     expect values("ABCD") == ["10 mV", "20 mV", "20 mV", "20 mV"]
     expect values("ACD") == ["10 mV", "10 mV (in doubt)", "10 mV (in doubt)"]
+  })
+}
+
+test "a section whose marker is lost is still found by the index, and by the next opening" {
+  on_vessel(() => {
+    recalibrate_on_b()
+    change_to("C", 9)
+    expect section("J2", "AC") == [9]
+
+    crew.corrupt("bay/B/dive.sealed", "6 6 ")
+    expect (section("J1", "ABC"), section("J2", "ABC")) == ([3, 4, 5], [7, 8, 9])
+
+    crew.corrupt("bay/B/dive.sealed", "DIVX")
+    expect (section("J1", "ABC"), section("J2", "ABC")) == ([3, 4, 5], [9])
+  })
+}
+
+test "a mislaid drive gives the section that the next one's index calls unknown" {
+  on_vessel(() => {
+    recalibrate_on_b()
+    rescue_from("bay/A")
+    record(["9 9 reading cp 10\n", "10 10 reading cp 10\n", "11 11 section J3\n"])
+    _ = run_command("finish bay")
+    expect (section("J2", "ABC"), section("", "ABC")) == ([6, 7, 8, 9, 10], [1, 2])
+    expect (section("J1", "AC"), section("", "AC")) == ([3, 4], [1, 2])
+
+    crew.corrupt("bay/C/dive.sealed", "9 9 ")
+    expect section("J2", "ABC") == [6, 7, 8, 10]
   })
 }
