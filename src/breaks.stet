@@ -1,7 +1,7 @@
 // Works out how much of a given-up drive is part of its dive, and whether the dive breaks there.
 import ./audit
 import ./chain { Link }
-import ./drives
+import ./drives { Drive }
 import ./indexes { Span }
 import ./labels { Tag }
 import ./records { Position }
@@ -36,7 +36,18 @@ pub fn Rescue.keeps(self, record: Position) -> Bool {
 // Says whether the dive may have got further before the rescue than the given-up drive shows,
 // though that's undamaged. Its records end at `latest`.
 pub fn Rescue.lacks_end(self, drive: Link, latest: Position?) -> Bool {
-  is_before(latest, @given_up.reached) or (drive.next() is some(next) and next != @opened)
+  is_before(latest, @given_up.reached) or @goes_elsewhere(drive)
+}
+
+// Says whether the given-up drive went further than the rescue knew, even if what it added is lost.
+// Its surviving records end at `latest`.
+pub fn Rescue.is_overrun(self, drive: Drive, latest: Position?) -> Bool {
+  end = drive.span()?.last else drive.receipts?.beyond(latest) else latest
+  is_before(@given_up.reached, end) or @goes_elsewhere(Link.of(drive))
+}
+
+fn Rescue.goes_elsewhere(self, drive: Link) -> Bool {
+  drive.next() is some(next) and next != @opened
 }
 
 fn is_before(first: Position?, second: Position?) -> Bool {

@@ -186,12 +186,12 @@ pub fn incomplete(stdout: Str, flaws: [Text]) -> CommandResult {
   CommandResult { exit_code: 1, stdout, stderr: flaws.map(flaw => "dive: {flaw}\n").join("") }
 }
 
-// Joins the drives once for each file operation that this takes, with that one failing.
-pub fn joins_on_a_failing_disk(names: Str) -> List<CommandResult> {
+// Runs the command on the drives once for each file operation that it takes, with that one failing.
+pub fn runs_on_a_failing_disk(command: Str, names: Str) -> List<CommandResult> {
   var results = List<CommandResult>()
   loop {
     main_host().edit_disk(disk => disk.failing_calls = [results.size])
-    result = join(names)
+    result = run_on(command, names)
     if not main_host().edit_disk(disk => disk.failing_calls.is_empty()) { return results }
     results.push(result)
   }

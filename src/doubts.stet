@@ -35,6 +35,18 @@ pub fn Knowledge.note_loss(edit self) {
   @since_loss = Context.after([])
 }
 
+// Takes over each calibration that another reader saw after this one's own, and has it in doubt.
+pub fn Knowledge.adopt_later(edit self, other: Knowledge) {
+  for sensor, record in other.context.calibrations {
+    if @context.calibrations.get(sensor) is some(own) and own.at.number >= record.at.number {
+      continue
+    }
+
+    if not @doubts(sensor) { @note_loss() }
+    @context.apply(record)
+  }
+}
+
 fn Knowledge.doubts(self, sensor: Str) -> Bool {
   @since_loss is some(later) and not later.calibrations.has(sensor)
 }

@@ -183,7 +183,12 @@ fn Printer.print_given_up(
     }
   }, is_given_up: true)
 
-  lacks_end = rescue.lacks_end(Link.of(drive), found.tally.latest(drive))
+  latest = found.tally.latest(drive)
+  if rescue.is_overrun(drive, latest) and edit @readout is some(readout) {
+    readout.note_overrun(rescue.given_up)
+  }
+
+  lacks_end = rescue.lacks_end(Link.of(drive), latest)
   var flaws = found.flaws
   if left_out is some(span) { flaws.push(rescue.left_out_message(span)) }
   if lacks_end or not flaws.is_empty() { flaws.insert(0, rescue.break_message(@latest)) }

@@ -150,7 +150,7 @@ test "no changed byte or lost end passes for a complete dive" (
 test "a join goes on past a batch that the disk can't read" {
   on_vessel(() => {
     record_three_drives()
-    result = crew.joins_on_a_failing_disk("ABC").first_where(
+    result = crew.runs_on_a_failing_disk("join", "ABC").first_where(
       each => each.stdout.contains("\n32 32 ") and not each.stdout.contains("\n33 33 ")
     )
     expect result == incomplete(survey(1, 32) + survey(43, 60), [
@@ -162,7 +162,7 @@ test "a join goes on past a batch that the disk can't read" {
 test "whichever read fails, a join loses only one drive's records, and says where they end" {
   on_vessel(() => {
     record_three_drives()
-    for result in crew.joins_on_a_failing_disk("ABC") {
+    for result in crew.runs_on_a_failing_disk("join", "ABC") {
       printed = result.stdout.lines()
       short = [(1, 22), (23, 42), (43, 60)].filter(
         ((first, last)) => not survey(first, last).lines().all(line => printed.has(line))

@@ -3,26 +3,38 @@ import io
 import ./chain { Link }
 import ./doubts { Knowledge }
 import ./indexes { Index }
+import ./openings { Opening }
 import ./records { Record }
 import ./reports
+import ./setbacks { GivenUp, Loss }
 
 pub type Readout {
   section: Text?,  // the only one to print
   known: Knowledge,
-  index: Index? = none,  // that of the drive that's being read
+  index: Index? = none,      // that of the drive that's being read
+  unnoted: List<Loss> = [],  // where the later openings missed records without knowing it
   has_printed: Bool = false,
 }
 
 pub fn Readout.new(take section: Text?) -> Readout { Readout { section, known: Knowledge() } }
 
-// Gets ready for a drive's records. If any may be absent just before them, its opening knows more
-// than those that were printed.
+// Gets ready for a drive's records. If any may be absent just before them, the records that
+// were printed can't say what's in force.
 pub fn Readout.begin_drive(edit self, link: Link, is_after_gap: Bool) {
-  if is_after_gap {
-    @known = reports.read_opening(link.opening, _ => {})
-  }
-
+  if is_after_gap { @start_from(link.opening) }
   @index = corrected_index(link, @known.section_name())
+}
+
+// A rescue's openings know nothing of a mislaid drive, so its calibrations are the better guess.
+fn Readout.start_from(edit self, take opening: Opening) {
+  opening.setbacks.losses += @unnoted
+  earlier = replace(edit @known, reports.read_opening(opening, _ => {}))
+  @known.adopt_later(earlier)
+}
+
+// Notes that a given-up drive went on past the place where its rescue took it to end.
+pub fn Readout.note_overrun(edit self, given_up: GivenUp) {
+  @unnoted.push(given_up.reached?.number else setbacks.dive_start)
 }
 
 // An index takes the section that its drive began in from the opening, which may know less than the

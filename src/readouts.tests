@@ -157,3 +157,102 @@ test "a mislaid drive gives the section that the next one's index calls unknown"
     expect section("J2", "ABC") == [6, 7, 8, 10]
   })
 }
+
+test "after a break, a mislaid drive's calibration is used, but is in doubt until there's another" {
+  on_vessel(() => {
+    recalibrate_on_b()
+    rescue_from("bay/A")
+    record(["8 8 reading cp 10\n9 9 calibrate cp 3 0 mV\n10 10 reading cp 10\n"])
+    expect values("ABC") == ["10 mV", "20 mV (in doubt)", "30 mV"]
+    expect (section("J1", "ABC"), section("J2", "ABC")) == ([3, 4, 5], [6, 7])
+  })
+}
+
+test "a mislaid drive's calibration is in doubt once it has lost its end, or the next is missing" {
+  on_vessel(() => {
+    recalibrate_on_b()
+    rescue_from("bay/A")
+    record([filler(9), "10 10 reading cp 10\n"])
+    change_to("D", 11)
+    record(["12 12 reading cp 10\n"])
+    expect values("ABD") == ["10 mV", "20 mV", "20 mV (in doubt)"]
+
+    crew.corrupt("bay/B/dive.open", "8 8 ")
+    expect values("ABCD") == ["10 mV", "20 mV (in doubt)", "20 mV (in doubt)"]
+  })
+}
+
+test "a given-up drive's damage adds no doubt to what its rescue found" {
+  on_vessel(() => {
+    recalibrate_on_b()
+    crew.corrupt("bay/B/dive.open", "6 6 ")
+    rescue_from("shelf/B")
+    record(["9 9 reading cp 10\n"])
+    crew.corrupt("bay/B/dive.open", "7 7 ")
+    expect values("ABC") == ["10 mV", "10 mV (in doubt)", "20 mV"]
+  })
+}
+
+// Gives up B for C, and then records the input on B too, in a bay of its own.
+fn overrun_b(input: Str) {
+  recalibrate_on_b()
+  rescue_from("shelf/B")
+  move_file("bay/B/dive.open", "alone/B/dive.open")
+  _ = run("record alone", input)
+  move_file("alone/B/dive.open", "bay/B/dive.open")
+}
+
+test "what was added to a given-up drive is never missed, though the rescue noted no loss" {
+  on_vessel(() => {
+    overrun_b("9 9 calibrate cp 3 0 mV\n10 10 section J3\n")
+    record([filler(11), "12 12 reading cp 10\n"])
+    change_to("D", 13)
+    record(["14 14 reading cp 10\n"])
+    _ = run_command("finish bay")
+    expect values("ABCD")[2..] == ["30 mV", "30 mV"]
+    expect section("J3", "ABCD") == [10, 11, 12, 13, 14]
+    expect values("ABD")[2..] == ["30 mV (in doubt)"]
+    expect section("J2", "ABD") == [6, 7, 8, 9]
+
+    crew.corrupt("bay/B/dive.open", "9 9 ")
+    expect values("ABCD")[2..] == ["20 mV (in doubt)", "20 mV (in doubt)"]
+    expect values("ABD")[2..] == ["20 mV (in doubt)"]
+    expect section("J2", "ABCD") == [6, 7, 8]
+  })
+}
+
+test "a calibration that's left out of a given-up drive puts the later values in doubt" {
+  on_vessel(() => {
+    overrun_b("9 9 calibrate cp 3 0 mV\n")
+    record(["9 9 reading cp 10\n"])
+    expect values("ABC")[2..] == ["20 mV (in doubt)"]
+  })
+}
+
+test "a calibration that an opening missed is in doubt, even if the rescue is forgotten" {
+  on_vessel(() => {
+    overrun_b("9 9 calibrate cp 3 0 mV\n")
+    record([filler(10), "11 11 reading cp 10\n"])
+    for i, name in "DEFGHIJK".char_list() {
+      change_to("{name}", 12 + 2 * i)
+      record(["{13 + 2 * i} 0 reading cp 10\n"])
+    }
+
+    expect values("ABK")[2..] == ["30 mV (in doubt)"]
+  })
+}
+
+test "whichever read fails, a listing has no wrong value unmarked" {
+  on_vessel(() => {
+    recalibrate_on_b()
+    rescue_from("bay/A")
+    record([filler(9), "10 10 reading cp 10\n"])
+    change_to("D", 11)
+    record(["12 12 reading cp 10\n"])
+    right = run_on("read", "ABCD").stdout
+    for result in crew.runs_on_a_failing_disk("read", "ABCD") {
+      expect result.stdout.lines()
+        .all(line => line.ends_with("(in doubt)") or right.lines().has(line))
+    }
+  })
+}

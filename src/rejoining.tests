@@ -161,7 +161,7 @@ test "whichever read fails, a rescued dive's records only come once, and in orde
   on_vessel(() => {
     record_onto_b()
     rescue("A", "X", survey(26, 35), is_finished: false)
-    for result in crew.joins_on_a_failing_disk("ABX") {
+    for result in crew.runs_on_a_failing_disk("join", "ABX") {
       printed = result.stdout.lines()
       expect result.exit_code == 1
       expect printed == survey(1, 35).lines().filter(line => printed.has(line))
