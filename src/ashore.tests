@@ -70,7 +70,9 @@ fn meanings(steps: [Step]) -> List<Text> {
 
 type FewSteps = List<Step> where 1 <= it.size <= 40
 
-test "each drive alone means what the whole dive does" (pattern: FewSteps) {
+test "each drive alone means what the whole dive does, and so do they all together" (
+  pattern: FewSteps,
+) {
   steps = List.filled_by(120, i => pattern[i % pattern.size])
   expected = meanings(steps)
   on_vessel(() => {
@@ -90,6 +92,7 @@ test "each drive alone means what the whole dive does" (pattern: FewSteps) {
     }
 
     expect owned == expected
+    expect crew.run_on("read", "PONMLKJIHGFEDCBA").stdout == expected.join("\n") + "\n"
   })
 }
 

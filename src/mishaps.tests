@@ -1,11 +1,11 @@
 // Generated dives with one rescue after another, checked against a plain model.
-import server/scenarios { run_command }
+import server/scenarios { CommandResult, run_command }
 import ./crew { on_vessel, run }
-import ./streams { Step }
+import ./streams { Name, Step }
 
 with scenarios
 
-const names = "ABCDEFGHIJKLMNOP"
+const names = "ABCDEFGHIJKLMNOPQRSTUVWXYZ"
 
 data Batch { size: u8, is_lost: Bool } where 1 <= size <= 8
 
@@ -103,18 +103,27 @@ fn Voyage.calibration(self, reading: Int, past: [Int?]) -> (Int?, Bool) {
   (latest, is_in_doubt)
 }
 
+// What `read` prints of this record if it has that calibration.
+fn Voyage.interpreted(self, n: Int, calibration: Int?) -> Text {
+  value = match (@steps[n - 1], calibration.map(each => @steps[each - 1])) {
+    (:reading(_, raw), some(:calibrate(_, gain))) => " => {Int(raw) * Int(gain) + 1} mV"
+    (:reading(_, _), _) => " => uncalibrated"
+    else => ""
+  }
+
+  "{@lines[n - 1]}{value}"
+}
+
+fn Voyage.true_calibration(self, n: Int) -> Int? {
+  @calibration(n, List.filled_by(n, i => some(i + 1))).0
+}
+
 fn Voyage.check_read(self, at: Int) {
   var past = @drives[at].past, expected = List<Text>()
   for n in @drives[at].kept {
     (calibration, is_in_doubt) = @calibration(n, past)
-    expect is_in_doubt or calibration == @calibration(n, List.filled_by(n, i => some(i + 1))).0
-    value = match (@steps[n - 1], calibration.map(each => @steps[each - 1])) {
-      (:reading(_, raw), some(:calibrate(_, gain))) => " => {Int(raw) * Int(gain) + 1} mV"
-      (:reading(_, _), _) => " => uncalibrated"
-      else => ""
-    }
-
-    expected.push("{@lines[n - 1]}{value}{if is_in_doubt { " (in doubt)" } else { "" }}")
+    expect is_in_doubt or calibration == @true_calibration(n)
+    expected.push("{@interpreted(n, calibration)}{if is_in_doubt { " (in doubt)" } else { "" }}")
     past.push(n)
   }
 
@@ -147,6 +156,42 @@ fn Voyage.check_join(self, absent: Int?) {
   expect result.exit_code == if absent is none and broken.is_empty() { 0 } else { 1 }
   named = result.stderr.lines().filter(line => line.contains("was given up"))
   expect named.filter_map(line => line.words().get(2)?.to_int()).sorted() == broken
+
+  // With a blank drive, even one other makes a listing.
+  listing = run_command("read blank {present.join(" ")}")
+  expect (listing.exit_code, listing.stderr) == (result.exit_code, result.stderr)
+  @check_values(listing.stdout, expected)
+  @check_section(present)
+}
+
+// A listing has the joined records. None is wrong without a mark, and none has a mark that it lacks
+// when its drive is read alone.
+fn Voyage.check_values(self, listing: Str, joined: [Int]) {
+  expect listing.lines().size == joined.size
+  for i, line in listing.lines() {
+    n = joined[i]
+    if line.ends_with(" (in doubt)") {
+      owner = @drives.last_where(drive => drive.kept.has(n)) else panic("no drive has {n}")
+      past = owner.past + owner.kept.filter(each => each < n).map(each => some(each))
+      expect line.starts_with(@lines[n - 1]) and (owner.is_damaged or @calibration(n, past).1)
+    } else {
+      expect line == @interpreted(n, @true_calibration(n))
+    }
+  }
+}
+
+fn Voyage.check_section(self, present: [Text]) {
+  for line in run_command("read --section a blank {present.join(" ")}").stdout.lines() {
+    n = line.cut(' ').0.to_int() else panic("{line} isn't a record")
+    expect @steps[..n].last_where(step => step is :section(_)) == some(:section(:a))
+  }
+}
+
+fn Voyage.begin(pattern: Pattern) -> Voyage {
+  crew.start_dive(names, 3200)
+  _ = run("prepare blank --size 1K")
+  steps = List.filled_by(80, i => pattern[i % pattern.size])
+  Voyage { steps, lines: streams.lines_of(steps).map(line => "{line} ".pad_end(200, '.')) }
 }
 
 test "however rescues follow one another, no loss is hidden and no record is joined twice" (
@@ -154,14 +199,8 @@ test "however rescues follow one another, no loss is hidden and no record is joi
   mishaps: Mishaps,
 ) {
   set_time_limit(120s)
-  steps = List.filled_by(80, i => pattern[i % pattern.size])
   on_vessel(() => {
-    var voyage = Voyage {
-      steps,
-      lines: streams.lines_of(steps).map(line => "{line} ".pad_end(200, '.')),
-    }
-
-    crew.start_dive(names, 3200)
+    var voyage = Voyage.begin(pattern)
     for mishap in mishaps {
       for batch in mishap.batches { voyage.record(batch) }
       voyage.rescue(mishap)
@@ -174,6 +213,34 @@ test "however rescues follow one another, no loss is hidden and no record is joi
     for at, drive in voyage.drives {
       voyage.check_join(at)
       if not drive.is_damaged { voyage.check_read(at) }
+    }
+  })
+}
+
+test "a complete set reads as its stream does from one drive, however it was rescued" (
+  pattern: Pattern,
+  mishaps: Mishaps,
+) {
+  set_time_limit(120s)
+  on_vessel(() => {
+    // Nothing is lost or resent, so the set is complete once the mislaid drives are back.
+    var voyage = Voyage.begin(pattern)
+    for mishap in mishaps {
+      for batch in mishap.batches { voyage.record(Batch { ..batch, is_lost: false }) }
+      sent = voyage.sent
+      voyage.rescue(mishap)
+      voyage.sent = sent
+    }
+
+    voyage.record(Batch { size: 8, is_lost: false })
+    expect run_command("finish bay").exit_code == 0
+
+    _ = run("prepare one/A --size 32K") + run("start one line-7")
+    _ = run("record one", voyage.lines[..voyage.sent].join("\n") + "\n") + run("finish one")
+    for option in ["", "--section="] + Name.all.map(name => "--section={name.name}") {
+      whole = run_command("read one/A {option}")
+      expect crew.run_on("read {option}".trim(), names)
+        == CommandResult { ..whole, stderr: whole.stderr.replace(" on drive 1 (A)", "") }
     }
   })
 }
