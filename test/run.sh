@@ -19,6 +19,15 @@ test "$(du -k bay/A/dive.open | cut -f1)" -ge 4096
 "$PROGRAM" join bay/* > joined
 cmp stream joined
 
+# The set reads as the same stream does from one drive.
+"$PROGRAM" prepare single/A --size 64M
+"$PROGRAM" start single line-7 >> log
+"$PROGRAM" record single < stream >> log
+"$PROGRAM" finish single >> log
+"$PROGRAM" read single/A > values
+"$PROGRAM" read bay/* > listing
+cmp values listing
+
 for file in bay/*/dive.sealed; do
   test "$(stat -c %s "$file")" -le 4194304
   test "$(stat -c %a "$file")" = 444
@@ -59,3 +68,10 @@ code=0
 test "$code" = 1
 cmp stream joined
 grep -q '^dive: left out of drive 2 (B): records 800001 to 900000,' errors
+
+# That's a break, so the values after it are in doubt.
+code=0
+"$PROGRAM" read rescued/* mislaid > listing 2> warnings || code=$?
+test "$code" = 1
+cmp errors warnings
+sed '800001,$ s/ mV$/& (in doubt)/' values | cmp - listing
