@@ -13,8 +13,13 @@ spec fn Knowledge.is_true_of(self, stream: [Record]) -> Bool {
   }
 }
 
+// Nothing is in doubt, and the section and the calibrations are those in force after `stream`.
+pub spec fn Knowledge.is_sure_of(self, stream: [Record]) -> Bool {
+  @since_loss is none and @context.follows(stream)
+}
+
 pub fn Knowledge.new() -> Knowledge {
-  claim result.is_true_of([])
+  claim result.is_true_of([]) and result.is_sure_of([])
 
   Knowledge { context: Context.after([]) }
 }
@@ -22,6 +27,10 @@ pub fn Knowledge.new() -> Knowledge {
 pub fn Knowledge.learn(edit self, record: Record) {
   claim every stream: List<Record> {
     if (old self).is_true_of(stream) { @is_true_of(stream + [record]) }
+  }
+
+  claim every stream: List<Record> {
+    if (old self).is_sure_of(stream) { @is_sure_of(stream + [record]) }
   }
 
   @context.apply(record)
@@ -37,6 +46,11 @@ pub fn Knowledge.note_loss(edit self) {
 
 // Takes over each calibration that another reader saw after this one's own, and has it in doubt.
 pub fn Knowledge.adopt_later(edit self, other: Knowledge) {
+  // It doesn't matter what the other reader had missed.
+  claim every stream: List<Record> {
+    if (old self).is_true_of(stream) { @is_true_of(stream) }
+  }
+
   for sensor, record in other.context.calibrations {
     if @context.calibrations.get(sensor) is some(own) and own.at.number >= record.at.number {
       continue

@@ -45,6 +45,10 @@ fn print_sources(
     every Printer.print_source returned found { found.is_empty() }
   }
 
+  // A listing of such a set ends with nothing in doubt, and with just what its records put in
+  // force.
+  claim if succeeds and result.is_empty() and (old printer).is_sure() { printer.is_sure() }
+
   // Each drive is printed once, in turn.
   claim before Printer.print_source(_, source, _, _) {
     identical(sources.get(Printer.print_source.calls.size), some(source))
@@ -76,6 +80,12 @@ fn print_sources(
 
     invariant if flaws.is_empty() {
       every Printer.print_source returned found { found.is_empty() }
+    }
+
+    invariant if flaws.is_empty()
+        and (old printer).is_sure()
+        and every done in 0..i { links[done].opening.number == done + 1 } {
+      flawless == i and printer.is_sure()
     }
 
     joined_before.push(printer.latest)
@@ -110,6 +120,8 @@ type Printer {
 }
   claim ownership.rises(@printed) and @latest == @printed.last()?.at
 
+spec fn Printer.is_sure(self) -> Bool { @readout is some(its) and its.known.is_sure_of(@printed) }
+
 fn Printer.print_source(
   edit self,
   source: Source,
@@ -127,6 +139,8 @@ fn Printer.print_source(
   claim if succeeds and result.is_empty() and rescue is some(its) {
     any Printer.print_given_up(_, _, given, _) returned flaws { given == its and flaws.is_empty() }
   }
+
+  claim if succeeds and result.is_empty() and (old self).is_sure() { @is_sure() }
 
   link = source.link
   drive = source.load() catch io.Error(cause) {
@@ -174,6 +188,8 @@ fn Printer.print_given_up(
     }
   }
 
+  claim if succeeds and result.is_empty() and (old self).is_sure() { @is_sure() }
+
   var left_out: Span? = none
   found = audit.each_record(drive, (record, is_after_loss) => {
     if rescue.keeps(record.at) {
@@ -214,6 +230,8 @@ fn Printer.print_drive(edit self, drive: Drive, add: fn([u8]) fails io.Error) ->
       and Tally.add.calls.size == records.parse.calls.size
   }
 
+  claim if succeeds and result.flaws.is_empty() and (old self).is_sure() { @is_sure() }
+
   audit.each_record(
     drive,
     (record, is_after_loss) => @print(record, is_after_loss, drive.place, add),
@@ -228,6 +246,7 @@ fn Printer.print(
   add: fn([u8]) fails io.Error,
 ) {
   claim if succeeds { identical(@printed, old @printed + [record]) }
+  claim if succeeds and not is_after_loss and (old self).is_sure() { @is_sure() }
 
   if @latest is some(last) and record.at.number <= last.number {
     fail Refused { message: "{place} has {record.at}, which can't follow record {last.number}" }

@@ -10,17 +10,23 @@ import ./setbacks { GivenUp, Loss }
 
 pub type Readout {
   section: Text?,  // the only one to print
-  known: Knowledge,
+  pub readonly known: Knowledge,
   index: Index? = none,      // that of the drive that's being read
   unnoted: List<Loss> = [],  // where the later openings missed records without knowing it
   has_printed: Bool = false,
 }
 
-pub fn Readout.new(take section: Text?) -> Readout { Readout { section, known: Knowledge() } }
+pub fn Readout.new(take section: Text?) -> Readout {
+  claim result.known.is_sure_of([])
+
+  Readout { section, known: Knowledge() }
+}
 
 // Gets ready for a drive's records. If any may be absent just before them, the records that
 // were printed can't say what's in force.
 pub fn Readout.begin_drive(edit self, link: Link, is_after_gap: Bool) {
+  claim is_after_gap or identical(@known, old @known)
+
   if is_after_gap { @start_from(link.opening) }
   @index = corrected_index(link, @known.section_name())
 }
