@@ -111,7 +111,7 @@ fn key_of(file: [u8]) -> u64 {
   (bytes.try_decode<Label>(payload_at(file, 0)) else panic("the file has no label")).tag.id
 }
 
-fn payload_at(file: [u8], at: Int) -> [u8] {
+pub fn payload_at(file: [u8], at: Int) -> [u8] {
   size = file.le32(at + 4) else panic("there's no frame at {at}")
   file[at + frames.header_size..][..size]
 }
