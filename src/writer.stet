@@ -171,6 +171,12 @@ pub type Draft { pub readonly drive: Writer }
 pub fn draft(path: Path, first: read Record?, opening_for: fn(Size) -> Opening) -> Draft {
   held = hold(path, :blank)
   (label, label_end) = drives.read_label(held.file)
+  if not drives.is_whole_blank(held.file, label, label_end) {
+    fail Refused {
+      message: "it's shorter than its label says: if it isn't being copied in, prepare it again",
+    }
+  }
+
   write_opening(held, label, label_end, opening_for(label.capacity), first)
 }
 
@@ -213,7 +219,11 @@ fn write_opening(
     fail Refused { message: "record {record.at.number} needs a drive of {needed} bytes" }
   }
 
+  was_reserved = held.file.size() >= label.capacity
   held.file.resize(label_end)  // An earlier draft may have been abandoned here.
+
+  // A reservation that's cut short mustn't leave a length that looks like an unfinished copy's.
+  if was_reserved { held.file.resize(label.capacity) }
   reserve(held.file, label.capacity)
   write_durably(held.file, Write { at: label_end, bytes: receipt_frames + frame })
   Draft {
