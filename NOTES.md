@@ -45,9 +45,9 @@ Drives:
 - Only an empty folder or a blank drive can be prepared. No command erases a recording.
 - Blank drives are used in the order of their folders' names. One that's faulty, too small or a copy
   of a recent one is passed over with a warning. Drives can't be links that lead out of the bay.
-- A blank drive that's shorter than its size is passed over with a warning, until it's whole. One
-  that ends with its label or its opening is whole, as on a file system without `fallocate`. There,
-  one whose opening was torn looks like a copy, and has to be prepared again.
+- A blank drive is passed over with a warning while it's shorter than its size, or another program
+  has it open for writing. One that ends with its label or its opening is whole, as on a file system
+  without `fallocate`. There, one whose opening was torn has to be prepared again.
 - A drive whose file has a hard link isn't written to if it's named blank but has an opening, or
   named open but has an index. It may have gone further under its other name.
 - At a section marker, the recorder changes drives if a blank one is there, this one is over half

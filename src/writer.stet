@@ -107,6 +107,10 @@ fn hold(path: Path, stage: Stage) -> Held {
 
   (folder, lock) = lock_at(path, stage)
   if stage is :open { undo_partial_seal(folder) }
+  if stage is :blank and folder.is_open_for_writing(stage.file_name) is some(true) {
+    fail Refused { message: "another program is writing to it" }
+  }
+
   file = folder.open_to_write(stage.file_name, create: false)
   lock_file(file, :exclusive)
 

@@ -41,6 +41,16 @@ for command in record finish; do
   echo "1 0 section J1" | timeout -s KILL 20 "$PROGRAM" "$command" large >> log
 done
 
+# A blank drive that has its full length isn't used while its copier still has it open.
+"$PROGRAM" prepare copied/A --size 4M
+exec 3>> copied/A/dive.blank
+code=0
+"$PROGRAM" start copied line-8 2> errors || code=$?
+test "$code" = 2
+grep -q '^dive: passing over A: another program is writing to it$' errors
+exec 3>&-
+"$PROGRAM" start copied line-8 >> log
+
 # One drive is enough to interpret, and its own records begin with a section marker.
 mv bay/C ashore
 "$PROGRAM" read ashore > records
