@@ -54,3 +54,21 @@ pub fn survey(first: Int, last: Int, section_length: Int = 10) -> Text {
 
   text
 }
+
+// Records `first` to `last` of README.md's stream, with a new calibration at 160.
+pub fn recalibrated(first: Int, last: Int) -> Text {
+  var text = ""
+  for n in first..=last {
+    line = match n {
+      1 => "0 calibrate cp 0.5 -1100 mV"
+      2 => "0 open span-1 free span, port side"
+      160 => "80 calibrate cp 2 0 mV"
+      _ if n % 24 == 3 => "{F64(n) / 2.0} section J{n / 24 + 1}"
+      else => "{F64(n) / 2.0} reading cp {n}"
+    }
+
+    text.add("{n} {line}\n")
+  }
+
+  text
+}
