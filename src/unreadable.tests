@@ -1,7 +1,8 @@
 // A drive is there, but its label or its opening can't be read.
-import server/scenarios { run_command }
-import ./crew { all_files, move_file, on_vessel, refusal, run }
-import ./streams { recalibrated }
+import server/scenarios { main_host, run_command, write_file }
+import ./crew { all_files, contents, move_file, on_vessel, refusal, run }
+import ./frames
+import ./streams { recalibrated, survey }
 
 with scenarios
 
@@ -32,6 +33,87 @@ test "a given-up drive doesn't take the dive back from one that can't be read" {
         "C can't be read, and the dive may be on it (bay/C/dive.open is damaged: its opening can't be read): carry the dive on with `dive rescue`"
       )
       expect all_files() == before
+    }
+  })
+}
+
+fn all_but_c() -> List<(Text, List<u8>)> {
+  all_files().filter(((path, _)) => not path.starts_with("bay/C/"))
+}
+
+test "whichever file operation fails, the dive goes on with its own drive or not at all" {
+  set_time_limit(300s)
+  on_vessel(() => {
+    rescue_onto_c()
+    move_file("shelf/B/dive.open", "bay/B/dive.open")
+    before = all_but_c()
+    for result in crew.runs_on_a_failing_disk(each("record bay", "start bay line-8"), "") {
+      expect result.stdout is "" | "recording on drive 3 (C)\n"
+        | "recording on drive 3 (C)\nsaved 200\n"
+    }
+
+    expect all_but_c() == before
+  })
+}
+
+// How the bay has come to have an old open drive beside the current one.
+type History = given_up | taken_over | given_up_with_names_reused
+
+// Returns the folders of the old drive and of the current one, which has records up to 40.
+fn History.set_up(self) -> (Text, Text) {
+  crew.prepare("AB", 1200)
+  _ = run("start bay line-7 --overlap 2") + run("record bay", survey(1, 30))
+  if self is :taken_over {
+    _ = run("record bay", survey(31, 40))
+    move_file("bay/A/dive.sealed", "bay/A/dive.open")
+    crew.prepare("Z", 1200)
+    return ("A", "B")
+  }
+
+  move_file("bay/A/dive.sealed", "shelf/A/dive.sealed")
+  move_file("bay/B/dive.open", "shelf/B/dive.open")
+  current = if self is :given_up { "C" } else { "A" }
+  crew.prepare("{current}Z", 1400)
+  _ = run("rescue bay shelf/A") + run("record bay", survey(23, 40))
+  move_file("shelf/B/dive.open", "bay/B/dive.open")
+  ("B", current)
+}
+
+// Changes a byte of the label or of the opening. The position wraps around.
+fn make_unreadable(drive: Str, is_label: Bool, position: Int) {
+  path = "bay/{drive}/dive.open"
+  file = contents(path)
+  at = if is_label { 0 } else { file.find_bytes("DIVO") else panic("{path} has no opening") }
+  size = frames.header_size + crew.payload_at(file, at).size
+  crew.damage(path, at + position % size, is_cut: false)
+}
+
+test "an unreadable open drive stops every command, unless the dive is known to have left it" (
+  history: History,
+  is_label: Bool,
+  position: u16,
+) {
+  on_vessel(() => {
+    (earlier, current) = history.set_up()
+    if each(true, false) {
+      make_unreadable(earlier, is_label, position)
+      before = contents("bay/{earlier}/dive.open")
+      expect run_command("record bay").stdout.ends_with("({current})\nsaved 40\n")
+      for command in ["finish bay", "start bay line-8"] {
+        result = run_command(command)
+        expect result.exit_code == 0 and result.stderr.starts_with("dive: passing over {earlier}: ")
+      }
+
+      expect contents("bay/{earlier}/dive.open") == before
+    } else {
+      make_unreadable(current, is_label, position)
+      before = all_files()
+      for command in commands {
+        result = run_command(command, survey(41, 42))
+        expect (result.exit_code, result.stdout) == (2, "") and all_files() == before
+        expect result.stderr.contains("dive: {current} can't be read")
+        expect result.stderr.ends_with("`dive rescue`\n")
+      }
     }
   })
 }
