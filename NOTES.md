@@ -70,6 +70,12 @@ Drives:
 - An open drive is damaged if its records end before a receipt's. So it is if a receipt can't be
   read and no batch follows the other's, since a lost batch could look like that. A closed drive is
   damaged if either can't be read.
+- An open drive can't be read if its label or opening is damaged, or the disk fails to read it. A
+  folder that can't be looked into counts as one, unless it's a link out of the bay. A blank or
+  sealed drive that can't be read is passed over.
+- Such a drive is known by its label, or else by the id that its receipts or its index are checked
+  with. If nothing of it is left, a folder with a given-up drive's name is taken for that drive. A
+  name never shows a takeover, since names are used again.
 - The crew doesn't copy open drives.
 - Recording and finishing are refused if the bay has a later drive of the open one's dive, or a
   sealed one with its number. The open one may be an old copy, or its index may have decayed.
@@ -86,8 +92,6 @@ Rescues:
   come before any loss aren't in doubt. A record that was lost between survivors can't be resent.
 - A given-up drive is remembered by the 8 drives after it, but doubt never expires. For `rescue`,
   what DRIVE remembers counts too, wherever it is.
-- `start` knows a given-up drive whose opening is damaged by its label, and if that's damaged too,
-  by a folder that has the label's name.
 - `show` doesn't list a marker from before a loss as in force. It says if the drive before was given
   up.
 - The crew has no way to declare a drive that has left no trace, so rule 12 doesn't cover its

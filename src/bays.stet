@@ -19,26 +19,40 @@ pub fn Bay.open(path: Path) -> Bay {
 
 pub fn Bay.path_of(self, name: Str) -> Path { "{@path}/{name}" }
 
-// Returns the folders that are drives, in the order of their names.
-pub fn Bay.drives(edit self) -> List<(Text, Stage)> {
-  var found = List<(Text, Stage)>()
-  for name in io.list_names(@path) {
-    if name == "lost+found" { continue }
-    stage = drives.stage_of(io.Folder.open_to_read(@path_of(name))) catch e {
-      if e.reason is not (:not_folder | :missing) { @pass_over(name, e.unquoted()) }
-      continue
-    }
+// Returns the names that may be those of drives, in order.
+pub fn Bay.names(self) -> List<Text> { io.list_names(@path).filter(name => name != "lost+found") }
 
-    found.push((name, stage else continue))
+// Returns none if this isn't a drive.
+pub fn Bay.stage_of(self, name: Str) -> Stage? {
+  drives.stage_of(io.Folder.open_to_read(@path_of(name))) catch e {
+    if e.reason is :not_folder | :missing { return none }
+    fail Refused { message: e.unquoted() }
   }
+}
 
-  found
+// A folder that can't be looked into may be the open drive, unless it's a link out of the bay.
+pub fn Bay.may_be_open(self, name: Str) -> Bool {
+  path = @path_of(name)
+  {
+    folder = io.Folder.open_to_read(path)
+    folder.exists(Stage.open.file_name) and not folder.exists(Stage.sealed.file_name)
+  } catch e {
+    match e.reason {
+      :not_folder | :missing | :invalid => false
+      :denied => not is_link(path)
+      else => true
+    }
+  }
+}
+
+fn is_link(path: Path) -> Bool {
+  found = io.stat_no_follow(path) catch _ { return false }
+  found?.kind is some(:link)
 }
 
 // Drafts an opening on the first blank drive that works and is large enough, if there is one.
 pub fn Bay.draft(edit self, first: read Record?, opening_for: fn(Size) -> Opening) -> Draft? {
-  for (name, stage) in @drives() {
-    if stage is not :blank { continue }
+  for name in @blanks() {
     return writer.draft(@path_of(name), first, opening_for) catch e {
       @pass_over(name, "{e}")
       continue
@@ -46,6 +60,20 @@ pub fn Bay.draft(edit self, first: read Record?, opening_for: fn(Size) -> Openin
   }
 
   none
+}
+
+fn Bay.blanks(edit self) -> List<Text> {
+  var found = List<Text>()
+  for name in @names() {
+    stage = @stage_of(name) catch e {
+      @pass_over(name, e.message)
+      continue
+    }
+
+    if stage is some(:blank) { found.push(name) }
+  }
+
+  found
 }
 
 // One bad drive mustn't stop a dive. The bay is searched often, so each fault is reported once.

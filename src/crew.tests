@@ -49,6 +49,14 @@ pub fn needs_rescue(title: Str) -> CommandResult {
   refusal("{title} is damaged, so it's left as it is: carry the dive on with `dive rescue`")
 }
 
+// The refusal to go on while this part of an open drive in the bay is damaged.
+pub fn unreadable(name: Str, part: Str) -> CommandResult {
+  reason = "bay/{name}/dive.open is damaged: its {part} can't be read"
+  refusal(
+    "{name} can't be read, and the dive may be on it ({reason}): carry the dive on with `dive rescue`"
+  )
+}
+
 // Each letter of `names` is a drive.
 pub fn prepare(names: Str, size: Int) {
   for name in names.chars { _ = run("prepare bay/{name} --size {size}") }

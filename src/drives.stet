@@ -132,9 +132,13 @@ fn read_opening(file: io.File, label: Label, label_end: Size) -> (Size, List<u8>
 }
 
 fn read_index(file: io.File, label: Label) -> Index? {
+  indexes.decode(try frames.read_at(file, :index, label.tag.id, try index_offset(file)))
+}
+
+// Where the index is, if the file's last bytes are a trailer.
+pub fn index_offset(file: io.File) -> Size? {
   trailer = try file.read_exact(file.size() - space.trailer_size, space.trailer_size)
-  at = try Size.of(try trailer.le64(0))
-  indexes.decode(try frames.read_at(file, :index, label.tag.id, at))
+  Size.of(try trailer.le64(0))
 }
 
 fn damaged(file: io.File, what: Str) -> Refused {
@@ -158,7 +162,7 @@ pub fn Drive.span(self) -> Span? { indexes.span_of((try @index).sections) }
 // What a scan comes across.
 pub type Found = record(Record, Stored) | damage
 
-// The disk failed to read a drive's batches. That isn't their end, and may not be damage either.
+// The disk failed to read a drive. That isn't the end of its batches, and may not be damage either.
 pub data Unreadable { cause: io.Error }
 
 pub Unreadable is Shown {

@@ -34,15 +34,26 @@ fn header_checksum(key: u64, at: Size, fields: [u8]) -> u32 {
   crc.crc32c(crc.crc32c(crc.crc32c(0, key.le_bytes()), u64(at).le_bytes()), fields)
 }
 
+pub data Header { at: Size, bytes: List<u8> }
+
+// Returns the header at this offset, unchecked, if it has this kind's magic word.
+pub fn header_at(file: io.File, kind: Kind, at: Size) -> Header? {
+  bytes = try file.read_exact(at, header_size)
+  if bytes.starts_with(kind.magic) { Header { at, bytes } } else { none }
+}
+
+pub fn Header.has_key(self, key: u64) -> Bool {
+  @bytes.le32(16) == header_checksum(key, @at, @bytes[..16])
+}
+
 // Returns the payload of the frame at this offset, or none unless it's whole and of this kind.
 pub fn read_at(file: io.File, kind: Kind, key: u64, at: Size) -> List<u8>? {
-  header = try file.read_exact(at, header_size)
-  if not header.starts_with(kind.magic) { return none }
-  if header.le32(16) != header_checksum(key, at, header[..16]) { return none }
-  size = try Size.of(try header.le64(4))
+  header = try header_at(file, kind, at)
+  if not header.has_key(key) { return none }
+  size = try Size.of(try header.bytes.le64(4))
   if size > file.size() - at - header_size { return none }
   payload = try file.read_exact(at + header_size, size)
-  if header.le32(12) == crc.crc32c(0, payload) { payload } else { none }
+  if header.bytes.le32(12) == crc.crc32c(0, payload) { payload } else { none }
 }
 
 // Returns the offset of the first whole frame of this kind that begins at `from` or later.

@@ -2,16 +2,20 @@
 // handoff a crash has interrupted.
 import io
 import ./bays { Bay }
-import ./drives { Drive, Stage }
+import ./clues { Clues }
+import ./drives { Drive, Unreadable }
 import ./indexes { Ending }
-import ./labels
 import ./messages { Refused, announce }
 import ./openings { Opening, Summary }
 import ./settling { Role, Seen, Verdict }
 import ./writer { Writer }
 
 data OpenDrive { name: Text, role: Role, ending: Ending?, summary: Summary }
-data Survey { seen: List<Seen> = [], open: List<OpenDrive> = [] }
+
+// A drive that's open, or may be, and can't be read.
+data Unread { name: Text, reason: Text, clues: Clues }
+
+data Survey { seen: List<Seen> = [], open: List<OpenDrive> = [], unread: List<Unread> = [] }
 
 fn Survey.verdict(self, drive: OpenDrive) -> Verdict {
   settling.settle(drive.role, drive.ending, @seen)
@@ -19,6 +23,42 @@ fn Survey.verdict(self, drive: OpenDrive) -> Verdict {
 
 fn Survey.is_given_up(self, drive: OpenDrive) -> Bool {
   settling.is_given_up(drive.role, drive.summary.tag, @seen)
+}
+
+// Says how the dive has left this drive, if a readable one shows that it has. A folder's name can't
+// show a takeover, since the crew may give the next drive the name of one that has gone ashore.
+fn Survey.fate_of(self, drive: Unread) -> Text? {
+  for other in @seen {
+    lost = other.setbacks.given_up.first_where(each => drive.clues.suggest(each.tag, drive.name))
+      else continue
+    return drives.was_given_up(lost.number, lost.tag)
+  }
+
+  for other in @seen {
+    ended = other.earlier.first_where(each => drive.clues.point_to(each.tag)) else continue
+    return "{drives.title(ended.number, ended.tag)} was taken over, and can't be read"
+  }
+
+  none
+}
+
+spec fn Survey.accounts_for_unread(self) -> Bool {
+  every drive in @unread { @fate_of(drive) is not none }
+}
+
+// The drive that the dive is on may be one that can't be read, and then any other would fork it.
+fn Survey.pass_over_unread(self, edit bay: Bay) {
+  claim if succeeds { @accounts_for_unread() }
+
+  for drive in @unread {
+    bay.pass_over(drive.name, @fate_of(drive) else fail unreadable(drive.name, drive.reason))
+  }
+}
+
+fn unreadable(name: Str, reason: Str) -> Refused {
+  Refused {
+    message: "{name} can't be read, and the dive may be on it ({reason}): carry the dive on with `dive rescue`",
+  }
 }
 
 spec fn Survey.may_resume(self, drive: OpenDrive, is_next_lost: Bool) -> Bool {
@@ -58,12 +98,22 @@ pub fn recover(edit bay: Bay, is_next_lost: Bool) -> Writer? {
     }
   }
 
+  // Nothing is changed while an open drive can't be read, unless the dive is known to have left it.
+  claim before resume(_, _) {
+    any survey returned surveyed { surveyed.accounts_for_unread() }
+  }
+
+  claim before seal(_, _) {
+    any survey returned surveyed { surveyed.accounts_for_unread() }
+  }
+
   // A dive is only said to be finished once a drive whose index ends it has been sealed.
   claim if succeeds and result is none {
     any seal(_, drive) returned _ { drive.ending is some(:finished) }
   }
 
   found = survey(edit bay)
+  found.pass_over_unread(edit bay)
   var to_resume = List<OpenDrive>(), to_seal = List<OpenDrive>()
   for drive in found.open {
     if found.is_given_up(drive) {
@@ -113,7 +163,10 @@ pub fn recover(edit bay: Bay, is_next_lost: Bool) -> Writer? {
 }
 
 fn resume(bay: Bay, drive: OpenDrive) -> Writer {
-  resumed = writer.resume(bay.path_of(drive.name))
+  resumed = writer.resume(bay.path_of(drive.name)) catch Unreadable(e) {
+    fail unreadable(drive.name, "{e}")
+  }
+
   if drive.ending is some(:handoff(next)) { announce("undid the handoff to {next.name}") }
   resumed
 }
@@ -123,43 +176,19 @@ fn seal(bay: Bay, drive: OpenDrive) {
   announce("sealed {drives.describe(drive.summary)}")
 }
 
-// Refuses a new dive while the bay has an open drive that isn't given up.
+// Refuses a new dive while the bay has an open drive that the last one may still be on.
 pub fn check_start(edit bay: Bay) {
-  present = bay.drives()
-  if not present.any(((_, stage)) => stage is :open) { return }
+  if not bay.names().any(name => bay.may_be_open(name)) { return }
 
-  var found = Survey {}
-  for (name, stage) in present {
-    found.add(bay.path_of(name), name, stage) catch _ {}  // It can't show that any was given up.
+  found = survey(edit bay)
+  found.pass_over_unread(edit bay)
+  for drive in found.open {
+    if not found.is_given_up(drive) {
+      fail Refused { message: "{drive.name} is still open: finish its dive first" }
+    }
+
+    bay.pass_over(drive.name, drives.was_given_up(drive.role.number, drive.summary.tag))
   }
-
-  for (name, stage) in present {
-    if stage is not :open { continue }
-    reason = found.reason_to_pass_over(bay.path_of(name), name)
-      else fail Refused { message: "{name} is still open: finish its dive first" }
-    bay.pass_over(name, reason)
-  }
-}
-
-// A given-up drive may be too damaged to tell its role, or even to have a label.
-fn Survey.reason_to_pass_over(self, path: Path, name: Str) -> Text? {
-  if @open.first_where(each => each.name == name) is some(drive) {
-    if not @is_given_up(drive) { return none }
-    return drives.was_given_up(drive.role.number, drive.summary.tag)
-  }
-
-  label = labels.read_from(io.Folder.open_to_read(path).open(Stage.open.file_name)) catch _ {
-    return none
-  }
-
-  remembered = @seen.flat_map(other => other.setbacks.given_up)
-  lost = try remembered.first_where(each => if label is some((its, _)) {
-    each.tag == its.tag
-  } else {
-    each.tag.name == name
-  })
-
-  drives.was_given_up(lost.number, lost.tag)
 }
 
 // Refuses a rescue from the drive at `path` if the bay shows that it isn't its dive's latest, or
@@ -175,6 +204,7 @@ pub fn check_rescue(edit bay: Bay, drive: Drive, path: Path) {
   }
 
   found.seen.push(seen_in_dive(drive, drive.place))
+  for other in found.unread { bay.pass_over(other.name, other.reason) }
   for other in found.open {
     if not found.is_given_up(other) and not io.is_same_file(bay.path_of(other.name), path) {
       fail Refused { message: "{other.name} is still open, and isn't given up: take it out" }
@@ -182,18 +212,25 @@ pub fn check_rescue(edit bay: Bay, drive: Drive, path: Path) {
   }
 }
 
-// A drive that can't be read counts as absent, which never settles anything.
+// A blank or sealed drive that can't be read counts as absent, which never settles anything.
 fn survey(edit bay: Bay) -> Survey {
   var found = Survey {}
-  for (name, stage) in bay.drives() {
-    found.add(bay.path_of(name), name, stage) catch e { bay.pass_over(name, "{e}") }
+  for name in bay.names() {
+    found.add(bay, name) catch e {
+      if bay.may_be_open(name) {
+        found.unread.push(Unread { name, reason: "{e}", clues: Clues.of(bay.path_of(name)) })
+      } else {
+        bay.pass_over(name, "{e}")
+      }
+    }
   }
 
   found
 }
 
-fn Survey.add(edit self, path: Path, name: Str, stage: Stage) {
-  folder = io.Folder.open_to_read(path)
+fn Survey.add(edit self, bay: Bay, name: Str) {
+  stage = bay.stage_of(name) else return
+  folder = io.Folder.open_to_read(bay.path_of(name))
   if stage is :blank {
     blank = drives.load_blank(folder)
     drafted = blank.draft.map(opening => role_in(opening))
@@ -215,6 +252,7 @@ fn seen_in_dive(drive: Drive, name: Str) -> Seen {
     id: drive.label.tag.id,
     role: role_in(drive.opening),
     is_sealed: drive.is_sealed,
+    earlier: drive.opening.earlier,
     setbacks: drive.opening.setbacks,
   }
 }

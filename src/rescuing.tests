@@ -173,8 +173,9 @@ test "a new dive passes over an unreadable open drive only if it was given up" {
       == CommandResult { stdout: "opened drive 1 (D)\n", stderr: passing_over_b }
 
     crew.corrupt("bay/D/dive.open", frame)
+    part = if frame == "DIVL" { "label" } else { "opening" }
     expect run_command("start bay line-9").stderr
-      == passing_over_b + "dive: D is still open: finish its dive first\n"
+      == passing_over_b + crew.unreadable("D", part).stderr
   })
 }
 

@@ -1,7 +1,7 @@
 // Decides, from the drives alone, what becomes of each drive that a crash has left open.
 import ./indexes { Ending }
 import ./labels { Tag }
-import ./openings { DriveNumber }
+import ./openings { DriveNumber, Summary }
 import ./setbacks { Setbacks }
 
 // A drive's place in a dive.
@@ -15,6 +15,7 @@ pub data Seen {
   role: Role?,
   is_sealed: Bool = false,
   drafted: Role? = none,
+  earlier: List<Summary> = [],
   setbacks: Setbacks = Setbacks {},
 }
 

@@ -1,6 +1,9 @@
 // A drive is there, but its label or its opening can't be read.
-import server/scenarios { main_host, run_command, write_file }
-import ./crew { all_files, contents, move_file, on_vessel, refusal, run }
+import file_details
+import system { Disk, Fs }
+import unix { FileControl, FileInfo }
+import server/scenarios { main_host, run_command }
+import ./crew { all_files, contents, move_file, on_vessel, run }
 import ./frames
 import ./streams { recalibrated, survey }
 
@@ -29,9 +32,7 @@ test "a given-up drive doesn't take the dive back from one that can't be read" {
     move_file("shelf/B/dive.open", "bay/B/dive.open")
     before = all_files()
     for command in commands {
-      expect run_command(command, recalibrated(201, 210)) == refusal(
-        "C can't be read, and the dive may be on it (bay/C/dive.open is damaged: its opening can't be read): carry the dive on with `dive rescue`"
-      )
+      expect run_command(command, recalibrated(201, 210)) == crew.unreadable("C", "opening")
       expect all_files() == before
     }
   })
@@ -115,5 +116,21 @@ test "an unreadable open drive stops every command, unless the dive is known to 
         expect result.stderr.ends_with("`dive rescue`\n")
       }
     }
+  })
+}
+
+test "a folder that can't be looked into may be the open drive, but a link out of the bay isn't" {
+  on_vessel(() => {
+    crew.start_dive("AB", 1200)
+    _ = run("prepare shelf/C --size 1200")
+    main_host().edit_disk(disk => with Fs, Disk, FileInfo, FileControl = edit disk {
+      file_details.make_symlink("../shelf/C", "bay/C")
+    })
+
+    result = run_command("record bay")
+    expect result.exit_code == 0 and result.stderr.starts_with("dive: passing over C: ")
+
+    main_host().edit_disk(disk => disk.denied = ["bay/B"])
+    expect run_command("record bay").stderr.contains("dive: B can't be read, and the dive may be")
   })
 }

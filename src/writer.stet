@@ -4,7 +4,7 @@ import file_details
 import io
 import system { Disk }
 import ./audit
-import ./drives { Drive, Stage }
+import ./drives { Drive, Stage, Unreadable }
 import ./frames
 import ./indexes { Ending, Listing }
 import ./labels { Label }
@@ -301,7 +301,7 @@ pub fn resume(path: Path) -> Writer {
   claim before write_receipt(_, _, _, _) { io.File.sync returned _ }
 
   held = hold(path, :open)
-  drive = drives.load(held.folder)
+  drive = drives.load(held.folder) catch io.Error(cause) { fail Unreadable { cause } }
   carried = drive.opening.section_name() else ""
   var listing = Listing.empty(), tail = drive.opening.tail()
   end = drive.scan(found => {
@@ -475,7 +475,7 @@ fn Writer.close(edit self, ending: Ending) {
 // Seals a drive that an earlier run closed, if its records match its index.
 pub fn seal_closed(path: Path) {
   (folder, _lock) = lock_at(path, :open)
-  drive = drives.load(folder)
+  drive = drives.load(folder) catch e { fail Refused { message: "{e}" } }
   if not audit.each_record(drive, (_, _) => {}).flaws.is_empty() { fail damaged(drive) }
   seal(folder)
 }
