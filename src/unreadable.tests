@@ -2,7 +2,7 @@
 import file_details
 import system { Disk, Fs }
 import unix { FileControl, FileInfo }
-import server/scenarios { main_host, run_command }
+import server/scenarios { main_host, run_command, write_file }
 import ./crew { all_files, contents, move_file, on_vessel, run }
 import ./frames
 import ./streams { recalibrated, survey }
@@ -132,5 +132,44 @@ test "a folder that can't be looked into may be the open drive, but a link out o
 
     main_host().edit_disk(disk => disk.denied = ["bay/B"])
     expect run_command("record bay").stderr.contains("dive: B can't be read, and the dive may be")
+  })
+}
+
+test "a set with an unreadable drive isn't complete, and a second rescue's values stay in doubt" {
+  on_vessel(() => {
+    rescue_onto_c()
+    crew.corrupt("bay/C/dive.open", "line-7")
+    _ = run_command("rescue bay bay/A")
+    expect run_command("record bay", recalibrated(201, 210)).exit_code == 0
+    expect run_command("finish bay").exit_code == 0
+
+    drives = "bay/A shelf/B bay/C bay/D"
+    expect run_command("join {drives}")
+      == crew.incomplete(recalibrated(1, 150) + recalibrated(201, 210), [
+        "bay/C/dive.open is damaged: its opening can't be read",
+        "drive 2 (B) was given up: the dive breaks after record 150 at 75.000 m, and goes on at record 201 at 100.500 m",
+      ])
+
+    listing = run_command("read {drives}")
+    expect listing.exit_code == 1
+    expect listing.stdout.contains("\n201 100.5 reading cp 201 => -999.5 mV (in doubt)\n")
+  })
+}
+
+test "an unreadable drive spoils a set that's otherwise whole, but what isn't a drive doesn't" {
+  on_vessel(() => {
+    crew.record_three_drives()
+    write_file("bay/N", "notes")
+    write_file("bay/P/photo.jpg", "a dent")
+    command = each("join", "read")
+    whole = crew.run_on(command, "ABCNPX")
+    expect whole.exit_code == 0
+
+    file = each("dive.open", "dive.sealed")
+    write_file("bay/D/{file}", "decayed\n")
+    expect crew.run_on(command, "ABCD") == crew.incomplete(whole.stdout, [
+      "bay/D/{file} is damaged: its label can't be read",
+      "the set isn't complete, since it has a drive that can't be read",
+    ])
   })
 }
