@@ -173,3 +173,41 @@ test "an unreadable drive spoils a set that's otherwise whole, but what isn't a 
     ])
   })
 }
+
+// The source goes back to 151, and resends this many of the records that are on C.
+type Resent = Int where 0 <= it <= 50
+
+test "however a dive is rescued past an unreadable drive, that drive's loss is never hidden" (
+  from: (Bool, Bool),
+  is_left_in_bay: Bool,
+  is_label: Bool,
+  position: u16,
+  resent: Resent,
+) {
+  set_time_limit(120s)
+  (first, second) =
+    (if from.0 { "bay/A" } else { "shelf/B" }, if from.1 { "bay/A" } else { "shelf/B" })
+  on_vessel(() => {
+    rescue_onto_c(first)
+    make_unreadable("C", is_label, position)
+    if not is_left_in_bay { move_file("bay/C/dive.open", "shelf/C/dive.open") }
+    expect run_command("rescue bay {second}").stdout == "gave up drive 2 (B)\nopened drive 3 (D)\n"
+    input = recalibrated(151, 150 + resent) + recalibrated(201, 210)
+    expect run_command("record bay", input).exit_code == 0
+    expect run_command("finish bay").exit_code == 0
+
+    _ = run("prepare one/A --size 16K") + run("start one line-7")
+    _ = run("record one", recalibrated(1, 210)) + run("finish one")
+    right = run("read one/A").lines().map(line => copy line)
+
+    // Without C, only a rescue that came across it can know of it.
+    var sets: List<Text> = ["bay/A shelf/B bay/D {if is_left_in_bay { "bay" } else { "shelf" }}/C"]
+    if is_left_in_bay and resent == 0 { sets.push("bay/A shelf/B bay/D") }
+    for drives in sets {
+      expect run_command("join {drives}").exit_code == 1
+      listing = run_command("read {drives}")
+      expect listing.exit_code == 1 and listing.stdout.lines().size == 160 + resent
+      expect listing.stdout.lines().all(line => line.ends_with("(in doubt)") or right.has(line))
+    }
+  })
+}
