@@ -86,6 +86,9 @@ Rescues:
   label or opening is damaged, or if the disk fails to read any of its batches.
 - DRIVE is also refused while a recorder is using it. An open one is refused if the bay has a copy
   of it, open or sealed, since that may have gone further.
+- Any other open drive in the bay that can't be read, and that the dive isn't known to have left, is
+  given up too, with a warning. That counts as a loss, and the dive can never be complete. If it's a
+  folder that can't be looked into, the rescue is refused.
 - An open DRIVE is synced, since `saved N` will cover its records. If that fails, the rescue goes on
   with a warning.
 - The overlap is the last of the surviving records, even across damage. Those of its readings that
@@ -100,8 +103,11 @@ Rescues:
 Ashore:
 - `join` prints what it has even if the dive is incomplete. It never fills a gap from an overlap,
   which only `read` shows.
-- A drive whose label or opening can't be read counts as missing. Blank drives are ignored. Drives
-  of different dives, or the same drive twice, are refused.
+- A drive whose label or opening can't be read counts as missing, and so does a folder that can't be
+  looked into. If no other drive names it, every rescue in the set is a break, and every later jump
+  in the numbers is a loss.
+- Blank drives are ignored, and what isn't a drive only gets a warning. Drives of different dives, or
+  the same drive twice, are refused.
 - If the disk fails to read a batch, the rest of that drive is named as unread, and `join` goes on
   with the next.
 - Each drive remembers the 8 before it. In a longer gap, the rest are named as one stretch. If the

@@ -30,18 +30,15 @@ pub fn Bay.stage_of(self, name: Str) -> Stage? {
   }
 }
 
-// A folder that can't be looked into may be the open drive, unless it's a link out of the bay.
-pub fn Bay.may_be_open(self, name: Str) -> Bool {
+// Returns none if the folder can't be looked into, unless it's a link out of the bay.
+pub fn Bay.is_open(self, name: Str) -> Bool? {
   path = @path_of(name)
   {
     folder = io.Folder.open_to_read(path)
-    folder.exists(Stage.open.file_name) and not folder.exists(Stage.sealed.file_name)
+    return folder.exists(Stage.open.file_name) and not folder.exists(Stage.sealed.file_name)
   } catch e {
-    match e.reason {
-      :not_folder | :missing | :invalid => false
-      :denied => not is_link(path)
-      else => true
-    }
+    is_outside = e.reason is :denied and is_link(path)
+    if is_outside or e.reason is :not_folder | :missing | :invalid { false } else { none }
   }
 }
 

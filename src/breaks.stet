@@ -8,12 +8,19 @@ import ./records { Position }
 import ./setbacks { GivenUp }
 
 // A rescue that a set remembers. `opened` is the drive that it opened, and `goes_on_at` is the
-// lowest record that's known on that or any later one.
-pub data Rescue { given_up: GivenUp, opened: Tag, goes_on_at: Position? }
+// lowest record that's known on that or any later one. It `has_stranger` if an unreadable drive may
+// have come between the two.
+pub data Rescue { given_up: GivenUp, opened: Tag, goes_on_at: Position?, has_stranger: Bool }
 
 // Finds the rescue that gave up this drive. `later` has the set's drives after it, and `firsts` has
 // the first record of each, where that's known.
-pub fn rescue_of(number: Int, tag: Tag, later: [Link], firsts: [Position?]) -> Rescue? {
+pub fn rescue_of(
+  number: Int,
+  tag: Tag,
+  later: [Link],
+  firsts: [Position?],
+  has_stranger: Bool = false,
+) -> Rescue? {
   witness = try later.first()
   given_up = try witness.opening.setbacks.note_of(number, tag)
 
@@ -24,6 +31,7 @@ pub fn rescue_of(number: Int, tag: Tag, later: [Link], firsts: [Position?]) -> R
     given_up,
     opened: witness.memory_of(number + 1)?.tag else witness.tag,
     goes_on_at: known.min_by(first => first.number),
+    has_stranger: has_stranger or witness.opening.setbacks.has_stranger(number),
   }
 }
 
@@ -36,7 +44,7 @@ pub fn Rescue.keeps(self, record: Position) -> Bool {
 // Says whether the dive may have got further before the rescue than the given-up drive shows,
 // though that's undamaged. Its records end at `latest`.
 pub fn Rescue.lacks_end(self, drive: Link, latest: Position?) -> Bool {
-  is_before(latest, @given_up.reached) or @goes_elsewhere(drive)
+  is_before(latest, @given_up.reached) or @goes_elsewhere(drive) or @has_stranger
 }
 
 // Says whether the given-up drive went further than the rescue knew, even if what it added is lost.

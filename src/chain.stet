@@ -31,6 +31,13 @@ pub fn Link.memory_of(self, number: Int) -> Summary? {
   @opening.earlier.first_where(each => each.number == number)
 }
 
+// The drives that this one names, with itself.
+pub fn Link.tags(self) -> List<Tag> {
+  var tags = @opening.earlier.map(each => each.tag) + [@tag]
+  if @next() is some(next) { tags.push(next) }
+  tags
+}
+
 // Each names the other, and they agree about the earlier one's records and where those end.
 pub spec fn hands_over(earlier: Link, later: Link) -> Bool {
   index = earlier.index else return false

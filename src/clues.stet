@@ -1,8 +1,9 @@
 // Tells which drive a file belongs to, when its label or its opening can't be read.
+import crc
 import io
 import ./drives
 import ./frames { Header }
-import ./labels { Tag }
+import ./labels { DriveName, Tag }
 
 // The receipts begin within this many bytes, however long the label is.
 const head_size = 256
@@ -37,5 +38,14 @@ pub fn Clues.point_to(self, tag: Tag) -> Bool {
 
 // With nothing else to go by, a drive is taken to have its folder's name.
 pub fn Clues.suggest(self, tag: Tag, folder_name: Str) -> Bool {
-  @point_to(tag) or (self == Clues {} and tag.name == folder_name)
+  @point_to(tag) or tag == @tag(folder_name) or (self == Clues {} and tag.name == folder_name)
+}
+
+// Without the label, a tag is made up, which only these clues will suggest.
+pub fn Clues.tag(self, folder_name: Str) -> Tag {
+  @label else Tag {
+    id: u64(crc.crc32c(0, @headers.flat_map(header => header.bytes))),
+    name: DriveName.of(folder_name.first_bytes(labels.max_name_size))
+      else panic("a folder has a name"),
+  }
 }

@@ -3,6 +3,7 @@ import io
 import ./audit { Audit, Tally }
 import ./breaks { Rescue }
 import ./chain { Link }
+import ./clues { Clues }
 import ./drives { Drive, Unreadable }
 import ./gaps { Gap }
 import ./indexes { Span }
@@ -25,9 +26,21 @@ spec fn is_whole(links: [Link]) -> Bool {
 // Prints each drive's own records, which leaves out the overlaps. They're printed as they were
 // recorded, unless there's a `readout`. Returns what's missing or damaged.
 pub fn print_dive(paths: [Path], take readout: Readout? = none) -> List<Text> {
-  sources = in_dive_order(paths)
-  var flaws = List<Text>(), printer = Printer { readout }
+  claim if succeeds and result.is_empty() {
+    any in_dive_order returned (_, unread) { unread.is_empty() }
+  }
+
+  (sources, unread) = in_dive_order(paths)
+  has_stranger = unread.any(
+    clues => not sources.any(source => source.link.tags().any(tag => clues.point_to(tag)))
+  )
+
+  var flaws = List<Text>(), printer = Printer { readout, has_stranger }
   io.with_stdout(add => flaws = print_sources(sources, edit printer, add))
+  if flaws.is_empty() and not unread.is_empty() {
+    flaws.push("the set isn't complete, since it has a drive that can't be read")
+  }
+
   if printer.readout is some(its) and its.flaw() is some(flaw) { flaws.push(flaw) }
   flaws
 }
@@ -91,10 +104,20 @@ fn print_sources(
     joined_before.push(printer.latest)
     number = source.link.opening.number
     if edit printer.readout is some(readout) {
-      readout.begin_drive(source.link, is_after_gap: flawless != number - 1)
+      readout.begin_drive(
+        source.link,
+        is_after_gap: flawless != number - 1,
+        has_stranger: printer.has_stranger,
+      )
     }
 
-    rescue = breaks.rescue_of(number, source.link.tag, links[i + 1..], firsts[i + 1..])
+    rescue = breaks.rescue_of(
+      number,
+      source.link.tag,
+      links[i + 1..],
+      firsts[i + 1..],
+      printer.has_stranger,
+    )
     found = printer.print_source(source, rescue, add)
     flawless = if found.is_empty() { number } else { none }
     flaws += found
@@ -115,12 +138,13 @@ fn name_gap(gap: Gap, links: [Link], firsts: [Position?], joined_before: [Positi
 
 type Printer {
   readout: Readout?,
+  has_stranger: Bool,  // whether the set has an unreadable drive that no other names
   latest: Position? = none,
   printed: ProofOnly<List<Record>> = proof_only([]),
 }
   claim ownership.rises(@printed) and @latest == @printed.last()?.at
 
-spec fn Printer.is_sure(self) -> Bool { @readout is some(its) and its.known.is_sure_of(@printed) }
+spec fn Printer.is_sure(self) -> Bool { @readout is some(its) and its.is_sure_of(@printed) }
 
 fn Printer.print_source(
   edit self,
@@ -268,12 +292,13 @@ fn Source.load(self) -> Drive {
   drives.load(io.Folder.open_to_read(@path))
 }
 
-// A drive that can't be read is left out, so that the others name it as missing.
-fn in_dive_order(paths: [Path]) -> List<Source> {
-  var sources = List<Source>()
+// Returns the drives that can be read, and what's known of any others.
+fn in_dive_order(paths: [Path]) -> (List<Source>, List<Clues>) {
+  var sources = List<Source>(), unread = List<Clues>()
   for path in paths {
     source = source_at(path) catch e {
       messages.warn("{e}")
+      if may_be_in_dive(path) { unread.push(Clues.of(path)) }
       continue
     }
 
@@ -284,7 +309,16 @@ fn in_dive_order(paths: [Path]) -> List<Source> {
     fail Refused { message: "none of these drives holds a dive" }
   }
 
-  sources.sorted_by(source => source.link.opening.number)
+  (sources.sorted_by(source => source.link.opening.number), unread)
+}
+
+// A folder that can't be looked into may be a drive.
+fn may_be_in_dive(path: Path) -> Bool {
+  stage = drives.stage_of(io.Folder.open_to_read(path)) catch e {
+    return e.reason is not (:not_folder | :missing) and not e.path.contains("lost+found")
+  }
+
+  stage is some(:open | :sealed)
 }
 
 // Returns none for a blank drive. The file isn't kept open, since a dive may have more drives than

@@ -1,5 +1,6 @@
 // Interprets the records that a join gives, as one listing.
 import io
+import ./arrears { Arrears }
 import ./chain { Link }
 import ./doubts { Knowledge }
 import ./indexes { Index }
@@ -10,38 +11,55 @@ import ./setbacks { GivenUp, Loss }
 
 pub type Readout {
   section: Text?,  // the only one to print
-  pub readonly known: Knowledge,
-  index: Index? = none,      // that of the drive that's being read
-  unnoted: List<Loss> = [],  // where the later openings missed records without knowing it
+  known: Knowledge,
+  arrears: Arrears,
+  index: Index? = none,   // that of the drive that's being read
+  unnoted: Loss? = none,  // the last place where later openings missed records without knowing it
   has_printed: Bool = false,
 }
 
-pub fn Readout.new(take section: Text?) -> Readout {
-  claim result.known.is_sure_of([])
+// Nothing is in doubt after `stream`, and nothing will be unless records are lost.
+pub spec fn Readout.is_sure_of(self, stream: [Record]) -> Bool {
+  @known.is_sure_of(stream) and @arrears.are_none()
+}
 
-  Readout { section, known: Knowledge() }
+pub fn Readout.new(take section: Text?) -> Readout {
+  claim result.is_sure_of([])
+
+  Readout { section, known: Knowledge(), arrears: Arrears() }
 }
 
 // Gets ready for a drive's records. If any may be absent just before them, the records that
-// were printed can't say what's in force.
-pub fn Readout.begin_drive(edit self, link: Link, is_after_gap: Bool) {
-  claim is_after_gap or identical(@known, old @known)
+// were printed can't say what's in force. After a rescue, an unreadable drive that no other names
+// may have had any number that the dive skips.
+pub fn Readout.begin_drive(edit self, link: Link, is_after_gap: Bool, has_stranger: Bool) {
+  claim is_after_gap or (identical(@known, old @known) and identical(@arrears, old @arrears))
 
-  if is_after_gap { @start_from(link.opening) }
+  if is_after_gap {
+    if has_stranger and not link.opening.setbacks.given_up.is_empty() {
+      @arrears.note_lost_up_to(Int.max_value())
+    }
+
+    @start_from(link.opening)
+  }
+
   @index = corrected_index(link, @known.section_name())
 }
 
 // A rescue's openings know nothing of a mislaid drive, so its calibrations are the better guess.
 fn Readout.start_from(edit self, take opening: Opening) {
-  opening.setbacks.losses += @unnoted
+  if @arrears.go_to_start(opening) is some(loss) { @note_unnoted(loss) }
+  if @unnoted is some(loss) { opening.setbacks.losses.push(loss) }
   earlier = replace(edit @known, reports.read_opening(opening, _ => {}))
   @known.adopt_later(earlier)
 }
 
 // Notes that a given-up drive went on past the place where its rescue took it to end.
 pub fn Readout.note_overrun(edit self, given_up: GivenUp) {
-  @unnoted.push(given_up.reached?.number else setbacks.dive_start)
+  @note_unnoted(given_up.reached?.number else setbacks.dive_start)
 }
+
+fn Readout.note_unnoted(edit self, loss: Loss) { @unnoted = max(@unnoted else loss, loss) }
 
 // An index takes the section that its drive began in from the opening, which may know less than the
 // listing does. A name that's out of date is dropped, since a marker may have given it again.
@@ -61,6 +79,12 @@ fn corrected_index(link: Link, began_in: Str?) -> Index? {
 
 pub fn Readout.print(edit self, record: Record, is_after_loss: Bool, add: fn([u8]) fails io.Error) {
   if is_after_loss { @known.note_loss() }
+  if @arrears.go_to(record.at.number) is some(loss) {
+    @note_unnoted(loss)
+    @known.note_loss()
+    @index = none  // The recorder didn't know of any marker that was skipped.
+  }
+
   @known.learn(record)
   if @section is some(name) and @section_of(record) != name { return }
   add(reports.interpreted_line(@known, record))

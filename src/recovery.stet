@@ -3,7 +3,7 @@
 import io
 import ./bays { Bay }
 import ./clues { Clues }
-import ./drives { Drive, Unreadable }
+import ./drives { Drive, Stage, Unreadable }
 import ./indexes { Ending }
 import ./messages { Refused, announce }
 import ./openings { Opening, Summary }
@@ -12,8 +12,9 @@ import ./writer { Writer }
 
 data OpenDrive { name: Text, role: Role, ending: Ending?, summary: Summary }
 
-// A drive that's open, or may be, and can't be read.
-data Unread { name: Text, reason: Text, clues: Clues }
+// An open drive that can't be read. One that `is_unseen` only may be, since its folder can't be
+// looked into.
+pub data Unread { name: Text, reason: Text, clues: Clues, is_unseen: Bool }
 
 data Survey { seen: List<Seen> = [], open: List<OpenDrive> = [], unread: List<Unread> = [] }
 
@@ -31,7 +32,8 @@ fn Survey.fate_of(self, drive: Unread) -> Text? {
   for other in @seen {
     lost = other.setbacks.given_up.first_where(each => drive.clues.suggest(each.tag, drive.name))
       else continue
-    return drives.was_given_up(lost.number, lost.tag)
+    is_numbered = other.earlier.any(each => each.tag == lost.tag)
+    return if is_numbered { drives.was_given_up(lost.number, lost.tag) } else { "it was given up" }
   }
 
   for other in @seen {
@@ -178,7 +180,7 @@ fn seal(bay: Bay, drive: OpenDrive) {
 
 // Refuses a new dive while the bay has an open drive that the last one may still be on.
 pub fn check_start(edit bay: Bay) {
-  if not bay.names().any(name => bay.may_be_open(name)) { return }
+  if not bay.names().any(name => bay.is_open(name) else true) { return }
 
   found = survey(edit bay)
   found.pass_over_unread(edit bay)
@@ -192,8 +194,8 @@ pub fn check_start(edit bay: Bay) {
 }
 
 // Refuses a rescue from the drive at `path` if the bay shows that it isn't its dive's latest, or
-// would be left with two drives to record on.
-pub fn check_rescue(edit bay: Bay, drive: Drive, path: Path) {
+// would be left with two drives to record on. Returns the unreadable ones that the dive may be on.
+pub fn check_rescue(edit bay: Bay, drive: Drive, path: Path) -> List<Unread> {
   var found = survey(edit bay)
   role = role_in(drive.opening)
   others = found.seen.filter(other => not (drive.is_sealed and other.role == role))
@@ -210,27 +212,36 @@ pub fn check_rescue(edit bay: Bay, drive: Drive, path: Path) {
       fail Refused { message: "{other.name} is still open, and isn't given up: take it out" }
     }
   }
+
+  found.unread.filter(other => found.fate_of(other) is none)
 }
 
 // A blank or sealed drive that can't be read counts as absent, which never settles anything.
 fn survey(edit bay: Bay) -> Survey {
   var found = Survey {}
   for name in bay.names() {
-    found.add(bay, name) catch e {
-      if bay.may_be_open(name) {
-        found.unread.push(Unread { name, reason: "{e}", clues: Clues.of(bay.path_of(name)) })
-      } else {
-        bay.pass_over(name, "{e}")
-      }
+    listed = bay.stage_of(name) catch e {
+      found.add_unread(edit bay, name, e.message, is_open: bay.is_open(name))
+      continue
+    }
+
+    stage = listed else continue
+    found.add(bay.path_of(name), name, stage) catch e {
+      found.add_unread(edit bay, name, "{e}", is_open: stage is :open)
     }
   }
 
   found
 }
 
-fn Survey.add(edit self, bay: Bay, name: Str) {
-  stage = bay.stage_of(name) else return
-  folder = io.Folder.open_to_read(bay.path_of(name))
+fn Survey.add_unread(edit self, edit bay: Bay, name: Str, reason: Str, is_open: Bool?) {
+  if is_open is some(false) { return bay.pass_over(name, reason) }
+  clues = Clues.of(bay.path_of(name))
+  @unread.push(Unread { name, reason, clues, is_unseen: is_open is none })
+}
+
+fn Survey.add(edit self, path: Path, name: Str, stage: Stage) {
+  folder = io.Folder.open_to_read(path)
   if stage is :blank {
     blank = drives.load_blank(folder)
     drafted = blank.draft.map(opening => role_in(opening))

@@ -31,8 +31,21 @@ pub fn carry_on(edit bay: Bay, path: Path) {
   folder = io.Folder.open_to_read(path)
   _locks = writer.keep_out_recorders(folder)
   drive = drives.load(folder)
-  recovery.check_rescue(edit bay, drive, path)
-  remains = if drive.is_sealed { after_sealed(drive) } else { of_open(drive) }
+  unread = recovery.check_rescue(edit bay, drive, path)
+  var remains = if drive.is_sealed { after_sealed(drive) } else { of_open(drive) }
+  strangers = unread.filter(
+    other => not [drive.label.tag, remains.tag].any(tag => other.clues.suggest(tag, other.name))
+  )
+
+  for other in strangers {
+    // Giving up what may be a blank drive would make the dive incomplete for nothing.
+    if other.is_unseen {
+      fail Refused { message: "{other.name} can't be looked into: put that right, or take it out" }
+    }
+
+    remains.add_stranger(other.clues.tag(other.name))
+  }
+
   if not drive.is_sealed { sync(folder) }
 
   draft = bay.draft(none, capacity => remains.next_opening(capacity))
@@ -40,6 +53,9 @@ pub fn carry_on(edit bay: Bay, path: Path) {
   opened = draft.commit()
   announce("gave up {drives.title(remains.opening.number, remains.tag)}")
   announce("opened {opened.title()}")
+  for other in strangers {
+    messages.warn("{other.name} is given up too, with whatever it had")
+  }
 }
 
 // A killed recorder may have left its last batch in memory only, and `saved N` will cover that.
@@ -56,6 +72,7 @@ type Remains {
   tail: Tail,
   tally: Tally = Tally.empty(),
   lost_end: Position? = none,  // the last record that was saved, if that hasn't survived
+  strangers: List<Tag> = [],
 }
 
 fn Remains.new(take opening: Opening, take tag: Tag) -> Remains {
@@ -73,6 +90,12 @@ fn Remains.note_loss(edit self) {
   if @opening.setbacks.losses.last() != loss { @opening.setbacks.losses.push(loss) }
 }
 
+// Gives up an unreadable drive too, which an earlier rescue may have opened after this one.
+fn Remains.add_stranger(edit self, take tag: Tag) {
+  @strangers.push(tag)
+  @note_loss()
+}
+
 fn Remains.summary(self) -> Summary {
   Summary { number: @opening.number, tag: @tag, span: @tally.span }
 }
@@ -80,12 +103,14 @@ fn Remains.summary(self) -> Summary {
 // Returns the opening of the drive that takes over, whose size is `capacity`.
 fn Remains.next_opening(self, capacity: Size) -> Opening {
   var next = @opening.next(@summary(), @tail, capacity)
-  next.setbacks.given_up.push(GivenUp {
-    number: @opening.number,
-    tag: @tag,
-    boundary: @opening.boundary(),
-    reached: @lost_end else @tail.latest(),
-  })
+  for tag in [@tag] + @strangers {
+    next.setbacks.given_up.push(GivenUp {
+      number: @opening.number,
+      tag,
+      boundary: @opening.boundary(),
+      reached: @lost_end else @tail.latest(),
+    })
+  }
 
   next
 }

@@ -13,12 +13,24 @@ pub type Loss = Int where it >= dive_start
 
 pub const dive_start = -1
 
+// A drive that the rescue couldn't read, and so couldn't number, is given up under the number of
+// the one that it meant to give up.
 pub data Setbacks { given_up: List<GivenUp> = [], losses: List<Loss> = [] }
 
 pub Setbacks is Bytes { is_saved = true }
 
 pub fn Setbacks.note_of(self, number: Int, tag: Tag) -> GivenUp? {
   @given_up.first_where(each => each.number == number and each.tag == tag)
+}
+
+// Says whether the rescue that gave up this drive gave up an unreadable one too.
+pub fn Setbacks.has_stranger(self, number: Int) -> Bool {
+  @given_up.count(each => each.number == number) > 1
+}
+
+// Says whether going from one record straight to another passes a number that a lost one may have.
+pub fn skips_lost(previous: Int, next: Int, lost_up_to: Int) -> Bool {
+  previous < lost_up_to and previous + 1 < next
 }
 
 pub fn Setbacks.has_loss_after(self, number: Int) -> Bool { @losses.any(loss => number <= loss) }

@@ -132,6 +132,8 @@ test "a folder that can't be looked into may be the open drive, but a link out o
 
     main_host().edit_disk(disk => disk.denied = ["bay/B"])
     expect run_command("record bay").stderr.contains("dive: B can't be read, and the dive may be")
+    expect run_command("rescue bay bay/A").stderr
+      .ends_with("dive: B can't be looked into: put that right, or take it out\n")
   })
 }
 
