@@ -1,6 +1,7 @@
 // The source sends a calibration that's malformed after its sensor.
 import server/scenarios { CommandResult, run_command }
 import ./crew { on_vessel, run }
+import ./streams
 
 with scenarios
 
@@ -36,5 +37,44 @@ test "a mistyped calibration is recorded, and its sensor is uncalibrated until t
       == carried
         + "3 3 reading cp 100 => -1050 mV\n4 4 calibrate cp 0,6 -1100 mV\n"
         + "5 5 reading cp 100 => uncalibrated\n{on_b}"
+  })
+}
+
+type Word = number | comma | infinite | unit | latin_1 | other(List<u8>)
+
+fn Word.bytes(self) -> List<u8> {
+  match self {
+    :number => copy "3".bytes
+    :comma => copy "0,6".bytes
+    :infinite => copy "1e999".bytes
+    :unit => copy "mV".bytes
+    :latin_1 => [0xb0, 'C']
+    :other(bytes) => concat(["x", bytes.first_items(20).filter(byte => byte > ' ')])
+  }
+}
+
+type Words = List<Word> where it.size <= 5
+
+test "whatever follows a calibration's sensor, no later value has the old calibration" (
+  words: Words,
+) {
+  line = concat(["2 2 calibrate cp", words.flat_map(word => concat([" ", word.bytes()])), "\n"])
+  is_good = words is [:number, :number, _, ..] and line.utf8() is not none
+  input = concat(["1 0 calibrate cp 2 1 mV\n", line, streams.survey(3, 40)])
+  on_vessel(() => {
+    crew.start_dive("ABCD", 1400)
+    result = run_command("record bay", input)
+    expect (result.exit_code, result.stderr)
+      == if is_good { (0, "") } else { (1, "dive: line 2 {warning}\n") }
+
+    _ = run("finish bay")
+    for drives in ["bay/A bay/B bay/C bay/D", "bay/A", "bay/B"] {
+      for printed in run("read {drives}").lines() {
+        (reading, some(value)) = printed.cut_text(" => ") else continue
+        if reading.contains("calibrate") { continue }
+        raw = reading.cut_last(' ').1?.to_int() else panic("{printed} has no raw value")
+        expect if is_good { value.starts_with("{3 * raw + 3} ") } else { value == "uncalibrated" }
+      }
+    }
   })
 }

@@ -51,6 +51,14 @@ grep -q '^dive: passing over A: another program is writing to it$' errors
 exec 3>&-
 "$PROGRAM" start copied line-8 >> log
 
+# A calibration that isn't UTF-8 after its sensor is joined as it came.
+printf '1 0 calibrate t 1 0 \260C\n2 0 reading t 5\n' > latin
+code=0
+"$PROGRAM" record copied < latin >> log 2> errors || code=$?
+test "$code" = 1
+"$PROGRAM" finish copied >> log
+"$PROGRAM" join copied/A | cmp - latin
+
 # One drive is enough to interpret, and its own records begin with a section marker.
 mv bay/C ashore
 "$PROGRAM" read ashore > records
