@@ -29,6 +29,9 @@ Input:
 - The end of the input doesn't end the dive, since the source may only have died. `finish` does.
 - A line that's malformed, out of order or has no line ending is reported and left out, and
   recording goes on. `saved N` doesn't cover it. Blank lines are ignored, and CR LF becomes LF.
+- A calibration that's only malformed after its sensor is a record like any other, even if that part
+  isn't UTF-8. `read` and `show` print U+FFFD for such bytes. It isn't reported again when it's
+  resent, and its correction needs a new number.
 - The source numbers its records, and can resend them. A wrongly high number needs a new dive.
 - A run's first record that's too old to compare gets the warning that the source went back, from
   the latest recorded number. After the run's first new record, too-old ones are out of order.

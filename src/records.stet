@@ -1,5 +1,6 @@
 // The records of an inspection stream. Each is one line of text, which is stored as it came.
 import bytes { Bytes }
+import codec
 
 // A distance along the pipeline, to the millimetre.
 pub type Metres = Decimal(3)
@@ -20,17 +21,22 @@ pub data Calibration { gain: F64, offset: F64, unit: Text }
 
 pub type Event =
   | section(name: Text)
-  | calibrate(sensor: Text, calibration: Calibration)
+  | calibrate(sensor: Text, calibration: Calibration?)  // none if it's malformed
   | reading(sensor: Text, raw: F64)
   | open(observation: Text)
   | close(observation: Text)
 
-pub type Record { pub readonly at: Position, pub readonly event: Event, pub readonly line: Text }
+// The line is UTF-8, except perhaps after a malformed calibration's sensor.
+pub type Record {
+  pub readonly at: Position,
+  pub readonly event: Event,
+  pub readonly line: List<u8>,
+}
+
+pub fn Record.printable(self) -> Text { @line.utf8_lossy() }
 
 // The records as a batch holds them.
-pub spec fn lines_of(stream: [Record]) -> [u8] {
-  stream.flat_map(record => record.line.bytes + ['\n'])
-}
+pub spec fn lines_of(stream: [Record]) -> [u8] { stream.flat_map(record => record.line + ['\n']) }
 
 pub table Malformed | message: Str {
   not_text          | "it isn't a line of UTF-8"
@@ -38,16 +44,31 @@ pub table Malformed | message: Str {
   bad_number        | "the record number isn't a whole number from 0 to 2^63 - 1"
   bad_distance      | "the distance isn't a number of metres"
   unknown_kind      | "the kind isn't section, calibrate, reading, open or close"
-  bad_calibration   | "expected calibrate SENSOR GAIN OFFSET UNIT"
   bad_reading       | "expected reading SENSOR VALUE"
 }
 
 // Reads a line such as "17 120.5 reading cp -1032". Any further words are the source's own remark.
+// A calibration that's only malformed after its sensor is a record too, since it ends the last one.
 pub fn parse(bytes: [u8]) -> Record {
-  claim if succeeds { result.line.bytes == bytes and not bytes.has('\n') }
+  claim if succeeds { result.line == bytes and not bytes.has('\n') }
 
-  line = bytes.utf8() else fail Malformed.not_text
   if bytes.has('\n') { fail Malformed.not_text }
+  (at, event) = if bytes.utf8() is some(line) {
+    parse_text(line)
+  } else {
+    parse_up_to_sensor(bytes) else fail Malformed.not_text
+  }
+
+  Record { at, event, line: bytes }
+}
+
+fn parse_up_to_sensor(bytes: [u8]) -> (Position, Event)? {
+  head = bytes.words().list().first_items(4).flat_map(word => concat([word, " "]))
+  (at, event) = parse_text(try head.utf8()) catch _ { return none }
+  if event is :calibrate(_, _) { (at, event) } else { none }
+}
+
+fn parse_text(line: Str) -> (Position, Event) {
   words = line.words().list()
   [number, distance, kind, name, ..] = words else fail Malformed.too_short
   at = Position {
@@ -55,13 +76,13 @@ pub fn parse(bytes: [u8]) -> Record {
     distance: parse_distance(distance) else fail Malformed.bad_distance,
   }
 
-  Record { at, event: parse_event(kind, name, words[4..]), line }
+  (at, parse_event(kind, name, words[4..]))
 }
 
 fn parse_event(kind: Str, name: Str, values: [Str]) -> Event {
   match kind {
     "section" => :section(name)
-    "calibrate" => :calibrate(name, parse_calibration(values) else fail Malformed.bad_calibration)
+    "calibrate" => :calibrate(name, parse_calibration(values))
     "reading" => {
       raw = values.first() else fail Malformed.bad_reading
       :reading(name, parse_finite(raw) else fail Malformed.bad_reading)
@@ -88,9 +109,18 @@ fn parse_finite(word: Str) -> F64? {
   if value.is_finite() { value } else { none }
 }
 
+// An opening holds lines as text. One that isn't UTF-8 is in hex, after a mark that no line has.
+const hex_mark = "\n"
+
 pub Record is StandIn {
-  fn stand_in(self) -> Text { copy @line }
-  fn from_stand_in(take line: Text) -> Record? {
+  fn stand_in(self) -> Text { @line.utf8() else "{hex_mark}{codec.hex(@line)}" }
+  fn from_stand_in(take saved: Text) -> Record? {
+    line = if saved.strip_prefix(hex_mark) is some(hex) {
+      try codec.from_hex(hex)
+    } else {
+      saved.into_bytes()
+    }
+
     parse(line) catch _ { return none }
   }
 }

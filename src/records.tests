@@ -10,7 +10,7 @@ test "each kind of record is read" {
 test "a distance is rounded to the millimetre, and the line is kept as it came" {
   line = " 7\t-12.34567  reading cp 1 "
   expect parse(line).at == Position { number: 7, distance: -12.346 }
-  expect parse(line).line == line
+  expect parse(line).line == line.bytes
 }
 
 test "a malformed line is refused, with the reason" {
@@ -20,12 +20,22 @@ test "a malformed line is refused, with the reason" {
   expect parse("{each("-1", "x", "9223372036854775808")} 0 section a") fails :bad_number
   expect parse("1 {each("far", "nan", "inf", "1e30")} section a") fails :bad_distance
   expect parse("1 0 weld a") fails :unknown_kind
-  expect parse("1 0 calibrate cp {each("1 0", "x 0 mV", "1 inf mV")}") fails :bad_calibration
+  expect parse(concat([
+    each("1 0 open dent ", "1 0 calibrate c", "x 0 calibrate cp "),
+    [0xb0],
+  ])) fails :not_text
   expect parse("1 0 reading cp {each("", "low", "1e999")}") fails :bad_reading
+}
+
+test "a calibration that's only malformed after its sensor is kept, without its values" {
+  line = concat(["1 0 calibrate cp ", each("", "1 0", "x 0 mV", "1 inf mV")])
+  for whole in [line, concat([line, [0xb0]]), concat(["1 0 calibrate cp 1 0 ", [0xb0], "C"])] {
+    expect parse(whole).event == :calibrate("cp", none) and parse(whole).line == whole
+  }
 }
 
 test "any bytes are either refused or kept exactly" (bytes: List<u8>) {
   line = concat(["1 0 open ", bytes])
   record = parse(line) catch _ { return }
-  expect record.line.bytes == line
+  expect record.line == line
 }

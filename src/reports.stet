@@ -44,7 +44,7 @@ fn overview(drive: Drive) -> List<Text> {
   for record in opening.current().records() {
     is_in_doubt = opening.setbacks.has_loss_after(record.at.number)
     if is_in_doubt and record.event is :section(_) { continue }
-    lines.push("in force: {record.line}{doubts.mark(is_in_doubt)}")
+    lines.push("in force: {record.printable()}{doubts.mark(is_in_doubt)}")
   }
 
   if opening.overlap.first() is some(first) { lines.push("overlap: from {first.at}") }

@@ -26,7 +26,7 @@ pub type Session {
   has_gone_back: Bool = false,  // whether it has sent a record that's too old to compare
   unconfirmed: Span? = none,    // such records that no exact repeat has yet shown to be resent
   skipped: Int = 0,
-  pub readonly refused: Int = 0,
+  pub readonly bad_lines: Int = 0,
 }
 
 // Why a session ended before its input did. All that it had taken is saved.
@@ -110,6 +110,12 @@ fn Session.store(edit self, take record: Record) {
     warn("the source went from record {last} to record {record.at.number}")
   }
 
+  if record.event is :calibrate(sensor, none) {
+    @bad_lines += 1
+    reason = "expected calibrate SENSOR GAIN OFFSET UNIT"
+    warn("line {@line_number} leaves {sensor} uncalibrated: {reason}")
+  }
+
   if not @recorder.add(record) { @wait_to_add(record) }
 }
 
@@ -130,13 +136,13 @@ fn Session.wait_to_add(edit self, record: Record) {
 }
 
 fn Session.refuse(edit self, reason: Str) {
-  @refused += 1
+  @bad_lines += 1
   warn("line {@line_number} isn't recorded: {reason}")
 }
 
 fn Session.report_unconfirmed(edit self) {
   span = @unconfirmed.take() else return
-  @refused += span.count
+  @bad_lines += span.count
   warn("not recorded, and may be new: {span}")
 }
 

@@ -71,7 +71,7 @@ fn Space.place_for(self, record: Record) -> Stored {
 // Adds the record to the batch. Returns false, and changes nothing, if it doesn't fit.
 pub fn Space.admit(edit self, record: Record, carried: Str) -> Bool {
   claim result == ((old self).cost(record, carried) <= (old self).free())
-  claim if result { @batch == old @batch + record.line.bytes + ['\n'] }
+  claim if result { @batch == old @batch + record.line + ['\n'] }
   claim if result { identical(@waiting, old @waiting + [record]) }
   claim identical(@written, old @written)
   claim if not result { identical(self, old self) }
