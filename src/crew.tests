@@ -49,6 +49,13 @@ pub fn needs_rescue(title: Str) -> CommandResult {
   refusal("{title} is damaged, so it's left as it is: carry the dive on with `dive rescue`")
 }
 
+pub fn needs_b() -> CommandResult {
+  refusal(
+    "A was handing over to B: put that drive back, or carry the dive on with `dive rescue`. "
+      + "--next-is-lost is only right if nothing was recorded on B"
+  )
+}
+
 // The refusal to go on while this part of an open drive in the bay is damaged.
 pub fn unreadable(name: Str, part: Str) -> CommandResult {
   reason = "bay/{name}/dive.open is damaged: its {part} can't be read"
