@@ -1,5 +1,5 @@
 // A handoff is interrupted, and then one of its drives fails.
-import server/scenarios { CommandResult, run_command }
+import server/scenarios { CommandResult, remove_file, run_command, write_file }
 import ./crew { contents, incomplete, interrupt_handoff, move_file, on_vessel, run }
 import ./streams { survey }
 
@@ -45,5 +45,71 @@ test "a drive that was never sealed is rescued from when the next is lost" {
     ])
 
     expect run_command("join bay/A shelf/B bay/C") == CommandResult { stdout: survey(1, 35) }
+  })
+}
+
+// Does what the refusals say, and rescues from A. Returns how the last command ended.
+fn follow_advice(input: Str) -> CommandResult {
+  recorded = run_command("record bay", input)
+  if recorded.exit_code == 0 { return recorded }
+  expect recorded.stderr.contains("`dive rescue`")
+  rescued = run_command("rescue bay bay/A")
+  expect (rescued.exit_code, rescued.stderr.contains("`dive record`")) == (0, false)
+  run_command("record bay", input)
+}
+
+// What has become of the handoff's new drive. Once it's open, it has saved records 23 to 30.
+type NewDrive = drafted | drafted_and_lost | opened_and_lost | opened_and_unreadable
+
+// Changes a byte of A's receipts or records. The position wraps around.
+fn damage_a(position: Int) {
+  file = contents("bay/A/dive.open")
+  (receipts, opening, batch, index) = (
+    offset_of("DIVR", file),
+    offset_of("DIVO", file),
+    offset_of("DIVB", file),
+    offset_of("DIVX", file),
+  )
+
+  places = List.filled_by(index, at => at).filter(at => receipts <= at < opening or at >= batch)
+  crew.damage("bay/A/dive.open", places[position % places.size], is_cut: false)
+}
+
+fn offset_of(magic: Str, file: [u8]) -> Int {
+  file.find_bytes(magic) else panic("the file has no {magic}")
+}
+
+test "whatever fails after a handoff stops, the refusals lead on, and hide no loss" (
+  new_drive: NewDrive,
+  damage: u16?,
+  has_dead_drive: Bool,
+) {
+  on_vessel(() => {
+    crew.start_dive("AB", 1200)
+    for (first, last) in [(1, 12), (13, 23)] { _ = run("record bay", survey(first, last)) }
+    crew.prepare("CD", 1400)
+    is_opened = new_drive is :opened_and_lost | :opened_and_unreadable
+    if is_opened {
+      _ = run("record bay", survey(24, 30))
+    } else {
+      crew.tear_batch("bay/B/dive.open", "DIVB", previous: "22 22 reading cp 22")
+    }
+
+    move_file("bay/A/dive.sealed", "bay/A/dive.open")
+    match new_drive {
+      :drafted => move_file("bay/B/dive.open", "bay/B/dive.blank")
+      :drafted_and_lost | :opened_and_lost => remove_file("bay/B/dive.open")
+      :opened_and_unreadable => crew.corrupt("bay/B/dive.open", "DIVO")
+    }
+
+    if damage is some(position) { damage_a(position) }
+    if has_dead_drive { write_file("bay/X/dive.open", "decayed") }
+
+    saved = if is_opened { 30 } else { 22 }
+    expect follow_advice(survey(saved + 1, 35)).exit_code == 0
+    expect run_command("finish bay").exit_code == 0
+    joined = crew.join("ACD" + if new_drive is :drafted { "B" } else { "" })
+    expect joined.stdout.ends_with(survey(saved + 1, 35))
+    expect joined.exit_code == 1 or joined == CommandResult { stdout: survey(1, 35) }
   })
 }
