@@ -23,6 +23,7 @@
     value unmarked.
 13. `join` never gives a record twice or out of order, even if a given-up drive comes back.
 14. A complete set reads just as the same stream would from a single drive, even after a rescue.
+15. `record` and `rescue` never each send the crew to the other.
 
 ## Other rules
 Input:
@@ -66,8 +67,7 @@ Drives:
 - On a file system without `fallocate`, the size is still kept to, but other files can take the
   room.
 - If a handoff was interrupted, and its new drive is gone or has been put to another use, the
-  recorder refuses to guess. `--next-is-lost` undoes that handoff, and is only right if nothing of
-  this dive was recorded on the new drive.
+  recorder refuses to guess. It offers `rescue`, and warns of `--next-is-lost`.
 - An open drive that's damaged isn't recorded on or sealed. It can still be read, joined and
   rescued. If the next drive had already taken over, recording goes on there, with a warning.
 - An open drive is damaged if its records end before a receipt's. So it is if a receipt can't be
@@ -85,8 +85,10 @@ Drives:
 - A drive that has no receipts may restart slowly, since its unused room has to be searched.
 
 Rescues:
-- DRIVE is in mid-handoff if it's open and its index names a next drive. It's unreadable if its
-  label or opening is damaged, or if the disk fails to read any of its batches.
+- DRIVE is in mid-handoff if it's open and its index names a next drive. `record` can settle that if
+  DRIVE is undamaged and in the bay, the next is there and still blank, and no unreadable drive is in
+  the way. DRIVE is unreadable if its label or opening is damaged, or if the disk fails to read any
+  of its batches.
 - DRIVE is also refused while a recorder is using it. An open one is refused if the bay has a copy
   of it, open or sealed, since that may have gone further.
 - Any other open drive in the bay that can't be read, and that the dive isn't known to have left, is

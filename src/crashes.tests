@@ -29,8 +29,7 @@ test "a handoff isn't guessed at without its new drive" {
   on_vessel(() => {
     interrupt_handoff("dive.open")
     move_file("bay/B/dive.open", "shelf/B/dive.open")
-    expect run_command("record bay")
-      == refusal("A was handing over to B: put that drive back, or pass --next-is-lost")
+    expect run_command("record bay") == crew.needs_b()
 
     _ = run("record bay --next-is-lost", survey(23, 30))
 
@@ -161,8 +160,7 @@ test "a blank copy of the new drive doesn't undo a handoff that was committed" {
     _ = run("record bay", survey(1, 30))
     move_file("bay/A/dive.sealed", "bay/A/dive.open")
     move_file("bay/B/dive.open", "shelf/B/dive.open")
-    expect run_command("{each("finish", "record")} bay")
-      == refusal("A was handing over to B: put that drive back, or pass --next-is-lost")
+    expect run_command("{each("finish", "record")} bay") == crew.needs_b()
   })
 }
 

@@ -88,11 +88,11 @@ data Start {
 
 data Record {
   wait: Duration?,     // give up if no blank drive has come after this long
-  next_is_lost: Bool,  // undo an interrupted handoff whose new drive will never come back
+  next_is_lost: Bool,  // undo an interrupted handoff, if nothing was recorded on its lost new drive
 }
 
 data Finish {
-  next_is_lost: Bool,  // undo an interrupted handoff whose new drive will never come back
+  next_is_lost: Bool,  // undo an interrupted handoff, if nothing was recorded on its lost new drive
 }
 
 data Read {

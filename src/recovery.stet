@@ -128,7 +128,8 @@ pub fn recover(edit bay: Bay, is_next_lost: Bool) -> Writer? {
       :seal => to_seal.push(drive)
       :needs(_) if is_next_lost => to_resume.push(drive)
       :needs(next) => fail Refused {
-        message: "{drive.name} was handing over to {next.name}: put that drive back, or pass --next-is-lost",
+        message: "{drive.name} was handing over to {next.name}: put that drive back, or carry the dive on with `dive rescue`. "
+          + "--next-is-lost is only right if nothing was recorded on {next.name}",
       }
     }
   }
@@ -193,9 +194,13 @@ pub fn check_start(edit bay: Bay) {
   }
 }
 
+// What the bay shows of the drive that a rescue is from. `unread` has the unreadable drives that
+// the dive may be on. If the drive `is_resumable`, `recover` takes it up unless it's damaged.
+pub data Standing { verdict: Verdict, unread: List<Unread>, is_resumable: Bool }
+
 // Refuses a rescue from the drive at `path` if the bay shows that it isn't its dive's latest, or
-// would be left with two drives to record on. Returns the unreadable ones that the dive may be on.
-pub fn check_rescue(edit bay: Bay, drive: Drive, path: Path) -> List<Unread> {
+// would be left with two drives to record on.
+pub fn check_rescue(edit bay: Bay, drive: Drive, path: Path) -> Standing {
   var found = survey(edit bay)
   role = role_in(drive.opening)
   others = found.seen.filter(other => not (drive.is_sealed and other.role == role))
@@ -207,13 +212,19 @@ pub fn check_rescue(edit bay: Bay, drive: Drive, path: Path) -> List<Unread> {
 
   found.seen.push(seen_in_dive(drive, drive.place))
   for other in found.unread { bay.pass_over(other.name, other.reason) }
+  var is_in_bay = false
   for other in found.open {
-    if not found.is_given_up(other) and not io.is_same_file(bay.path_of(other.name), path) {
+    if found.is_given_up(other) { continue }
+    if not io.is_same_file(bay.path_of(other.name), path) {
       fail Refused { message: "{other.name} is still open, and isn't given up: take it out" }
     }
+
+    is_in_bay = true
   }
 
-  found.unread.filter(other => found.fate_of(other) is none)
+  verdict = settling.settle(role, drive.index?.ending, found.seen)
+  unread = found.unread.filter(other => found.fate_of(other) is none)
+  Standing { verdict, is_resumable: is_in_bay and verdict is :resume and unread.is_empty(), unread }
 }
 
 // A blank or sealed drive that can't be read counts as absent, which never settles anything.

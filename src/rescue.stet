@@ -4,15 +4,17 @@ import io
 import ./audit { Tally }
 import ./bays { Bay }
 import ./drives { Drive, Stage }
+import ./indexes { Listing }
 import ./labels { Tag }
 import ./messages { Refused, announce }
 import ./openings { Opening, Summary, Tail }
 import ./records { Position, Record }
-import ./recovery
+import ./recovery { Standing }
 import ./setbacks { GivenUp, Loss }
 import ./writer { Draft }
 
-// Gives up the drive at `path`, or the one after it if it's sealed, and opens the next in the bay.
+// Gives up the drive at `path`, or the one after it if that may have taken over, and opens the next
+// in the bay.
 pub fn carry_on(edit bay: Bay, path: Path) {
   // Only blank drives are opened for writing or renamed, and just one is renamed.
   claim before io.Folder.open_to_write(_, name, _, _, _) { name == "dive.blank" }
@@ -31,9 +33,9 @@ pub fn carry_on(edit bay: Bay, path: Path) {
   folder = io.Folder.open_to_read(path)
   _locks = writer.keep_out_recorders(folder)
   drive = drives.load(folder)
-  unread = recovery.check_rescue(edit bay, drive, path)
-  var remains = if drive.is_sealed { after_sealed(drive) } else { of_open(drive) }
-  strangers = unread.filter(
+  standing = recovery.check_rescue(edit bay, drive, path)
+  var remains = if drive.is_sealed { after_sealed(drive) } else { of_open(drive, standing) }
+  strangers = standing.unread.filter(
     other => not [drive.label.tag, remains.tag].any(tag => other.clues.suggest(tag, other.name))
   )
 
@@ -51,6 +53,10 @@ pub fn carry_on(edit bay: Bay, path: Path) {
   draft = bay.draft(none, capacity => remains.next_opening(capacity))
     else fail Refused { message: "the bay has no blank drive to go on with" }
   opened = draft.commit()
+  if remains.opening.setbacks.note_of(drive.opening.number, drive.label.tag) is not none {
+    announce("gave up {drive.title()}")
+  }
+
   announce("gave up {drives.title(remains.opening.number, remains.tag)}")
   announce("opened {opened.title()}")
   for other in strangers {
@@ -72,6 +78,7 @@ type Remains {
   tail: Tail,
   tally: Tally = Tally.empty(),
   lost_end: Position? = none,  // the last record that was saved, if that hasn't survived
+  has_loss: Bool = false,
   strangers: List<Tag> = [],
 }
 
@@ -86,6 +93,7 @@ fn Remains.keep(edit self, take record: Record) {
 
 // Notes that records are lost after those that have been kept.
 fn Remains.note_loss(edit self) {
+  @has_loss = true
   loss: Loss = @tail.last_number() else setbacks.dive_start
   if @opening.setbacks.losses.last() != loss { @opening.setbacks.losses.push(loss) }
 }
@@ -115,18 +123,52 @@ fn Remains.next_opening(self, capacity: Size) -> Opening {
   next
 }
 
-fn of_open(drive: Drive) -> Remains {
-  match drive.index?.ending {
-    none => {}
-    some(:finished) => fail ends_dive(drive)
-    some(:handoff(next)) => fail Refused {
+// Goes on to the drive that this one handed over to. All that's known of that is how it began. If
+// this one has lost records, it's given up as well.
+fn Remains.hand_over(self, take next: Tag) -> Remains {
+  claim result.ends_in_loss()
+
+  opening = if @has_loss {
+    @next_opening(unknown_capacity)
+  } else {
+    @opening.next(@summary(), @tail, unknown_capacity)
+  }
+
+  var remains = Remains(opening, next)
+  remains.note_loss()
+  remains
+}
+
+spec fn Remains.ends_in_loss(self) -> Bool {
+  @opening.setbacks.has_loss_after(@tail.last_number() else setbacks.dive_start)
+}
+
+fn of_open(drive: Drive, standing: Standing) -> Remains {
+  // If the next drive may have taken over, whatever it saved counts as lost.
+  claim if succeeds and standing.verdict is :needs(_) { result.ends_in_loss() }
+
+  ending = drive.index?.ending
+  if ending is some(:finished) { fail ends_dive(drive) }
+  remains = survivors(drive)
+  if standing.verdict is :needs(next) { return remains.hand_over(next) }
+  if ending is some(:handoff(next)) and standing.is_resumable and not remains.has_loss {
+    fail Refused {
       message: "{drive.title()} was handing over to {next.name}: settle that with `dive record`",
     }
   }
 
-  var remains = Remains(drive.opening, drive.label.tag)
+  remains
+}
+
+// This finds a loss on every drive that `writer.resume` refuses as damaged.
+fn survivors(drive: Drive) -> Remains {
+  var remains = Remains(drive.opening, drive.label.tag), listing = Listing.empty()
+  carried = drive.opening.section_name() else ""
   _ = drive.scan(found => match take found {
-    :record(record, _) if remains.tail.classify(record) is :fresh => remains.keep(record)
+    :record(record, stored) if remains.tail.classify(record) is :fresh => {
+      listing.enter(record, carried, stored)
+      remains.keep(record)
+    }
     else => remains.note_loss()
   })
 
@@ -135,24 +177,25 @@ fn of_open(drive: Drive) -> Remains {
     remains.note_loss()
   }
 
+  index = drive.index else return remains
+  if drive.span() is some(span) and span.last != remains.tail.latest() {
+    remains.lost_end = span.last
+    remains.note_loss()
+  }
+
+  if index.sections != listing.sections and not remains.has_loss { remains.note_loss() }
   remains
 }
 
-// All that's known of the drive after a sealed one is how it began.
 fn after_sealed(drive: Drive) -> Remains {
-  claim if succeeds {
-    result.opening.setbacks.has_loss_after(result.tail.last_number() else setbacks.dive_start)
-  }
+  claim if succeeds { result.ends_in_loss() }
 
   index = drive.index else fail Refused { message: audit.damage(drive, "its index can't be read") }
   :handoff(next) = index.ending else fail ends_dive(drive)
   var sealed = Remains(drive.opening, drive.label.tag)
   flaws = audit.each_record(drive, (record, _) => sealed.keep(record)).flaws
   if flaws.first() is some(flaw) { fail Refused { message: flaw } }
-
-  var remains = Remains(drive.opening.next(sealed.summary(), sealed.tail, unknown_capacity), next)
-  remains.note_loss()
-  remains
+  sealed.hand_over(next)
 }
 
 // The overlap is only shortened for the drive that it's written to.

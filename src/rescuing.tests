@@ -82,7 +82,7 @@ test "a drive that's blank, unreadable, sealed and damaged, or the dive's last i
   })
 }
 
-test "a drive in mid-handoff is refused" {
+test "a drive in mid-handoff is refused if the recorder can settle that" {
   on_vessel(() => {
     crew.interrupt_handoff("dive.blank")
     expect_refusal("bay bay/A", "drive 1 (A) was handing over to B: settle that with `dive record`")

@@ -16,7 +16,7 @@ test "a drive that's damaged before its handoff was committed is rescued" {
 
     move_file("bay/A/dive.open", "shelf/A/dive.open")
     _ = run("record bay", survey(1, 25)) + run("finish bay")
-    expect run_command("join shelf/A bay/B") == incomplete(survey(1, 25), [
+    expect run_command("join shelf/A bay/B bay/C") == incomplete(survey(1, 25), [
       "drive 1 (A) was given up: the dive breaks after the dive's start, and goes on at record 1 at 1.000 m",
       "drive 1 (A) is damaged: records are lost after the dive's start, up to record 22 at 22.000 m",
     ])
