@@ -1,9 +1,9 @@
 # Notes
 
 ## Open questions
-- **Should `read` trust a mislaid drive whose last records were resent?** `join` calls that a break,
-  and nothing shows that the records it leaves out are the ones that came again. So the values after
-  it use that drive's calibrations but stay in doubt, and are in no section until the next marker.
+- **Should an unreadable sealed drive stop the recorder too?** It doesn't, so that one bad drive
+  can't stop a dive. But if it's the only one in the bay that remembers a rescue, a given-up drive
+  that's back in the bay can be recorded on.
 
 ## Rules that must always hold
 1. A record that was reported as saved is never lost, whenever the recorder is killed or the power
@@ -130,6 +130,10 @@ Ashore:
   calibration that was listed, and is later than the opening's, is used instead, and is in doubt.
 - If a given-up drive went further than its rescue knew, a listing counts that as a loss in every
   later opening that it starts from.
+- A calibration or a marker that's left out of a given-up drive isn't used. It counts as a loss once
+  the listing has passed it with only an older one, unless that's in doubt already.
+- Where a given-up drive's lost records may have been resent, any jump in the numbers among them is a
+  loss. If the rescue knew of those records, the later drives show that by themselves.
 - A listing's `--section` goes by the markers, and from a loss to the next marker by the drive's
-  index. It still checks every drive, and says last if the section wasn't found.
+  index, unless the source may have skipped a marker. It still checks every drive, and says last if the section wasn't found.
 - `show` checks a drive's label, opening and index, and not its records.

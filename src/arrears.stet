@@ -1,13 +1,22 @@
 // Follows a listing past the records that a drive had saved before a rescue, and that the source
 // may not have sent again.
+import ./context { Context }
 import ./openings { Opening }
+import ./records { Record }
 import ./setbacks { Loss, dive_start }
 
-// `latest` is the number that the listing has got to. Any up to `lost_up_to` may be that of a saved
-// record which can't be read.
-pub type Arrears { latest: Int = dive_start, lost_up_to: Int = dive_start }
+pub type Arrears {
+  latest: Int = dive_start,             // the number that the listing has got to
+  lost_up_to: Int = dive_start,         // any number up to this may be that of a lost record
+  ahead: Heap<Record> = Heap(),         // the calibrations and markers that were left out
+  passed: Context = Context.after([]),  // what those that the listing has passed put in force
+}
 
-pub spec fn Arrears.are_none(self) -> Bool { @lost_up_to == dive_start and @latest >= dive_start }
+pub spec fn Arrears.are_none(self) -> Bool {
+  @lost_up_to == dive_start and @latest >= dive_start and @ahead.is_empty()
+}
+
+fn is_earlier(first: Record, second: Record) -> Bool { first.at.number < second.at.number }
 
 pub fn Arrears.new() -> Arrears {
   claim result.are_none()
@@ -42,3 +51,19 @@ pub fn Arrears.go_to_start(edit self, opening: Opening) -> Loss? {
   boundary = opening.boundary() else return loss
   @go_to(boundary.number) else loss
 }
+
+pub fn Arrears.note_left_out(edit self, record: Record) {
+  if record.event is :calibrate(_, _) | :section(_) { @ahead.push(record, is_earlier) }
+}
+
+// Returns the next of the left-out records that come before this number.
+pub fn Arrears.pass_one(edit self, number: Int) -> Record? {
+  claim if (old self).are_none() { result is none and @are_none() }
+
+  if (try @ahead.peek()).at.number >= number { return none }
+  record = try @ahead.pop(is_earlier)
+  @passed.apply(record)
+  record
+}
+
+pub fn Arrears.passed_records(self) -> List<Record> { @passed.records() }

@@ -50,8 +50,17 @@ pub fn Rescue.lacks_end(self, drive: Link, latest: Position?) -> Bool {
 // Says whether the given-up drive went further than the rescue knew, even if what it added is lost.
 // Its surviving records end at `latest`.
 pub fn Rescue.is_overrun(self, drive: Drive, latest: Position?) -> Bool {
-  end = drive.span()?.last else drive.receipts?.beyond(latest) else latest
-  is_before(@given_up.reached, end) or @goes_elsewhere(Link.of(drive))
+  is_before(@given_up.reached, end_of(drive, latest)) or @goes_elsewhere(Link.of(drive))
+}
+
+// Returns the number of the drive's last record, if that's lost and the dive goes on before it.
+pub fn Rescue.lost_end(self, drive: Drive, latest: Position?) -> Int? {
+  end = try end_of(drive, latest)
+  if end != latest and not @keeps(end) { end.number } else { none }
+}
+
+fn end_of(drive: Drive, latest: Position?) -> Position? {
+  drive.span()?.last else drive.receipts?.beyond(latest) else latest
 }
 
 fn Rescue.goes_elsewhere(self, drive: Link) -> Bool {

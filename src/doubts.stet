@@ -61,6 +61,36 @@ pub fn Knowledge.adopt_later(edit self, other: Knowledge) {
   }
 }
 
+// Takes in that the stream had this calibration or marker, which may not have been learned. It
+// counts as lost if it would have replaced one that isn't in doubt.
+pub fn Knowledge.note_unlisted(edit self, record: Record) {
+  claim every stream: List<Record> {
+    if (old self).is_true_of(stream) { @is_true_of(stream) }
+  }
+
+  // No calibration that's older than this one is trusted.
+  claim if record.event is :calibrate(sensor, _) and not @doubts(sensor) {
+    @context.calibrations.get(sensor) is some(own) and own.at.number >= record.at.number
+  }
+
+  is_trusted = match record.event {
+    :calibrate(sensor, _) => not @doubts(sensor)
+    else => @section_name() is not none
+  }
+
+  if is_trusted and @lacks(record) { @note_loss() }
+}
+
+// Says whether this calibration or marker is later than the one that's known.
+pub fn Knowledge.lacks(self, record: Record) -> Bool {
+  known = match record.event {
+    :calibrate(sensor, _) => @context.calibrations.get(sensor)?.at.number
+    else => @context.section?.at.number
+  }
+
+  (known else return true) < record.at.number
+}
+
 fn Knowledge.doubts(self, sensor: Str) -> Bool {
   @since_loss is some(later) and not later.calibrations.has(sensor)
 }

@@ -220,12 +220,16 @@ fn Printer.print_given_up(
       @print(record, is_after_loss, drive.place, add)
     } else {
       left_out = indexes.joined(left_out, Span.of(record.at))
+      if edit @readout is some(readout) { readout.note_left_out(record, is_after_loss) }
     }
   }, is_given_up: true)
 
   latest = found.tally.latest(drive)
-  if rescue.is_overrun(drive, latest) and edit @readout is some(readout) {
-    readout.note_overrun(rescue.given_up)
+  if edit @readout is some(readout) {
+    if rescue.is_overrun(drive, latest) { readout.note_overrun(rescue.given_up) }
+    if not found.flaws.is_empty() and rescue.lost_end(drive, latest) is some(end) {
+      readout.note_lost_up_to(end)
+    }
   }
 
   lacks_end = rescue.lacks_end(Link.of(drive), latest)

@@ -4,7 +4,7 @@ import ./context { Context, stands_for }
 import ./indexes { Span }
 import ./labels { Tag }
 import ./records { Position, Record, RecordNumber }
-import ./setbacks { Setbacks }
+import ./setbacks { Loss, Setbacks }
 
 // How many earlier drives an opening describes. To list them all would in time fill a small drive.
 pub const remembered_drives = 8
@@ -79,6 +79,7 @@ pub fn Opening.tail(self) -> Tail {
   }
 
   for record in @overlap { tail.push(record) }
+  tail.lost_up_to = @setbacks.lost_up_to()
   tail
 }
 
@@ -98,9 +99,11 @@ pub fn Opening.next(self, ended: Summary, take tail: Tail, capacity: Size) -> Op
     context.still_stands_for(result.context, stream[..stream.size - count], result.overlap)
   }
 
-  // What's in force is in doubt on the next drive just if it is on this one.
+  // What's in force is in doubt on the next drive just if it is on this one: by this one's opening,
+  // or because its records skipped lost ones.
   claim every number: Int {
-    result.setbacks.has_loss_after(number) == @setbacks.has_loss_after(number)
+    result.setbacks.has_loss_after(number)
+      == (@setbacks.has_loss_after(number) or (old tail).skips.any(loss => number <= loss))
   }
 
   // It's shortened to a quarter of the drive, and no further.
@@ -119,13 +122,14 @@ pub fn Opening.next(self, ended: Summary, take tail: Tail, capacity: Size) -> Op
     tail.drop_oldest()
   }
 
+  losses = @setbacks.losses + tail.skips.filter(loss => not @setbacks.losses.has(loss))
   Opening {
     dive: @dive,
     number: @number + 1,
     earlier: @earlier.last_items(remembered_drives - 1) + [ended],
     context: tail.before.records(),
     overlap: tail.recent.map(record => record),
-    setbacks: @setbacks.since(
+    setbacks: Setbacks { ..@setbacks, losses }.since(
       @number + 1 - remembered_drives,
       tail.recent.first()?.at.number else setbacks.dive_start,
     ),
@@ -140,6 +144,8 @@ pub type Tail {
   pub readonly recent: Deque<Record>,
   pub readonly limit: OverlapCount,
   pub readonly stream: ProofOnly<List<Record>>,
+  lost_up_to: Int = setbacks.dive_start,
+  pub readonly skips: List<Loss> = [],  // where the source didn't resend what a rescue found lost
 }
   claim @recent.size <= @limit and @recent.size <= @stream.size
   claim identical(@recent.items(), @stream[@stream.size - @recent.size..])
@@ -148,6 +154,10 @@ pub type Tail {
 pub fn Tail.push(edit self, take record: Record) {
   claim identical(@stream, old @stream + [old record])
   claim @limit == old @limit and @recent.size == min(old @recent.size + 1, @limit)
+
+  if @last_number() is some(last) and setbacks.skips_lost(last, record.at.number, @lost_up_to) {
+    @skips.push(last)
+  }
 
   if @recent.size == @limit { @drop_oldest() }
   @stream = proof_only(@stream + [record])

@@ -52,12 +52,22 @@ fn Readout.start_from(edit self, take opening: Opening) {
   if @unnoted is some(loss) { opening.setbacks.losses.push(loss) }
   earlier = replace(edit @known, reports.read_opening(opening, _ => {}))
   @known.adopt_later(earlier)
+  for record in @arrears.passed_records() { @known.note_unlisted(record) }
+  @arrears.note_lost_up_to(opening.setbacks.lost_up_to())
 }
 
 // Notes that a given-up drive went on past the place where its rescue took it to end.
 pub fn Readout.note_overrun(edit self, given_up: GivenUp) {
   @note_unnoted(given_up.reached?.number else setbacks.dive_start)
 }
+
+// Notes a record of a given-up drive that comes after the place where the dive goes on.
+pub fn Readout.note_left_out(edit self, record: Record, is_after_loss: Bool) {
+  if is_after_loss { @note_lost_up_to(record.at.number - 1) }
+  @arrears.note_left_out(record)
+}
+
+pub fn Readout.note_lost_up_to(edit self, number: Int) { @arrears.note_lost_up_to(number) }
 
 fn Readout.note_unnoted(edit self, loss: Loss) { @unnoted = max(@unnoted else loss, loss) }
 
@@ -79,16 +89,28 @@ fn corrected_index(link: Link, began_in: Str?) -> Index? {
 
 pub fn Readout.print(edit self, record: Record, is_after_loss: Bool, add: fn([u8]) fails io.Error) {
   if is_after_loss { @known.note_loss() }
-  if @arrears.go_to(record.at.number) is some(loss) {
-    @note_unnoted(loss)
-    @known.note_loss()
-    @index = none  // The recorder didn't know of any marker that was skipped.
-  }
-
+  @pass_arrears(record.at.number)
   @known.learn(record)
   if @section is some(name) and @section_of(record) != name { return }
   add(reports.interpreted_line(@known, record))
   @has_printed = true
+}
+
+// Counts as lost what the source didn't resend before this record. The index is no guide after a
+// marker that the recorder never got.
+fn Readout.pass_arrears(edit self, number: Int) {
+  claim if (old @arrears).are_none() { @arrears.are_none() and identical(@known, old @known) }
+
+  if @arrears.go_to(number) is some(loss) {
+    @note_unnoted(loss)
+    @known.note_loss()
+    @index = none
+  }
+
+  while @arrears.pass_one(number) is some(left_out) {
+    if left_out.event is :section(_) and @known.lacks(left_out) { @index = none }
+    @known.note_unlisted(left_out)
+  }
 }
 
 // The index knows of a marker even if that's lost.

@@ -79,8 +79,14 @@ pub fn print_records(drive: Drive, section: Text?) -> List<Text> {
   var flaws = List<Text>(), has_printed = false
   io.with_stdout(add => {
     var known = read_opening(drive.opening, line => if section is none { add(line) })
+    var previous = drive.opening.boundary()?.number else setbacks.dive_start
+    lost_up_to = drive.opening.setbacks.lost_up_to()
     flaws = audit.each_record(drive, (record, is_after_loss) => {
-      if is_after_loss { known.note_loss() }
+      if is_after_loss or setbacks.skips_lost(previous, record.at.number, lost_up_to) {
+        known.note_loss()
+      }
+
+      previous = record.at.number
       known.learn(record)
       if section is some(name) and not is_in_section(record, name, drive, known) { return }
       add(interpreted_line(known, record))

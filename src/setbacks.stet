@@ -28,6 +28,12 @@ pub fn Setbacks.has_stranger(self, number: Int) -> Bool {
   @given_up.count(each => each.number == number) > 1
 }
 
+// The rescues knew of saved records up to this number. Those after a rescue's last survivor are
+// lost.
+pub fn Setbacks.lost_up_to(self) -> Int {
+  @given_up.filter_map(each => each.reached?.number).max() else dive_start
+}
+
 // Says whether going from one record straight to another passes a number that a lost one may have.
 pub fn skips_lost(previous: Int, next: Int, lost_up_to: Int) -> Bool {
   previous < lost_up_to and previous + 1 < next
