@@ -52,8 +52,16 @@ pub fn Arrears.go_to_start(edit self, opening: Opening) -> Loss? {
   @go_to(boundary.number) else loss
 }
 
-pub fn Arrears.note_left_out(edit self, record: Record) {
+// Notes a record of a given-up drive that comes after the place where the dive goes on.
+pub fn Arrears.note_left_out(edit self, record: Record, is_after_loss: Bool) {
+  if is_after_loss { @note_lost_up_to(record.at.number - 1) }
   if record.event is :calibrate(_, _) | :section(_) { @ahead.push(record, is_earlier) }
+}
+
+// Takes on what was noted of another given-up drive.
+pub fn Arrears.add(edit self, take other: Arrears) {
+  @note_lost_up_to(other.lost_up_to)
+  for record in other.ahead.into_list() { @ahead.push(record, is_earlier) }
 }
 
 // Returns the next of the left-out records that come before this number.

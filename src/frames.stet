@@ -43,7 +43,7 @@ pub fn header_at(file: io.File, kind: Kind, at: Size) -> Header? {
 }
 
 pub fn Header.has_key(self, key: u64) -> Bool {
-  @bytes.le32(16) == header_checksum(key, @at, @bytes[..16])
+  @bytes.le32(16) == header_checksum(key, @at, @bytes.first_items(16))
 }
 
 // Returns the payload of the frame at this offset, or none unless it's whole and of this kind.

@@ -1,5 +1,6 @@
 // Rebuilds a dive from its drives.
 import io
+import ./arrears { Arrears }
 import ./audit { Audit, Tally }
 import ./breaks { Rescue }
 import ./chain { Link }
@@ -214,29 +215,31 @@ fn Printer.print_given_up(
 
   claim if succeeds and result.is_empty() and (old self).is_sure() { @is_sure() }
 
-  var left_out: Span? = none
+  var left_out: Span? = none, arrears = Arrears()
   found = audit.each_record(drive, (record, is_after_loss) => {
     if rescue.keeps(record.at) {
       @print(record, is_after_loss, drive.place, add)
     } else {
       left_out = indexes.joined(left_out, Span.of(record.at))
-      if edit @readout is some(readout) { readout.note_left_out(record, is_after_loss) }
+      arrears.note_left_out(record, is_after_loss)
     }
   }, is_given_up: true)
 
+  prove if found.flaws.is_empty() and (old self).is_sure() { @is_sure() }
   latest = found.tally.latest(drive)
-  if edit @readout is some(readout) {
-    if rescue.is_overrun(drive, latest) { readout.note_overrun(rescue.given_up) }
-    if not found.flaws.is_empty() and rescue.lost_end(drive, latest) is some(end) {
-      readout.note_lost_up_to(end)
-    }
+  if rescue.is_overrun(drive, latest) and edit @readout is some(readout) {
+    readout.note_overrun(rescue.given_up)
   }
 
+  prove if found.flaws.is_empty() and (old self).is_sure() { @is_sure() }
+  if rescue.lost_end(drive, latest) is some(end) { arrears.note_lost_up_to(end) }
   lacks_end = rescue.lacks_end(Link.of(drive), latest)
   var flaws = found.flaws
   if left_out is some(span) { flaws.push(rescue.left_out_message(span)) }
-  if lacks_end or not flaws.is_empty() { flaws.insert(0, rescue.break_message(@latest)) }
-  flaws
+  if not lacks_end and flaws.is_empty() { return [] }
+
+  if edit @readout is some(readout) { readout.note_arrears(arrears) }
+  [rescue.break_message(@latest)] + flaws
 }
 
 fn Printer.print_drive(edit self, drive: Drive, add: fn([u8]) fails io.Error) -> Audit {

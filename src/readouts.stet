@@ -58,16 +58,12 @@ fn Readout.start_from(edit self, take opening: Opening) {
 
 // Notes that a given-up drive went on past the place where its rescue took it to end.
 pub fn Readout.note_overrun(edit self, given_up: GivenUp) {
+  claim identical(@known, old @known) and identical(@arrears, old @arrears)
+
   @note_unnoted(given_up.reached?.number else setbacks.dive_start)
 }
 
-// Notes a record of a given-up drive that comes after the place where the dive goes on.
-pub fn Readout.note_left_out(edit self, record: Record, is_after_loss: Bool) {
-  if is_after_loss { @note_lost_up_to(record.at.number - 1) }
-  @arrears.note_left_out(record)
-}
-
-pub fn Readout.note_lost_up_to(edit self, number: Int) { @arrears.note_lost_up_to(number) }
+pub fn Readout.note_arrears(edit self, take more: Arrears) { @arrears.add(more) }
 
 fn Readout.note_unnoted(edit self, loss: Loss) { @unnoted = max(@unnoted else loss, loss) }
 
