@@ -98,13 +98,10 @@ pub fn load_blank(folder: io.Folder) -> Blank {
   Blank { label, draft: if found is some((_, saved)) { openings.decode(saved) } else { none } }
 }
 
-// Says whether a blank drive's file is all there, and so isn't still being copied in. If its room
-// hasn't been set aside, it ends with its last frame.
-pub fn is_whole_blank(file: io.File, label: Label, label_end: Size) -> Bool {
-  size = file.size()
-  if size >= label.capacity or size == label_end { return true }
-  (at, draft) = read_opening(file, label, label_end) else return false
-  size == at + frames.header_size + draft.size
+// Returns where a blank drive's last frame ends, which is its draft if it has one.
+pub fn end_of_blank(file: io.File, label: Label, label_end: Size) -> Size {
+  (at, draft) = read_opening(file, label, label_end) else return label_end
+  at + frames.header_size + draft.size
 }
 
 // Returns the label, and where its frame ends.

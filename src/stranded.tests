@@ -113,3 +113,17 @@ test "whatever fails after a handoff stops, the refusals lead on, and hide no lo
     expect joined.exit_code == 1 or joined == CommandResult { stdout: survey(1, 35) }
   })
 }
+
+test "a kill leaves a rescue in mid-handoff done or not begun" {
+  set_time_limit(300s)
+  on_vessel(() => {
+    interrupt_handoff("dive.blank")
+    crew.corrupt("bay/A/dive.open", "22 22")
+    _ = simulate(only: [:crash], () => run_command("rescue bay bay/A"))
+    if not crew.file_names().has("bay/B/dive.open") {
+      expect run("rescue bay bay/A") == "gave up drive 1 (A)\nopened drive 2 (B)\n"
+    }
+
+    expect run_command("record bay").stdout == "recording on drive 2 (B)\n"
+  })
+}

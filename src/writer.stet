@@ -175,7 +175,10 @@ pub type Draft { pub readonly drive: Writer }
 pub fn draft(path: Path, first: read Record?, opening_for: fn(Size) -> Opening) -> Draft {
   held = hold(path, :blank)
   (label, label_end) = drives.read_label(held.file)
-  if not drives.is_whole_blank(held.file, label, label_end) {
+
+  // If a whole drive's room hasn't been set aside, its file ends with its last frame.
+  size = held.file.size()
+  if size < label.capacity and size != drives.end_of_blank(held.file, label, label_end) {
     fail Refused {
       message: "it's shorter than its label says: if it isn't being copied in, prepare it again",
     }
@@ -223,16 +226,28 @@ fn write_opening(
     fail Refused { message: "record {record.at.number} needs a drive of {needed} bytes" }
   }
 
-  was_reserved = held.file.size() >= label.capacity
-  held.file.resize(label_end)  // An earlier draft may have been abandoned here.
-
-  // A reservation that's cut short mustn't leave a length that looks like an unfinished copy's.
-  if was_reserved { held.file.resize(label.capacity) }
-  reserve(held.file, label.capacity)
+  make_room(held.file, label, label_end)
   write_durably(held.file, Write { at: label_end, bytes: receipt_frames + frame })
   Draft {
     drive: Writer { held, label, tail: opening.tail(), opening, space, carried, receipts: issued },
   }
+}
+
+// Sets aside a blank drive's room, and erases what may follow its frames. No crash may leave it
+// with a length that looks like an unfinished copy's.
+fn make_room(file: io.File, label: Label, label_end: Size) {
+  if file.size() < label.capacity {
+    file.resize(label_end)
+  } else if file.read_exact(label_end, receipts.room)?.all(byte => byte == 0) is some(true) {
+    return reserve(file, label.capacity)
+  } else {
+    // A draft stays until it's written over. It may be all that shows a handoff wasn't committed.
+    file.resize(drives.end_of_blank(file, label, label_end))
+    file.resize(label.capacity)
+  }
+
+  reserve(file, label.capacity)
+  file.sync()
 }
 
 pub fn Draft.tag(self) -> labels.Tag { @drive.label.tag }
