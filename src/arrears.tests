@@ -1,6 +1,7 @@
 // After a rescue, the source resends only some of what the given-up drive had.
 import server/scenarios { run_command }
 import ./crew { move_file, on_vessel, run }
+import ./receipts
 
 with scenarios
 
@@ -131,5 +132,18 @@ test "a resend of all that a mislaid drive had adds no doubt, even if its number
       expect run_command("read {drives} --section J1").stdout
         .ends_with("\n40 40 reading cp 10 => 30 mV\n")
     }
+  })
+}
+
+test "a mislaid drive that has lost its end and a receipt may have had any calibration" {
+  on_vessel(() => {
+    open_b()
+    for line in ["4 4 calibrate cp 2 0 mV\n", "6 6 calibrate cp 3 0 mV\n"] { record(line) }
+    crew.corrupt("bay/B/dive.open", "6 6 ")
+    first_receipt = crew.contents("bay/B/dive.open").find_bytes("DIVR") else panic("no receipt")
+    crew.damage("bay/B/dive.open", first_receipt + each(0, receipts.room / 2), is_cut: false)
+    rescue_from("bay/A")
+    record("4 4 calibrate cp 2 0 mV\n7 7 reading cp 10\n")
+    expect run_command("read bay/A shelf/B bay/C").stdout.ends_with(" => 20 mV (in doubt)\n")
   })
 }

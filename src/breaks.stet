@@ -53,8 +53,13 @@ pub fn Rescue.is_overrun(self, drive: Drive, latest: Position?) -> Bool {
   is_before(@given_up.reached, end_of(drive, latest)) or @goes_elsewhere(Link.of(drive))
 }
 
-// Returns the number of the drive's last record, if that's lost and the dive goes on before it.
+// Returns the highest number that the drive's last record may have had, if that's lost and the dive
+// goes on before it.
 pub fn Rescue.lost_end(self, drive: Drive, latest: Position?) -> Int? {
+  if drive.index is none and drive.receipts is some(its) and not its.are_whole() and not its.end_by(latest) {
+    return Int.max_value()
+  }
+
   end = try end_of(drive, latest)
   if end != latest and not @keeps(end) { end.number } else { none }
 }
