@@ -38,7 +38,7 @@ pub fn Bay.is_open(self, name: Str) -> Bool? {
     return folder.exists(Stage.open.file_name) and not folder.exists(Stage.sealed.file_name)
   } catch e {
     is_outside = e.reason is :denied and is_link(path)
-    if is_outside or e.reason is :not_folder | :missing | :invalid { false } else { none }
+    if is_outside or drives.is_no_folder(e) { false } else { none }
   }
 }
 

@@ -56,7 +56,10 @@ pub fn Rescue.is_overrun(self, drive: Drive, latest: Position?) -> Bool {
 // Returns the highest number that the drive's last record may have had, if that's lost and the dive
 // goes on before it.
 pub fn Rescue.lost_end(self, drive: Drive, latest: Position?) -> Int? {
-  if drive.index is none and drive.receipts is some(its) and not its.are_whole() and not its.end_by(latest) {
+  if drive.index is none
+      and drive.receipts is some(its)
+      and not its.are_whole()
+      and not its.end_by(latest) {
     return Int.max_value()
   }
 

@@ -322,7 +322,7 @@ fn in_dive_order(paths: [Path]) -> (List<Source>, List<Clues>) {
 // A folder that can't be looked into may be a drive.
 fn may_be_in_dive(path: Path) -> Bool {
   stage = drives.stage_of(io.Folder.open_to_read(path)) catch e {
-    return e.reason is not (:not_folder | :missing) and not e.path.contains("lost+found")
+    return not drives.is_no_folder(e) and not e.path.contains("lost+found")
   }
 
   stage is some(:open | :sealed)

@@ -315,7 +315,11 @@ pub fn resume(path: Path) -> Writer {
 
   claim before write_receipt(_, _, _, _) { io.File.sync returned _ }
 
-  held = hold(path, :open)
+  held = hold(path, :open) catch io.Error(cause) {
+    if cause.reason is :other { fail Unreadable { cause } }
+    fail cause
+  }
+
   drive = drives.load(held.folder) catch io.Error(cause) { fail Unreadable { cause } }
   carried = drive.opening.section_name() else ""
   var listing = Listing.empty(), tail = drive.opening.tail()

@@ -51,13 +51,17 @@ grep -q '^dive: passing over A: another program is writing to it$' errors
 exec 3>&-
 "$PROGRAM" start copied line-8 >> log
 
-# A calibration that isn't UTF-8 after its sensor is joined as it came.
+# A calibration that isn't UTF-8 after its sensor is joined as it came. Neither a pipe nor a broken
+# link is taken for an unreadable drive.
+mkfifo copied/pipe
+ln -s loop copied/loop
 printf '1 0 calibrate t 1 0 \260C\n2 0 reading t 5\n' > latin
 code=0
 "$PROGRAM" record copied < latin >> log 2> errors || code=$?
 test "$code" = 1
-"$PROGRAM" finish copied >> log
-"$PROGRAM" join copied/A | cmp - latin
+"$PROGRAM" finish copied >> log 2>&1
+"$PROGRAM" join copied/* > joined 2> errors
+cmp latin joined
 
 # One drive is enough to interpret, and its own records begin with a section marker.
 mv bay/C ashore
