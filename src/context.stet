@@ -140,11 +140,12 @@ pub fn Context.section_name(self) -> Str {
 // Returns the record's line, followed for a reading by its calibrated value.
 pub fn Context.interpret(self, record: Record) -> Text {
   :reading(sensor, raw) = record.event else return record.printable()
+  line = record.line.utf8() else panic("a reading is text")
   if @calibrations.get(sensor) is some(latest)
       and latest.event is :calibrate(_, some(calibration)) {
     value = raw * calibration.gain + calibration.offset
-    return "{record.printable()} => {printf.format_double(value, 'g', 12)} {calibration.unit}"
+    return "{line} => {printf.format_double(value, 'g', 12)} {calibration.unit}"
   }
 
-  "{record.printable()} => uncalibrated"
+  "{line} => uncalibrated"
 }

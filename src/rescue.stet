@@ -166,7 +166,7 @@ fn survivors(drive: Drive) -> Remains {
   carried = drive.opening.section_name() else ""
   _ = drive.scan(found => match take found {
     :record(record, stored) if remains.tail.classify(record) is :fresh => {
-      listing.enter(record, carried, stored)
+      if drive.index is not none { listing.enter(record, carried, stored) }
       remains.keep(record)
     }
     else => remains.note_loss()
