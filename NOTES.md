@@ -86,14 +86,13 @@ Drives:
 
 Rescues:
 - DRIVE is in mid-handoff if it's open and its index names a next drive. `record` can settle that if
-  DRIVE is undamaged and in the bay, the next is there and still blank, and no unreadable drive is in
-  the way. DRIVE is unreadable if its label or opening is damaged, or if the disk fails to read any
-  of its batches.
+  DRIVE is undamaged and in the bay, the next is there and still blank, and no unreadable drive is
+  in the way. DRIVE is unreadable if its label or opening is damaged, or if the disk fails to read
+  any of its batches.
 - DRIVE is also refused while a recorder is using it. An open one is refused if the bay has a copy
   of it, open or sealed, since that may have gone further.
-- Any other open drive in the bay that can't be read, and that the dive isn't known to have left, is
-  given up too, with a warning. That counts as a loss, and the dive can never be complete. If it's a
-  folder that can't be looked into, the rescue is refused.
+- An unreadable drive that's given up too is only named in a warning. If it's a folder that can't be
+  looked into, the rescue is refused instead.
 - An open DRIVE is synced, since `saved N` will cover its records. If that fails, the rescue goes on
   with a warning.
 - The overlap is the last of the surviving records, even across damage. Those of its readings that
@@ -111,8 +110,8 @@ Ashore:
 - A drive whose label or opening can't be read counts as missing, and so does a folder that can't be
   looked into. If no other drive names it, every rescue in the set is a break, and every later jump
   in the numbers is a loss.
-- Blank drives are ignored, and what isn't a drive only gets a warning. Drives of different dives, or
-  the same drive twice, are refused.
+- Blank drives are ignored, and what isn't a drive only gets a warning. Drives of different dives,
+  or the same drive twice, are refused.
 - If the disk fails to read a batch, the rest of that drive is named as unread, and `join` goes on
   with the next.
 - Each drive remembers the 8 before it. In a longer gap, the rest are named as one stretch. If the
@@ -132,8 +131,9 @@ Ashore:
   later opening that it starts from.
 - A calibration or a marker that's left out of a given-up drive isn't used. It counts as a loss once
   the listing has passed it with only an older one, unless that's in doubt already.
-- Where a given-up drive's lost records may have been resent, any jump in the numbers among them is a
-  loss. If the rescue knew of those records, the later drives show that by themselves.
+- Where a given-up drive's lost records may have been resent, any jump in the numbers among them is
+  a loss. If the rescue knew of those records, the later drives show that by themselves.
 - A listing's `--section` goes by the markers, and from a loss to the next marker by the drive's
-  index, unless the source may have skipped a marker. It still checks every drive, and says last if the section wasn't found.
+  index, unless the source may have skipped a marker. It still checks every drive, and says last if
+  the section wasn't found.
 - `show` checks a drive's label, opening and index, and not its records.
