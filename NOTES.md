@@ -1,10 +1,5 @@
 # Notes
 
-## Open questions
-- **Should an unreadable sealed drive stop the recorder too?** It doesn't, so that one bad drive
-  can't stop a dive. But if it's the only one in the bay that remembers a rescue, a given-up drive
-  that's back in the bay can be recorded on.
-
 ## Rules that must always hold
 1. A record that was reported as saved is never lost, whenever the recorder is killed or the power
    fails. The owner allows one exception: a kill and a failed sync on the same batch may lose it.
