@@ -155,3 +155,48 @@ test "a sealed file that's copied onto the open drive isn't replaced when that's
     expect run("join bay/A bay/B") == survey(1, 30)
   })
 }
+
+test "a vehicle turns back into a section, and the full drive waits for a later run" {
+  on_vessel(() => {
+    _ = run("prepare bay/A --size 2K --label red")
+    expect run("start bay line-7") == "opened drive 1 (red)\n"
+    on_a = "1 0 calibrate cp 0.5 -1100 mV\n2 0.5 section J1\n3 1.25 reading cp 100\n"
+      + "4 12 section J2\n5 12.5 open span-1 free span\n6 11.75 section J1\n"
+      + "7 11.0004 reading cp 110\n"
+    on_b = "8 11.5 reading cp 120{" note".repeat(420)}\n9 11.9 close span-1\n"
+    expect run_command("record bay --wait 0s", on_a + on_b) == CommandResult {
+      exit_code: 3,
+      stdout: "recording on drive 1 (red)\nsaved 7\n",
+      stderr: "dive: drive 1 (red) is full: a blank drive is needed for record 8 at 11.500 m\n",
+    }
+
+    _ = run("prepare bay/B --size 16K")
+    expect run("record bay --wait 0s", on_b).lines() == [
+      "recording on drive 1 (red)",
+      "saved 7",
+      "sealed drive 1 (red): records 1 to 7, 0.000 m to 12.500 m",
+      "recording on drive 2 (B)",
+      "saved 9",
+    ]
+
+    expect run("show bay/A").lines() == [
+      "drive 1 (red) of dive line-7, sealed",
+      "before the first section: records 1 to 1, 0.000 m to 0.000 m",
+      "section J1: records 2 to 3, 0.500 m to 1.250 m",
+      "section J2: records 4 to 5, 12.000 m to 12.500 m",
+      "section J1: records 6 to 7, 11.000 m to 11.750 m",
+      "continues on drive 2 (B)",
+    ]
+
+    expect run("read bay/A --section J1").lines() == [
+      "2 0.5 section J1",
+      "3 1.25 reading cp 100 => -1050 mV",
+      "6 11.75 section J1",
+      "7 11.0004 reading cp 110 => -1045 mV",
+    ]
+
+    expect crew.join("A") == crew.incomplete(on_a, [
+      "missing drive 2 (B) and any later ones: everything after record 7 at 11.000 m",
+    ])
+  })
+}
