@@ -1,9 +1,11 @@
-// Reads a drive's records, and checks them against its index.
+// Reads a drive's records, and puts what it lacks into words. survivors.stet says how this
+// differs from the check that `record` and `rescue` make.
 import io
 import ./drives { Drive, Unreadable }
 import ./indexes { Span }
 import ./messages { Refused }
 import ./records { Position, Record }
+import ./survivors { Reach }
 
 // The records that have been found on a drive.
 pub type Tally {
@@ -11,8 +13,6 @@ pub type Tally {
   pub readonly records: ProofOnly<List<Record>> = proof_only([]),
 }
   claim indexes.describes(@span, @records)
-
-pub fn Tally.empty() -> Tally { Tally {} }
 
 pub fn Tally.add(edit self, record: Record) {
   claim identical(@records, old @records + [record])
@@ -64,19 +64,15 @@ pub fn each_record<E>(
     return Audit { tally, flaws }
   }
 
-  latest = tally.latest(drive)
-  index = drive.index else {
-    flaws += flaws_by_receipts(drive, latest)
-    if drive.is_sealed or not is_given_up { flaws.push(lacks_index(drive, latest)) }
+  reach = Reach.of(drive, tally.latest(drive))
+  if not reach.has_index {
+    flaws += flaws_by_receipts(drive, reach)
+    if drive.is_sealed or not is_given_up { flaws.push(lacks_index(drive, reach.found)) }
     return Audit { tally, flaws }
   }
 
-  expected = indexes.span_of(index.sections)
-  if expected is some(span) and latest != span.last {
-    flaws.push(lost_end(drive, latest, span.last))
-  }
-
-  if flaws.is_empty() and tally.span != expected {
+  if reach.lost_by_index() is some(last) { flaws.push(lost_records(drive, reach.found, last)) }
+  if flaws.is_empty() and tally.span != drive.span() {
     flaws.push(damage(drive, "its records don't match its index"))
   }
 
@@ -88,21 +84,18 @@ pub fn each_record<E>(
   Audit { tally, flaws }
 }
 
-fn flaws_by_receipts(drive: Drive, latest: Position?) -> List<Text> {
+fn flaws_by_receipts(drive: Drive, reach: Reach) -> List<Text> {
   var flaws = List<Text>()
-  if drive.receipts is some(receipts) {
-    saved = receipts.beyond(latest)
-    if saved is some(last) { flaws.push(lost_end(drive, latest, last)) }
-    if not receipts.are_whole() and not receipts.end_by(latest) {
-      doubt = "records may be lost {after(saved else latest)}"
-      flaws.push(damage(drive, "a receipt can't be read, and {doubt}"))
-    }
+  if reach.by_receipts is some(last) { flaws.push(lost_records(drive, reach.found, last)) }
+  if reach.may_go_further() {
+    doubt = "records may be lost {after(reach.end_ashore())}"
+    flaws.push(damage(drive, "a receipt can't be read, and {doubt}"))
   }
 
   flaws
 }
 
-fn lost_end(drive: Drive, latest: Position?, last: Position) -> Text {
+fn lost_records(drive: Drive, latest: Position?, last: Position) -> Text {
   damage(drive, "records are lost {after(latest)}, up to {last}")
 }
 

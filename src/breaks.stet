@@ -1,11 +1,12 @@
 // Works out how much of a given-up drive is part of its dive, and whether the dive breaks there.
 import ./audit
 import ./chain { Link }
-import ./drives { Drive }
+import ./drives
 import ./indexes { Span }
 import ./labels { Tag }
 import ./records { Position }
 import ./setbacks { GivenUp }
+import ./survivors { Reach }
 
 // A rescue that a set remembers. `opened` is the drive that it opened, and `goes_on_at` is the
 // lowest record that's known on that or any later one. It `has_stranger` if an unreadable drive may
@@ -48,27 +49,16 @@ pub fn Rescue.lacks_end(self, drive: Link, latest: Position?) -> Bool {
 }
 
 // Says whether the given-up drive went further than the rescue knew, even if what it added is lost.
-// Its surviving records end at `latest`.
-pub fn Rescue.is_overrun(self, drive: Drive, latest: Position?) -> Bool {
-  is_before(@given_up.reached, end_of(drive, latest)) or @goes_elsewhere(Link.of(drive))
+pub fn Rescue.is_overrun(self, drive: Link, reach: Reach) -> Bool {
+  is_before(@given_up.reached, reach.end_ashore()) or @goes_elsewhere(drive)
 }
 
 // Returns the highest number that the drive's last record may have had, if that's lost and the dive
 // goes on before it.
-pub fn Rescue.lost_end(self, drive: Drive, latest: Position?) -> Int? {
-  if drive.index is none
-      and drive.receipts is some(its)
-      and not its.are_whole()
-      and not its.end_by(latest) {
-    return Int.max_value()
-  }
-
-  end = try end_of(drive, latest)
-  if end != latest and not @keeps(end) { end.number } else { none }
-}
-
-fn end_of(drive: Drive, latest: Position?) -> Position? {
-  drive.span()?.last else drive.receipts?.beyond(latest) else latest
+pub fn Rescue.highest_lost_number(self, reach: Reach) -> Int? {
+  if reach.may_go_further() { return Int.max_value() }
+  end = try reach.end_ashore()
+  if end != reach.found and not @keeps(end) { end.number } else { none }
 }
 
 fn Rescue.goes_elsewhere(self, drive: Link) -> Bool {

@@ -12,6 +12,7 @@ import ./messages { Refused }
 import ./ownership
 import ./readouts { Readout }
 import ./records { Position, Record }
+import ./survivors { Reach }
 
 // The drives run from the first of a dive to the one that ends it, each handing over to the next or
 // given up for it.
@@ -226,14 +227,14 @@ fn Printer.print_given_up(
   }, is_given_up: true)
 
   prove if found.flaws.is_empty() and (old self).is_sure() { @is_sure() }
-  latest = found.tally.latest(drive)
-  if rescue.is_overrun(drive, latest) and edit @readout is some(readout) {
+  reach = Reach.of(drive, found.tally.latest(drive))
+  if rescue.is_overrun(Link.of(drive), reach) and edit @readout is some(readout) {
     readout.note_overrun(rescue.given_up)
   }
 
   prove if found.flaws.is_empty() and (old self).is_sure() { @is_sure() }
-  if rescue.lost_end(drive, latest) is some(end) { arrears.note_lost_up_to(end) }
-  lacks_end = rescue.lacks_end(Link.of(drive), latest)
+  if rescue.highest_lost_number(reach) is some(end) { arrears.note_lost_up_to(end) }
+  lacks_end = rescue.lacks_end(Link.of(drive), reach.found)
   var flaws = found.flaws
   if left_out is some(span) { flaws.push(rescue.left_out_message(span)) }
   if not lacks_end and flaws.is_empty() { return [] }

@@ -1,16 +1,17 @@
 // Carries a dive on from its latest readable drive, which is only ever read.
 import file_details
 import io
-import ./audit { Tally }
+import ./audit
 import ./bays { Bay }
 import ./drives { Drive, Stage }
-import ./indexes { Listing }
+import ./indexes { Span }
 import ./labels { Tag }
 import ./messages { Refused, announce }
 import ./openings { Opening, Summary, Tail }
 import ./records { Position, Record }
 import ./recovery { Standing }
 import ./setbacks { GivenUp, Loss }
+import ./survivors { Survivors }
 import ./writer { Draft }
 
 // Gives up the drive at `path`, or the one after it if that may have taken over, and opens the next
@@ -76,37 +77,35 @@ type Remains {
   opening: Opening,
   tag: Tag,
   tail: Tail,
-  tally: Tally = Tally.empty(),
-  lost_end: Position? = none,  // the last record that was saved, if that hasn't survived
+  span: Span? = none,  // that of its surviving records
+  reached: Position?,  // the last record that's known to have been saved
   has_loss: Bool = false,
   strangers: List<Tag> = [],
 }
 
 fn Remains.new(take opening: Opening, take tag: Tag) -> Remains {
-  Remains { tail: opening.tail(), opening, tag }
+  Remains { tail: opening.tail(), reached: opening.boundary(), opening, tag }
 }
 
 fn Remains.keep(edit self, take record: Record) {
-  @tally.add(record)
+  @reached = record.at
   @tail.push(record)
 }
 
-// Notes that records are lost after those that have been kept.
-fn Remains.note_loss(edit self) {
+fn Remains.note_loss(edit self, loss: Loss) {
   @has_loss = true
-  loss: Loss = @tail.last_number() else setbacks.dive_start
   if @opening.setbacks.losses.last() != loss { @opening.setbacks.losses.push(loss) }
 }
+
+fn Remains.note_loss_at_end(edit self) { @note_loss(@tail.last_number() else setbacks.dive_start) }
 
 // Gives up an unreadable drive too, which an earlier rescue may have opened after this one.
 fn Remains.add_stranger(edit self, take tag: Tag) {
   @strangers.push(tag)
-  @note_loss()
+  @note_loss_at_end()
 }
 
-fn Remains.summary(self) -> Summary {
-  Summary { number: @opening.number, tag: @tag, span: @tally.span }
-}
+fn Remains.summary(self) -> Summary { Summary { number: @opening.number, tag: @tag, span: @span } }
 
 // Returns the opening of the drive that takes over, whose size is `capacity`.
 fn Remains.next_opening(self, capacity: Size) -> Opening {
@@ -116,7 +115,7 @@ fn Remains.next_opening(self, capacity: Size) -> Opening {
       number: @opening.number,
       tag,
       boundary: @opening.boundary(),
-      reached: @lost_end else @tail.latest(),
+      reached: @reached,
     })
   }
 
@@ -135,7 +134,7 @@ fn Remains.hand_over(self, take next: Tag) -> Remains {
   }
 
   var remains = Remains(opening, next)
-  remains.note_loss()
+  remains.note_loss_at_end()
   remains
 }
 
@@ -149,7 +148,7 @@ fn of_open(drive: Drive, standing: Standing) -> Remains {
 
   ending = drive.index?.ending
   if ending is some(:finished) { fail ends_dive(drive) }
-  remains = survivors(drive)
+  remains = replayed(drive)
   if standing.verdict is :needs(next) { return remains.hand_over(next) }
   if ending is some(:handoff(next)) and standing.is_resumable and not remains.has_loss {
     fail Refused {
@@ -160,30 +159,18 @@ fn of_open(drive: Drive, standing: Standing) -> Remains {
   remains
 }
 
-// This finds a loss on every drive that `writer.resume` refuses as damaged.
-fn survivors(drive: Drive) -> Remains {
-  var remains = Remains(drive.opening, drive.label.tag), listing = Listing.empty()
-  carried = drive.opening.section_name() else ""
-  _ = drive.scan(found => match take found {
-    :record(record, stored) if remains.tail.classify(record) is :fresh => {
-      if drive.index is not none { listing.enter(record, carried, stored) }
-      remains.keep(record)
-    }
-    else => remains.note_loss()
-  })
-
-  if drive.receipts is some(receipts) and not receipts.end_by(remains.tail.latest()) {
-    remains.lost_end = receipts.beyond(remains.tail.latest())
-    remains.note_loss()
+fn replayed(drive: Drive) -> Remains {
+  var losses = List<Loss>()
+  Survivors { tail, listing, reach, .. } = survivors.replay(drive, loss => losses.push(loss))
+  var remains = Remains {
+    opening: drive.opening,
+    tag: drive.label.tag,
+    tail,
+    span: listing.span(),
+    reached: reach.end_aboard(),
   }
 
-  index = drive.index else return remains
-  if drive.span() is some(span) and span.last != remains.tail.latest() {
-    remains.lost_end = span.last
-    remains.note_loss()
-  }
-
-  if index.sections != listing.sections and not remains.has_loss { remains.note_loss() }
+  for loss in losses { remains.note_loss(loss) }
   remains
 }
 
@@ -193,8 +180,9 @@ fn after_sealed(drive: Drive) -> Remains {
   index = drive.index else fail Refused { message: audit.damage(drive, "its index can't be read") }
   :handoff(next) = index.ending else fail ends_dive(drive)
   var sealed = Remains(drive.opening, drive.label.tag)
-  flaws = audit.each_record(drive, (record, _) => sealed.keep(record)).flaws
-  if flaws.first() is some(flaw) { fail Refused { message: flaw } }
+  found = audit.each_record(drive, (record, _) => sealed.keep(record))
+  if found.flaws.first() is some(flaw) { fail Refused { message: flaw } }
+  sealed.span = found.tally.span
   sealed.hand_over(next)
 }
 

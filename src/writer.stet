@@ -6,7 +6,7 @@ import system { Disk }
 import ./audit
 import ./drives { Drive, Stage, Unreadable }
 import ./frames
-import ./indexes { Ending, Listing }
+import ./indexes { Ending }
 import ./labels { Label }
 import ./messages { Refused }
 import ./openings { Opening, Summary, Tail }
@@ -14,6 +14,7 @@ import ./ownership
 import ./receipts { Receipts }
 import ./records { Position, Record }
 import ./space { Space, Write }
+import ./survivors { Survivors }
 
 const unfinished_name = "dive.new"
 const owner_write = 0o200
@@ -321,28 +322,7 @@ pub fn resume(path: Path) -> Writer {
   }
 
   drive = drives.load(held.folder) catch io.Error(cause) { fail Unreadable { cause } }
-  carried = drive.opening.section_name() else ""
-  var listing = Listing.empty(), tail = drive.opening.tail()
-  end = drive.scan(found => {
-    invariant identical(
-      tail.stream,
-      drive.opening.context + drive.opening.overlap + listing.records,
-    )
-    invariant tail.limit == drive.opening.dive.overlap
-    invariant tail.recent.size == min(tail.stream.size - drive.opening.context.size, tail.limit)
-    invariant ownership.may_own(drive.opening, listing.records)
-
-    :record(record, stored) = take found else fail needs_rescue(drive)
-    if tail.classify(record) is not :fresh { fail needs_rescue(drive) }
-    listing.enter(record, carried, stored)
-    tail.push(record)
-  })
-
-  if drive.receipts is some(its) and not its.end_by(tail.latest()) { fail needs_rescue(drive) }
-
-  // An index is only written after the last batch is on the disk, so then that can't be torn.
-  if drive.index is some(index) and index.sections != listing.sections { fail needs_rescue(drive) }
-
+  Survivors { tail, listing, end, .. } = survivors.replay(drive, _ => fail needs_rescue(drive))
   var space = Space.of(drive.label.capacity, end, listing)
     else fail Refused { message: "{drive.title()} holds more than its label allows" }
 
@@ -361,7 +341,7 @@ pub fn resume(path: Path) -> Writer {
     opening: drive.opening,
     space,
     tail,
-    carried,
+    carried: drive.opening.section_name() else "",
     receipts: issued,
   }
 }
