@@ -1,7 +1,7 @@
 // Reads a drive's records, and puts what it lacks into words. survivors.stet says how this
 // differs from the check that `record` and `rescue` make.
 import io
-import ./drives { Drive, Unreadable }
+import ./drives { Drive, ReadFailure }
 import ./indexes { Span }
 import ./messages { Refused }
 import ./records { Position, Record }
@@ -59,8 +59,8 @@ pub fn each_record<E>(
       is_after_damage = false
       tally.add(record)
     }
-  }) catch Unreadable(e) {
-    flaws.push(unreadable(drive.title(), tally.latest(drive), drive.span(), e.cause))
+  }) catch ReadFailure(e) {
+    flaws.push(describe_read_failure(drive.title(), tally.latest(drive), drive.span(), e.cause))
     return Audit { tally, flaws }
   }
 
@@ -108,7 +108,7 @@ fn lacks_index(drive: Drive, latest: Position?) -> Text {
 }
 
 // `latest` is as far as the drive was read, and `whole` is the span that its index gives.
-pub fn unreadable(title: Str, latest: Position?, whole: Span?, cause: io.Error) -> Text {
+pub fn describe_read_failure(title: Str, latest: Position?, whole: Span?, cause: io.Error) -> Text {
   up_to = if whole is some(span) and latest != span.last { ", up to {span.last}" } else { "" }
   "{title} can't be read {after(latest)}{up_to}: {cause}"
 }

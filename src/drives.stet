@@ -165,9 +165,9 @@ pub fn Drive.span(self) -> Span? { indexes.span_of((try @index).sections) }
 pub type Found = record(Record, Stored) | damage
 
 // The disk failed to read a drive. That isn't the end of its batches, and may not be damage either.
-pub data Unreadable { cause: io.Error }
+pub data ReadFailure { cause: io.Error }
 
-pub Unreadable is Shown {
+pub ReadFailure is Shown {
   fn text(self) -> Text { "{@cause}" }
 }
 
@@ -213,9 +213,9 @@ pub fn Drive.first_record(self) -> Position? {
 }
 
 fn Drive.batch_at(self, at: Size) -> List<u8>? {
-  frames.read_at(@file, :batch, @label.tag.id, at) catch cause { fail Unreadable { cause } }
+  frames.read_at(@file, :batch, @label.tag.id, at) catch cause { fail ReadFailure { cause } }
 }
 
 fn Drive.find_batch(self, from: Size) -> Size? {
-  frames.find(@file, :batch, @label.tag.id, from) catch cause { fail Unreadable { cause } }
+  frames.find(@file, :batch, @label.tag.id, from) catch cause { fail ReadFailure { cause } }
 }

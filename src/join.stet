@@ -5,7 +5,7 @@ import ./audit { Audit, Tally }
 import ./breaks { Rescue }
 import ./chain { Link }
 import ./clues { Clues }
-import ./drives { Drive, Unreadable }
+import ./drives { Drive, ReadFailure }
 import ./gaps { Gap }
 import ./indexes { Span }
 import ./messages { Refused }
@@ -29,17 +29,17 @@ spec fn is_whole(links: [Link]) -> Bool {
 // recorded, unless there's a `readout`. Returns what's missing or damaged.
 pub fn print_dive(paths: [Path], take readout: Readout? = none) -> List<Text> {
   claim if succeeds and result.is_empty() {
-    any in_dive_order returned (_, unread) { unread.is_empty() }
+    any in_dive_order returned (_, unreadable) { unreadable.is_empty() }
   }
 
-  (sources, unread) = in_dive_order(paths)
-  has_stranger = unread.any(
+  (sources, unreadable) = in_dive_order(paths)
+  has_stranger = unreadable.any(
     clues => not sources.any(source => source.link.tags().any(tag => clues.point_to(tag)))
   )
 
   var flaws = List<Text>(), printer = Printer { readout, has_stranger }
   io.with_stdout(add => flaws = print_sources(sources, edit printer, add))
-  if flaws.is_empty() and not unread.is_empty() {
+  if flaws.is_empty() and not unreadable.is_empty() {
     flaws.push("the set isn't complete, since it has a drive that can't be read")
   }
 
@@ -171,7 +171,7 @@ fn Printer.print_source(
   link = source.link
   drive = source.load() catch io.Error(cause) {
     title = drives.title(link.opening.number, link.tag)
-    flaw = audit.unreadable(title, link.opening.boundary(), link.span, cause)
+    flaw = audit.describe_read_failure(title, link.opening.boundary(), link.span, cause)
     return if rescue is some(its) { [its.break_message(@latest), flaw] } else { [flaw] }
   }
 
@@ -302,11 +302,11 @@ fn Source.load(self) -> Drive {
 
 // Returns the drives that can be read, and what's known of any others.
 fn in_dive_order(paths: [Path]) -> (List<Source>, List<Clues>) {
-  var sources = List<Source>(), unread = List<Clues>()
+  var sources = List<Source>(), unreadable = List<Clues>()
   for path in paths {
     source = source_at(path) catch e {
       messages.warn("{e}")
-      if may_be_in_dive(path) { unread.push(Clues.of(path)) }
+      if may_be_in_dive(path) { unreadable.push(Clues.of(path)) }
       continue
     }
 
@@ -317,7 +317,7 @@ fn in_dive_order(paths: [Path]) -> (List<Source>, List<Clues>) {
     fail Refused { message: "none of these drives holds a dive" }
   }
 
-  (sources.sorted_by(source => source.link.opening.number), unread)
+  (sources.sorted_by(source => source.link.opening.number), unreadable)
 }
 
 // A folder that can't be looked into may be a drive.
@@ -341,6 +341,6 @@ fn source_at(path: Path) -> Source? {
   }
 
   // A given-up drive's records are only joined up to this one.
-  first = drive.first_record() catch Unreadable(e) { return Source { path, link, fault: e.cause } }
+  first = drive.first_record() catch ReadFailure(e) { return Source { path, link, fault: e.cause } }
   Source { path, link, first }
 }

@@ -3,7 +3,7 @@
 import io
 import ./bays { Bay }
 import ./clues { Clues }
-import ./drives { Drive, Stage, Unreadable }
+import ./drives { Drive, Stage, ReadFailure }
 import ./indexes { Ending }
 import ./messages { Refused, announce }
 import ./openings { Opening, Summary }
@@ -14,9 +14,13 @@ data OpenDrive { name: Text, role: Role, ending: Ending?, summary: Summary }
 
 // An open drive that can't be read. One that `is_unseen` only may be, since its folder can't be
 // looked into.
-pub data Unread { name: Text, reason: Text, clues: Clues, is_unseen: Bool }
+pub data UnreadableDrive { name: Text, reason: Text, clues: Clues, is_unseen: Bool }
 
-data Survey { seen: List<Seen> = [], open: List<OpenDrive> = [], unread: List<Unread> = [] }
+data Survey {
+  seen: List<Seen> = [],
+  open: List<OpenDrive> = [],
+  unreadable: List<UnreadableDrive> = [],
+}
 
 fn Survey.verdict(self, drive: OpenDrive) -> Verdict {
   settling.settle(drive.role, drive.ending, @seen)
@@ -28,7 +32,7 @@ fn Survey.is_given_up(self, drive: OpenDrive) -> Bool {
 
 // Says how the dive has left this drive, if a readable one shows that it has. A folder's name can't
 // show a takeover, since the crew may give the next drive the name of one that has gone ashore.
-fn Survey.fate_of(self, drive: Unread) -> Text? {
+fn Survey.fate_of(self, drive: UnreadableDrive) -> Text? {
   for other in @seen {
     lost = other.setbacks.given_up.first_where(each => drive.clues.suggest(each.tag, drive.name))
       else continue
@@ -44,20 +48,20 @@ fn Survey.fate_of(self, drive: Unread) -> Text? {
   none
 }
 
-spec fn Survey.accounts_for_unread(self) -> Bool {
-  every drive in @unread { @fate_of(drive) is not none }
+spec fn Survey.accounts_for_unreadable(self) -> Bool {
+  every drive in @unreadable { @fate_of(drive) is not none }
 }
 
 // The drive that the dive is on may be one that can't be read, and then any other would fork it.
-fn Survey.pass_over_unread(self, edit bay: Bay) {
-  claim if succeeds { @accounts_for_unread() }
+fn Survey.pass_over_unreadable(self, edit bay: Bay) {
+  claim if succeeds { @accounts_for_unreadable() }
 
-  for drive in @unread {
-    bay.pass_over(drive.name, @fate_of(drive) else fail unreadable(drive.name, drive.reason))
+  for drive in @unreadable {
+    bay.pass_over(drive.name, @fate_of(drive) else fail may_hold_dive(drive.name, drive.reason))
   }
 }
 
-fn unreadable(name: Str, reason: Str) -> Refused {
+fn may_hold_dive(name: Str, reason: Str) -> Refused {
   Refused {
     message: "{name} can't be read, and the dive may be on it ({reason}): carry the dive on with `dive rescue`",
   }
@@ -102,11 +106,11 @@ pub fn recover(edit bay: Bay, is_next_lost: Bool) -> Writer? {
 
   // Nothing is changed while an open drive can't be read, unless the dive is known to have left it.
   claim before resume(_, _) {
-    any survey returned surveyed { surveyed.accounts_for_unread() }
+    any survey returned surveyed { surveyed.accounts_for_unreadable() }
   }
 
   claim before seal(_, _) {
-    any survey returned surveyed { surveyed.accounts_for_unread() }
+    any survey returned surveyed { surveyed.accounts_for_unreadable() }
   }
 
   // A dive is only said to be finished once a drive whose index ends it has been sealed.
@@ -115,7 +119,7 @@ pub fn recover(edit bay: Bay, is_next_lost: Bool) -> Writer? {
   }
 
   found = survey(edit bay)
-  found.pass_over_unread(edit bay)
+  found.pass_over_unreadable(edit bay)
   var to_resume = List<OpenDrive>(), to_seal = List<OpenDrive>()
   for drive in found.open {
     if found.is_given_up(drive) {
@@ -166,8 +170,8 @@ pub fn recover(edit bay: Bay, is_next_lost: Bool) -> Writer? {
 }
 
 fn resume(bay: Bay, drive: OpenDrive) -> Writer {
-  resumed = writer.resume(bay.path_of(drive.name)) catch Unreadable(e) {
-    fail unreadable(drive.name, "{e}")
+  resumed = writer.resume(bay.path_of(drive.name)) catch ReadFailure(e) {
+    fail may_hold_dive(drive.name, "{e}")
   }
 
   if drive.ending is some(:handoff(next)) { announce("undid the handoff to {next.name}") }
@@ -184,7 +188,7 @@ pub fn check_start(edit bay: Bay) {
   if not bay.names().any(name => bay.is_open(name) else true) { return }
 
   found = survey(edit bay)
-  found.pass_over_unread(edit bay)
+  found.pass_over_unreadable(edit bay)
   for drive in found.open {
     if not found.is_given_up(drive) {
       fail Refused { message: "{drive.name} is still open: finish its dive first" }
@@ -194,9 +198,9 @@ pub fn check_start(edit bay: Bay) {
   }
 }
 
-// What the bay shows of the drive that a rescue is from. `unread` has the unreadable drives that
-// the dive may be on. If the drive `is_resumable`, `recover` takes it up unless it's damaged.
-pub data Standing { verdict: Verdict, unread: List<Unread>, is_resumable: Bool }
+// What the bay shows of the drive that a rescue is from. `unreadable` has the unreadable drives
+// that the dive may be on. If the drive `is_resumable`, `recover` takes it up unless it's damaged.
+pub data Standing { verdict: Verdict, unreadable: List<UnreadableDrive>, is_resumable: Bool }
 
 // Refuses a rescue from the drive at `path` if the bay shows that it isn't its dive's latest, or
 // would be left with two drives to record on.
@@ -211,7 +215,7 @@ pub fn check_rescue(edit bay: Bay, drive: Drive, path: Path) -> Standing {
   }
 
   found.seen.push(seen_in_dive(drive, drive.place))
-  for other in found.unread { bay.pass_over(other.name, other.reason) }
+  for other in found.unreadable { bay.pass_over(other.name, other.reason) }
   var is_in_bay = false
   for other in found.open {
     if found.is_given_up(other) { continue }
@@ -223,8 +227,12 @@ pub fn check_rescue(edit bay: Bay, drive: Drive, path: Path) -> Standing {
   }
 
   verdict = settling.settle(role, drive.index?.ending, found.seen)
-  unread = found.unread.filter(other => found.fate_of(other) is none)
-  Standing { verdict, is_resumable: is_in_bay and verdict is :resume and unread.is_empty(), unread }
+  unreadable = found.unreadable.filter(other => found.fate_of(other) is none)
+  Standing {
+    verdict,
+    is_resumable: is_in_bay and verdict is :resume and unreadable.is_empty(),
+    unreadable,
+  }
 }
 
 // A blank or sealed drive that can't be read counts as absent, which never settles anything.
@@ -232,23 +240,23 @@ fn survey(edit bay: Bay) -> Survey {
   var found = Survey {}
   for name in bay.names() {
     listed = bay.stage_of(name) catch e {
-      found.add_unread(edit bay, name, e.message, is_open: bay.is_open(name))
+      found.add_unreadable(edit bay, name, e.message, is_open: bay.is_open(name))
       continue
     }
 
     stage = listed else continue
     found.add(bay.path_of(name), name, stage) catch e {
-      found.add_unread(edit bay, name, "{e}", is_open: stage is :open)
+      found.add_unreadable(edit bay, name, "{e}", is_open: stage is :open)
     }
   }
 
   found
 }
 
-fn Survey.add_unread(edit self, edit bay: Bay, name: Str, reason: Str, is_open: Bool?) {
+fn Survey.add_unreadable(edit self, edit bay: Bay, name: Str, reason: Str, is_open: Bool?) {
   if is_open is some(false) { return bay.pass_over(name, reason) }
   clues = Clues.of(bay.path_of(name))
-  @unread.push(Unread { name, reason, clues, is_unseen: is_open is none })
+  @unreadable.push(UnreadableDrive { name, reason, clues, is_unseen: is_open is none })
 }
 
 fn Survey.add(edit self, path: Path, name: Str, stage: Stage) {

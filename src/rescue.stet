@@ -36,7 +36,7 @@ pub fn carry_on(edit bay: Bay, path: Path) {
   drive = drives.load(folder)
   standing = recovery.check_rescue(edit bay, drive, path)
   var remains = if drive.is_sealed { after_sealed(drive) } else { of_open(drive, standing) }
-  strangers = standing.unread.filter(
+  strangers = standing.unreadable.filter(
     other => not [drive.label.tag, remains.tag].any(tag => other.clues.suggest(tag, other.name))
   )
 

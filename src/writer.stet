@@ -4,7 +4,7 @@ import file_details
 import io
 import system { Disk }
 import ./audit
-import ./drives { Drive, Stage, Unreadable }
+import ./drives { Drive, Stage, ReadFailure }
 import ./frames
 import ./indexes { Ending }
 import ./labels { Label }
@@ -317,11 +317,11 @@ pub fn resume(path: Path) -> Writer {
   claim before write_receipt(_, _, _, _) { io.File.sync returned _ }
 
   held = hold(path, :open) catch io.Error(cause) {
-    if cause.reason is :other { fail Unreadable { cause } }
+    if cause.reason is :other { fail ReadFailure { cause } }
     fail cause
   }
 
-  drive = drives.load(held.folder) catch io.Error(cause) { fail Unreadable { cause } }
+  drive = drives.load(held.folder) catch io.Error(cause) { fail ReadFailure { cause } }
   Survivors { tail, listing, end, .. } = survivors.replay(drive, _ => fail needs_rescue(drive))
   var space = Space.of(drive.label.capacity, end, listing)
     else fail Refused { message: "{drive.title()} holds more than its label allows" }
