@@ -1,6 +1,6 @@
 // A bay is the folder that drives are mounted in. The crew adds and removes them at any time.
 import io
-import ./drives { Stage }
+import ./folders
 import ./messages { Refused }
 import ./openings { Opening }
 import ./records { Record }
@@ -20,31 +20,8 @@ pub fn Bay.open(path: Path) -> Bay {
 pub fn Bay.path_of(self, name: Str) -> Path { "{@path}/{name}" }
 
 // Returns the names that may be those of drives, in order.
-pub fn Bay.names(self) -> List<Text> { io.list_names(@path).filter(name => name != "lost+found") }
-
-// Returns none if this isn't a drive.
-pub fn Bay.stage_of(self, name: Str) -> Stage? {
-  drives.stage_of(io.Folder.open_to_read(@path_of(name))) catch e {
-    if e.reason is :not_folder | :missing { return none }
-    fail Refused { message: e.unquoted() }
-  }
-}
-
-// Returns none if the folder can't be looked into, unless it's a link out of the bay.
-pub fn Bay.is_open(self, name: Str) -> Bool? {
-  path = @path_of(name)
-  {
-    folder = io.Folder.open_to_read(path)
-    return folder.exists(Stage.open.file_name) and not folder.exists(Stage.sealed.file_name)
-  } catch e {
-    is_outside = e.reason is :denied and is_link(path)
-    if is_outside or drives.is_no_folder(e) { false } else { none }
-  }
-}
-
-fn is_link(path: Path) -> Bool {
-  found = io.stat_no_follow(path) catch _ { return false }
-  found?.kind is some(:link)
+pub fn Bay.names(self) -> List<Text> {
+  io.list_names(@path).filter(name => name != folders.lost_and_found)
 }
 
 // Drafts an opening on the first blank drive that works and is large enough, if there is one.
@@ -62,7 +39,7 @@ pub fn Bay.draft(edit self, first: read Record?, opening_for: fn(Size) -> Openin
 fn Bay.blanks(edit self) -> List<Text> {
   var found = List<Text>()
   for name in @names() {
-    stage = @stage_of(name) catch e {
+    stage = folders.stage_in_bay(@path_of(name)) catch e {
       @pass_over(name, e.message)
       continue
     }

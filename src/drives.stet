@@ -31,11 +31,6 @@ pub fn stage_of(folder: io.Folder) -> Stage? {
   none
 }
 
-// Says whether this failure to look into a folder shows that there's no folder there.
-pub fn is_no_folder(failure: io.Error) -> Bool {
-  failure.reason is :missing | :not_folder | :not_file | :invalid
-}
-
 // Refuses a folder that isn't part of a dive.
 pub fn stage_in_dive(folder: io.Folder) -> Stage {
   stage = stage_of(folder) else fail Refused { message: "{folder.name} isn't a drive" }

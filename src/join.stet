@@ -6,6 +6,7 @@ import ./breaks { Rescue }
 import ./chain { Link }
 import ./clues { Clues }
 import ./drives { Drive, ReadFailure }
+import ./folders
 import ./gaps { Gap }
 import ./indexes { Span }
 import ./messages { Refused }
@@ -306,7 +307,7 @@ fn in_dive_order(paths: [Path]) -> (List<Source>, List<Clues>) {
   for path in paths {
     source = source_at(path) catch e {
       messages.warn("{e}")
-      if may_be_in_dive(path) { unreadable.push(Clues.of(path)) }
+      if folders.may_be_in_dive(path) { unreadable.push(Clues.of(path)) }
       continue
     }
 
@@ -318,15 +319,6 @@ fn in_dive_order(paths: [Path]) -> (List<Source>, List<Clues>) {
   }
 
   (sources.sorted_by(source => source.link.opening.number), unreadable)
-}
-
-// A folder that can't be looked into may be a drive.
-fn may_be_in_dive(path: Path) -> Bool {
-  stage = drives.stage_of(io.Folder.open_to_read(path)) catch e {
-    return not drives.is_no_folder(e) and not e.path.contains("lost+found")
-  }
-
-  stage is some(:open | :sealed)
 }
 
 // Returns none for a blank drive. The file isn't kept open, since a dive may have more drives than

@@ -4,6 +4,7 @@ import io
 import ./bays { Bay }
 import ./clues { Clues }
 import ./drives { Drive, Stage, ReadFailure }
+import ./folders
 import ./indexes { Ending }
 import ./messages { Refused, announce }
 import ./openings { Opening, Summary }
@@ -185,7 +186,7 @@ fn seal(bay: Bay, drive: OpenDrive) {
 
 // Refuses a new dive while the bay has an open drive that the last one may still be on.
 pub fn check_start(edit bay: Bay) {
-  if not bay.names().any(name => bay.is_open(name) else true) { return }
+  if not bay.names().any(name => folders.is_open_in_bay(bay.path_of(name)) else true) { return }
 
   found = survey(edit bay)
   found.pass_over_unreadable(edit bay)
@@ -239,13 +240,14 @@ pub fn check_rescue(edit bay: Bay, drive: Drive, path: Path) -> Standing {
 fn survey(edit bay: Bay) -> Survey {
   var found = Survey {}
   for name in bay.names() {
-    listed = bay.stage_of(name) catch e {
-      found.add_unreadable(edit bay, name, e.message, is_open: bay.is_open(name))
+    path = bay.path_of(name)
+    listed = folders.stage_in_bay(path) catch e {
+      found.add_unreadable(edit bay, name, e.message, is_open: folders.is_open_in_bay(path))
       continue
     }
 
     stage = listed else continue
-    found.add(bay.path_of(name), name, stage) catch e {
+    found.add(path, name, stage) catch e {
       found.add_unreadable(edit bay, name, "{e}", is_open: stage is :open)
     }
   }

@@ -176,6 +176,17 @@ test "an unreadable drive spoils a set that's otherwise whole, but what isn't a 
   })
 }
 
+test "a folder that can't be looked into spoils a set, unless it's the file system's lost+found" {
+  on_vessel(() => {
+    crew.record_three_drives()
+    (name, exit_code) = each(("D", 1), ("lost+found", 0))
+    write_file("bay/{name}/hidden", "")
+    main_host().edit_disk(disk => disk.denied = ["bay/{name}"])
+    result = run_command("join bay/A bay/B bay/C bay/{name}")
+    expect (result.exit_code, result.stdout) == (exit_code, survey(1, 60))
+  })
+}
+
 // The source goes back to 151, and resends this many of the records that are on C.
 type Resent = Int where 0 <= it <= 50
 

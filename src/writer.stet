@@ -5,6 +5,7 @@ import io
 import system { Disk }
 import ./audit
 import ./drives { Drive, Stage, ReadFailure }
+import ./folders
 import ./frames
 import ./indexes { Ending }
 import ./labels { Label }
@@ -32,7 +33,7 @@ pub fn prepare(path: Path, label: Label) {
   folder = io.Folder.open_or_create(path)
   _lock = folder.lock(lock_wait)
   for name in folder.list_names() {
-    if not [Stage.blank.file_name, unfinished_name, "lost+found"].has(name) {
+    if not [Stage.blank.file_name, unfinished_name, folders.lost_and_found].has(name) {
       fail Refused { message: "{folder.name} isn't empty: it has {name}" }
     }
   }
