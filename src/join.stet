@@ -4,15 +4,14 @@ import ./arrears { Arrears }
 import ./audit { Audit, Tally }
 import ./breaks { Rescue }
 import ./chain { Link }
-import ./clues { Clues }
-import ./drives { Drive, ReadFailure }
-import ./folders
+import ./drives { Drive }
 import ./gaps { Gap }
 import ./indexes { Span }
 import ./messages { Refused }
 import ./ownership
 import ./readouts { Readout }
 import ./records { Position, Record }
+import ./sets { Source }
 import ./survivors { Reach }
 
 // The drives run from the first of a dive to the one that ends it, each handing over to the next or
@@ -30,10 +29,10 @@ spec fn is_whole(links: [Link]) -> Bool {
 // recorded, unless there's a `readout`. Returns what's missing or damaged.
 pub fn print_dive(paths: [Path], take readout: Readout? = none) -> List<Text> {
   claim if succeeds and result.is_empty() {
-    any in_dive_order returned (_, unreadable) { unreadable.is_empty() }
+    any sets.in_dive_order returned (_, unreadable) { unreadable.is_empty() }
   }
 
-  (sources, unreadable) = in_dive_order(paths)
+  (sources, unreadable) = sets.in_dive_order(paths)
   has_stranger = unreadable.any(
     clues => not sources.any(source => source.link.tags().any(tag => clues.point_to(tag)))
   )
@@ -290,49 +289,4 @@ fn Printer.print(
   if edit @readout is some(readout) { return readout.print(record, is_after_loss, add) }
   add(record.line)
   add("\n")
-}
-
-// `first` is the drive's first record, if that's known. `fault` is why it couldn't be looked for.
-data Source { path: Path, link: Link, first: Position? = none, fault: io.Error? = none }
-
-// A failed read isn't tried again, since a given-up drive may have given the same records by now.
-fn Source.load(self) -> Drive {
-  if @fault is some(cause) { fail cause }
-  drives.load(io.Folder.open_to_read(@path))
-}
-
-// Returns the drives that can be read, and what's known of any others.
-fn in_dive_order(paths: [Path]) -> (List<Source>, List<Clues>) {
-  var sources = List<Source>(), unreadable = List<Clues>()
-  for path in paths {
-    source = source_at(path) catch e {
-      messages.warn("{e}")
-      if folders.may_be_in_dive(path) { unreadable.push(Clues.of(path)) }
-      continue
-    }
-
-    sources.push(source else continue)
-  }
-
-  if sources.is_empty() {
-    fail Refused { message: "none of these drives holds a dive" }
-  }
-
-  (sources.sorted_by(source => source.link.opening.number), unreadable)
-}
-
-// Returns none for a blank drive. The file isn't kept open, since a dive may have more drives than
-// a process may have files.
-fn source_at(path: Path) -> Source? {
-  folder = io.Folder.open_to_read(path)
-  if drives.stage_of(folder) is some(:blank) { return none }
-  drive = drives.load(folder)
-  link = Link.of(drive)
-  if drive.index is not none or drive.opening.setbacks.given_up.is_empty() {
-    return Source { path, first: link.span?.first, link }
-  }
-
-  // A given-up drive's records are only joined up to this one.
-  first = drive.first_record() catch ReadFailure(e) { return Source { path, link, fault: e.cause } }
-  Source { path, link, first }
 }
