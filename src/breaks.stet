@@ -6,33 +6,32 @@ import ./indexes { Span }
 import ./labels { Tag }
 import ./records { Position }
 import ./setbacks { GivenUp }
+import ./sets { Source }
 import ./survivors { Reach }
 
-// A rescue that a set remembers. `opened` is the drive that it opened, and `goes_on_at` is the
-// lowest record that's known on that or any later one. It `has_stranger` if an unreadable drive may
-// have come between the two.
-pub data Rescue { given_up: GivenUp, opened: Tag, goes_on_at: Position?, has_stranger: Bool }
+// A rescue that a set remembers.
+pub data Rescue {
+  given_up: GivenUp,
+  opened: Tag,            // the drive that it opened
+  goes_on_at: Position?,  // the lowest record that's known on that drive or any later one
+  may_skip_drive: Bool,   // whether a stranger may have come between the two
+}
 
-// Finds the rescue that gave up this drive. `later` has the set's drives after it, and `firsts` has
-// the first record of each, where that's known.
-pub fn rescue_of(
-  number: Int,
-  tag: Tag,
-  later: [Link],
-  firsts: [Position?],
-  has_stranger: Bool = false,
-) -> Rescue? {
-  witness = try later.first()
+// Finds the rescue that gave up this drive. `later` has the set's drives after it.
+pub fn rescue_of(number: Int, tag: Tag, later: [Source]) -> Rescue? {
+  next = try later.first()
+  witness = next.link
   given_up = try witness.opening.setbacks.note_of(number, tag)
 
   // The next drive's first record needn't be the lowest, if that drive was given up too.
-  remembered = later.flat_map(link => link.opening.earlier.filter(each => each.number > number))
-  known = firsts.filter_map(first => first) + remembered.filter_map(each => each.span?.first)
+  remembered =
+    later.flat_map(source => source.link.opening.earlier.filter(each => each.number > number))
+  known = later.filter_map(source => source.first) + remembered.filter_map(each => each.span?.first)
   Rescue {
     given_up,
     opened: witness.memory_of(number + 1)?.tag else witness.tag,
     goes_on_at: known.min_by(first => first.number),
-    has_stranger: has_stranger or witness.opening.setbacks.has_stranger(number),
+    may_skip_drive: next.may_follow_stranger or witness.opening.setbacks.has_stranger(number),
   }
 }
 
@@ -45,7 +44,7 @@ pub fn Rescue.keeps(self, record: Position) -> Bool {
 // Says whether the dive may have got further before the rescue than the given-up drive shows,
 // though that's undamaged. Its records end at `latest`.
 pub fn Rescue.lacks_end(self, drive: Link, latest: Position?) -> Bool {
-  is_before(latest, @given_up.reached) or @goes_elsewhere(drive) or @has_stranger
+  is_before(latest, @given_up.reached) or @goes_elsewhere(drive) or @may_skip_drive
 }
 
 // Says whether the given-up drive went further than the rescue knew, even if what it added is lost.

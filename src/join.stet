@@ -33,11 +33,7 @@ pub fn print_dive(paths: [Path], take readout: Readout? = none) -> List<Text> {
   }
 
   (sources, unreadable) = sets.in_dive_order(paths)
-  has_stranger = unreadable.any(
-    clues => not sources.any(source => source.link.tags().any(tag => clues.point_to(tag)))
-  )
-
-  var flaws = List<Text>(), printer = Printer { readout, has_stranger }
+  var flaws = List<Text>(), printer = Printer { readout }
   io.with_stdout(add => flaws = print_sources(sources, edit printer, add))
   if flaws.is_empty() and not unreadable.is_empty() {
     flaws.push("the set isn't complete, since it has a drive that can't be read")
@@ -81,7 +77,6 @@ fn print_sources(
   links = sources.map(source => source.link)
   chain.check(links)
 
-  firsts = sources.map(source => source.first)
   var flaws = List<Text>(), joined_before = List<Position?>()
   var flawless: Int? = 0  // the number of the drive that was printed last, unless it had a flaw
   for i, source in sources {
@@ -106,41 +101,29 @@ fn print_sources(
     joined_before.push(printer.latest)
     number = source.link.opening.number
     if edit printer.readout is some(readout) {
-      readout.begin_drive(
-        source.link,
-        is_after_gap: flawless != number - 1,
-        has_stranger: printer.has_stranger,
-      )
+      readout.begin_drive(source, is_after_gap: flawless != number - 1)
     }
 
-    rescue = breaks.rescue_of(
-      number,
-      source.link.tag,
-      links[i + 1..],
-      firsts[i + 1..],
-      printer.has_stranger,
-    )
+    rescue = breaks.rescue_of(number, source.link.tag, sources[i + 1..])
     found = printer.print_source(source, rescue, add)
     flawless = if found.is_empty() { number } else { none }
     flaws += found
   }
 
-  gaps.missing(links).map(gap => name_gap(gap, links, firsts, joined_before)) + flaws
+  gaps.missing(links).map(gap => name_gap(gap, sources, joined_before)) + flaws
 }
 
-// A given-up drive isn't called missing. For each link, `firsts` has its first record, and
-// `joined_before` has the last that was printed before its turn.
-fn name_gap(gap: Gap, links: [Link], firsts: [Position?], joined_before: [Position?]) -> Text {
+// A given-up drive isn't called missing. For each source, `joined_before` has the last record that
+// was printed before its turn.
+fn name_gap(gap: Gap, sources: [Source], joined_before: [Position?]) -> Text {
   :drive(absent) = gap else return gap.message()
-  next = links.partition_point(link => link.opening.number < absent.number)
-  rescue = breaks.rescue_of(absent.number, absent.tag, links[next..], firsts[next..])
-    else return gap.message()
+  next = sources.partition_point(source => source.link.opening.number < absent.number)
+  rescue = breaks.rescue_of(absent.number, absent.tag, sources[next..]) else return gap.message()
   rescue.break_message(joined_before[next])
 }
 
 type Printer {
   readout: Readout?,
-  has_stranger: Bool,  // whether the set has an unreadable drive that no other names
   latest: Position? = none,
   printed: ProofOnly<List<Record>> = proof_only([]),
 }

@@ -8,6 +8,7 @@ import ./openings { Opening }
 import ./records { Record }
 import ./reports
 import ./setbacks { GivenUp, Loss }
+import ./sets { Source }
 
 pub type Readout {
   section: Text?,  // the only one to print
@@ -30,20 +31,16 @@ pub fn Readout.new(take section: Text?) -> Readout {
 }
 
 // Gets ready for a drive's records. If any may be absent just before them, the records that
-// were printed can't say what's in force. After a rescue, an unreadable drive that no other names
-// may have had any number that the dive skips.
-pub fn Readout.begin_drive(edit self, link: Link, is_after_gap: Bool, has_stranger: Bool) {
+// were printed can't say what's in force. A stranger may have had any number that the dive skips.
+pub fn Readout.begin_drive(edit self, source: Source, is_after_gap: Bool) {
   claim is_after_gap or (identical(@known, old @known) and identical(@arrears, old @arrears))
 
   if is_after_gap {
-    if has_stranger and not link.opening.setbacks.given_up.is_empty() {
-      @arrears.note_lost_up_to(Int.max_value())
-    }
-
-    @start_from(link.opening)
+    if source.may_follow_stranger { @arrears.note_lost_up_to(Int.max_value()) }
+    @start_from(source.link.opening)
   }
 
-  @index = corrected_index(link, @known.section_name())
+  @index = corrected_index(source.link, @known.section_name())
 }
 
 // A rescue's openings know nothing of a mislaid drive, so its calibrations are the better guess.

@@ -9,13 +9,10 @@ import ./indexes { Ending }
 import ./messages { Refused, announce }
 import ./openings { Opening, Summary }
 import ./settling { Role, Seen, Verdict }
+import ./strangers { UnreadableDrive }
 import ./writer { Writer }
 
 data OpenDrive { name: Text, role: Role, ending: Ending?, summary: Summary }
-
-// An open drive that can't be read. One that `is_unseen` only may be, since its folder can't be
-// looked into.
-pub data UnreadableDrive { name: Text, reason: Text, clues: Clues, is_unseen: Bool }
 
 data Survey {
   seen: List<Seen> = [],
@@ -31,26 +28,8 @@ fn Survey.is_given_up(self, drive: OpenDrive) -> Bool {
   settling.is_given_up(drive.role, drive.summary.tag, @seen)
 }
 
-// Says how the dive has left this drive, if a readable one shows that it has. A folder's name can't
-// show a takeover, since the crew may give the next drive the name of one that has gone ashore.
-fn Survey.fate_of(self, drive: UnreadableDrive) -> Text? {
-  for other in @seen {
-    lost = other.setbacks.given_up.first_where(each => drive.clues.suggest(each.tag, drive.name))
-      else continue
-    is_numbered = other.earlier.any(each => each.tag == lost.tag)
-    return if is_numbered { drives.was_given_up(lost.number, lost.tag) } else { "it was given up" }
-  }
-
-  for other in @seen {
-    ended = other.earlier.first_where(each => drive.clues.point_to(each.tag)) else continue
-    return "{drives.title(ended.number, ended.tag)} was taken over, and can't be read"
-  }
-
-  none
-}
-
 spec fn Survey.accounts_for_unreadable(self) -> Bool {
-  every drive in @unreadable { @fate_of(drive) is not none }
+  every drive in @unreadable { drive.fate(@seen) is not none }
 }
 
 // The drive that the dive is on may be one that can't be read, and then any other would fork it.
@@ -58,7 +37,7 @@ fn Survey.pass_over_unreadable(self, edit bay: Bay) {
   claim if succeeds { @accounts_for_unreadable() }
 
   for drive in @unreadable {
-    bay.pass_over(drive.name, @fate_of(drive) else fail may_hold_dive(drive.name, drive.reason))
+    bay.pass_over(drive.name, drive.fate(@seen) else fail may_hold_dive(drive.name, drive.reason))
   }
 }
 
@@ -199,9 +178,9 @@ pub fn check_start(edit bay: Bay) {
   }
 }
 
-// What the bay shows of the drive that a rescue is from. `unreadable` has the unreadable drives
-// that the dive may be on. If the drive `is_resumable`, `recover` takes it up unless it's damaged.
-pub data Standing { verdict: Verdict, unreadable: List<UnreadableDrive>, is_resumable: Bool }
+// What the bay shows of the drive that a rescue is from. If the drive `is_resumable`, `recover`
+// takes it up unless it's damaged.
+pub data Standing { verdict: Verdict, is_resumable: Bool, strangers: List<UnreadableDrive> }
 
 // Refuses a rescue from the drive at `path` if the bay shows that it isn't its dive's latest, or
 // would be left with two drives to record on.
@@ -228,11 +207,11 @@ pub fn check_rescue(edit bay: Bay, drive: Drive, path: Path) -> Standing {
   }
 
   verdict = settling.settle(role, drive.index?.ending, found.seen)
-  unreadable = found.unreadable.filter(other => found.fate_of(other) is none)
+  unknown = strangers.in_bay(found.unreadable, found.seen)
   Standing {
     verdict,
-    is_resumable: is_in_bay and verdict is :resume and unreadable.is_empty(),
-    unreadable,
+    is_resumable: is_in_bay and verdict is :resume and unknown.is_empty(),
+    strangers: unknown,
   }
 }
 

@@ -36,8 +36,10 @@ pub fn carry_on(edit bay: Bay, path: Path) {
   drive = drives.load(folder)
   standing = recovery.check_rescue(edit bay, drive, path)
   var remains = if drive.is_sealed { after_sealed(drive) } else { of_open(drive, standing) }
-  strangers = standing.unreadable.filter(
-    other => not [drive.label.tag, remains.tag].any(tag => other.clues.suggest(tag, other.name))
+
+  // The rescue itself accounts for these two drives, even if the bay doesn't.
+  strangers = standing.strangers.filter(
+    other => not [drive.label.tag, remains.tag].any(tag => other.may_be(tag))
   )
 
   for other in strangers {
@@ -99,7 +101,7 @@ fn Remains.note_loss(edit self, loss: Loss) {
 
 fn Remains.note_loss_at_end(edit self) { @note_loss(@tail.last_number() else setbacks.dive_start) }
 
-// Gives up an unreadable drive too, which an earlier rescue may have opened after this one.
+// An earlier rescue may have opened the stranger after this drive, so its records are lost there.
 fn Remains.add_stranger(edit self, take tag: Tag) {
   @strangers.push(tag)
   @note_loss_at_end()
@@ -110,15 +112,14 @@ fn Remains.summary(self) -> Summary { Summary { number: @opening.number, tag: @t
 // Returns the opening of the drive that takes over, whose size is `capacity`.
 fn Remains.next_opening(self, capacity: Size) -> Opening {
   var next = @opening.next(@summary(), @tail, capacity)
-  for tag in [@tag] + @strangers {
-    next.setbacks.given_up.push(GivenUp {
-      number: @opening.number,
-      tag,
-      boundary: @opening.boundary(),
-      reached: @reached,
-    })
+  note = GivenUp {
+    number: @opening.number,
+    tag: @tag,
+    boundary: @opening.boundary(),
+    reached: @reached,
   }
 
+  next.setbacks.give_up(note, @strangers)
   next
 }
 

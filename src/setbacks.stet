@@ -13,8 +13,6 @@ pub type Loss = Int where it >= dive_start
 
 pub const dive_start = -1
 
-// A drive that the rescue couldn't read, and so couldn't number, is given up under the number of
-// the one that it meant to give up.
 pub data Setbacks { given_up: List<GivenUp> = [], losses: List<Loss> = [] }
 
 pub Setbacks is Bytes { is_saved = true }
@@ -23,7 +21,13 @@ pub fn Setbacks.note_of(self, number: Int, tag: Tag) -> GivenUp? {
   @given_up.first_where(each => each.number == number and each.tag == tag)
 }
 
-// Says whether the rescue that gave up this drive gave up an unreadable one too.
+// A stranger has no number of its own, so it's saved as a copy of the note with another tag. Only
+// this and `has_stranger` rely on that.
+pub fn Setbacks.give_up(edit self, note: GivenUp, strangers: [Tag]) {
+  for tag in [note.tag] + strangers { @given_up.push(GivenUp { ..note, tag }) }
+}
+
+// Says whether the rescue that gave up this drive gave up a stranger too.
 pub fn Setbacks.has_stranger(self, number: Int) -> Bool {
   @given_up.count(each => each.number == number) > 1
 }

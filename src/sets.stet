@@ -6,9 +6,18 @@ import ./drives { Drive, ReadFailure }
 import ./folders
 import ./messages { Refused }
 import ./records { Position }
+import ./strangers
 
-// `first` is the drive's first record, if that's known. `fault` is why it couldn't be looked for.
-pub data Source { path: Path, link: Link, first: Position? = none, fault: io.Error? = none }
+pub data Source {
+  path: Path,
+  link: Link,
+  first: Position? = none,  // the drive's first record, if that's known
+  fault: io.Error? = none,  // why that couldn't be looked for
+
+  // Whether the drive remembers a rescue, and the set has a stranger. An earlier try at that rescue
+  // may have opened the stranger, and then no drive knows what was recorded on it.
+  may_follow_stranger: Bool = false,
+}
 
 // A failed read isn't tried again, since a given-up drive may have given the same records by now.
 pub fn Source.load(self) -> Drive {
@@ -31,6 +40,12 @@ pub fn in_dive_order(paths: [Path]) -> (List<Source>, List<Clues>) {
 
   if sources.is_empty() {
     fail Refused { message: "none of these drives holds a dive" }
+  }
+
+  if strangers.any_in_set(unreadable, sources) {
+    for edit source in sources {
+      source.may_follow_stranger = not source.link.opening.setbacks.given_up.is_empty()
+    }
   }
 
   (sources.sorted_by(source => source.link.opening.number), unreadable)
