@@ -1,20 +1,18 @@
 // Follows a listing past the records that a drive had saved before a rescue, and that the source
 // may not have sent again.
 import ./context { Context }
+import ./jumps { Trail }
 import ./openings { Opening }
 import ./records { Record }
-import ./setbacks { Loss, dive_start }
+import ./setbacks { Loss }
 
 pub type Arrears {
-  latest: Int = dive_start,             // the number that the listing has got to
-  lost_up_to: Int = dive_start,         // any number up to this may be that of a lost record
+  trail: Trail = Trail {},
   ahead: Heap<Record> = Heap(),         // the calibrations and markers that were left out
   passed: Context = Context.after([]),  // what those that the listing has passed put in force
 }
 
-pub spec fn Arrears.are_none(self) -> Bool {
-  @lost_up_to == dive_start and @latest >= dive_start and @ahead.is_empty()
-}
+pub spec fn Arrears.are_none(self) -> Bool { @trail.has_nothing_lost() and @ahead.is_empty() }
 
 fn is_earlier(first: Record, second: Record) -> Bool { first.at.number < second.at.number }
 
@@ -24,18 +22,13 @@ pub fn Arrears.new() -> Arrears {
   Arrears {}
 }
 
-pub fn Arrears.note_lost_up_to(edit self, number: Int) { @lost_up_to = max(@lost_up_to, number) }
+pub fn Arrears.note_lost_up_to(edit self, number: Int) { @trail.note_lost_up_to(number) }
 
 // Goes on to this record. Returns the loss if it may have skipped a saved one.
 pub fn Arrears.go_to(edit self, number: Int) -> Loss? {
   claim if (old self).are_none() { result is none and @are_none() }
 
-  previous = replace(edit @latest, max(@latest, number))
-  if setbacks.skips_lost(previous, number, @lost_up_to) {
-    min(number - 1, @lost_up_to)
-  } else {
-    none
-  }
+  @trail.go_to(max(@trail.latest, number))?.to
 }
 
 // Goes on to where this drive begins, past any that are absent. Returns the latest loss.
@@ -44,7 +37,7 @@ pub fn Arrears.go_to_start(edit self, opening: Opening) -> Loss? {
   for span in opening.earlier.filter_map(each => each.span) {
     if span.count - 1 == span.last.number - span.first.number {
       loss = @go_to(span.first.number) else loss
-      @latest = max(@latest, span.last.number)
+      @trail.latest = max(@trail.latest, span.last.number)
     }
   }
 
@@ -60,7 +53,7 @@ pub fn Arrears.note_left_out(edit self, record: Record, is_after_loss: Bool) {
 
 // Takes on what was noted of another given-up drive.
 pub fn Arrears.add(edit self, take other: Arrears) {
-  @note_lost_up_to(other.lost_up_to)
+  @note_lost_up_to(other.trail.lost_up_to)
   for record in other.ahead.into_list() { @ahead.push(record, is_earlier) }
 }
 

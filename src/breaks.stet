@@ -3,6 +3,7 @@ import ./audit
 import ./chain { Link }
 import ./drives
 import ./indexes { Span }
+import ./jumps
 import ./labels { Tag }
 import ./records { Position }
 import ./setbacks { GivenUp }
@@ -55,7 +56,7 @@ pub fn Rescue.is_overrun(self, drive: Link, reach: Reach) -> Bool {
 // Returns the highest number that the drive's last record may have had, if that's lost and the dive
 // goes on before it.
 pub fn Rescue.highest_lost_number(self, reach: Reach) -> Int? {
-  if reach.may_go_further() { return Int.max_value() }
+  if reach.may_go_further() { return jumps.any_number }
   end = try reach.end_ashore()
   if end != reach.found and not @keeps(end) { end.number } else { none }
 }
@@ -65,7 +66,7 @@ fn Rescue.goes_elsewhere(self, drive: Link) -> Bool {
 }
 
 fn is_before(first: Position?, second: Position?) -> Bool {
-  (first?.number else setbacks.dive_start) < (second?.number else setbacks.dive_start)
+  records.number_of(first) < records.number_of(second)
 }
 
 // `joined` is the last record that's taken from the given-up drive, or from any before it.

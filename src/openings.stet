@@ -2,6 +2,7 @@
 import bytes { Bytes }
 import ./context { Context, stands_for }
 import ./indexes { Span }
+import ./jumps { Trail }
 import ./labels { Tag }
 import ./records { Position, Record, RecordNumber }
 import ./setbacks { Loss, Setbacks }
@@ -60,12 +61,16 @@ pub fn Opening.current(self) -> Context {
 // The section that the drive begins in, or none if no marker has come since a loss.
 pub fn Opening.section_name(self) -> Text? {
   current = @current()
-  marker = current.section?.at.number else setbacks.dive_start
+  marker = current.section?.at.number else records.dive_start
   if @setbacks.has_loss_after(marker) { none } else { current.section_name() }
 }
 
 // Where the stream had got to before this drive, unless it hadn't begun.
 pub fn Opening.boundary(self) -> Position? { (try @overlap.last()).at }
+
+pub fn Opening.trail(self) -> Trail {
+  Trail { latest: records.number_of(@boundary()), lost_up_to: @setbacks.lost_up_to() }
+}
 
 pub fn Opening.tail(self) -> Tail {
   claim identical(result.stream, @context + @overlap)
@@ -79,7 +84,7 @@ pub fn Opening.tail(self) -> Tail {
   }
 
   for record in @overlap { tail.push(record) }
-  tail.lost_up_to = @setbacks.lost_up_to()
+  tail.trail = @trail()
   tail
 }
 
@@ -131,7 +136,7 @@ pub fn Opening.next(self, ended: Summary, take tail: Tail, capacity: Size) -> Op
     overlap: tail.recent.map(record => record),
     setbacks: Setbacks { ..@setbacks, losses }.since(
       @number + 1 - remembered_drives,
-      tail.recent.first()?.at.number else setbacks.dive_start,
+      tail.recent.first()?.at.number else records.dive_start,
     ),
   }
 }
@@ -144,7 +149,7 @@ pub type Tail {
   pub readonly recent: Deque<Record>,
   pub readonly limit: OverlapCount,
   pub readonly stream: ProofOnly<List<Record>>,
-  lost_up_to: Int = setbacks.dive_start,
+  trail: Trail = Trail {},
   pub readonly skips: List<Loss> = [],  // where the source didn't resend what a rescue found lost
 }
   claim @recent.size <= @limit and @recent.size <= @stream.size
@@ -155,10 +160,7 @@ pub fn Tail.push(edit self, take record: Record) {
   claim identical(@stream, old @stream + [old record])
   claim @limit == old @limit and @recent.size == min(old @recent.size + 1, @limit)
 
-  if @last_number() is some(last) and setbacks.skips_lost(last, record.at.number, @lost_up_to) {
-    @skips.push(last)
-  }
-
+  if @trail.go_to(record.at.number) is some(jump) { @skips.push(jump.from) }
   if @recent.size == @limit { @drop_oldest() }
   @stream = proof_only(@stream + [record])
   @recent.push_back(record)

@@ -4,6 +4,7 @@ import ./arrears { Arrears }
 import ./chain { Link }
 import ./doubts { Knowledge }
 import ./indexes { Index }
+import ./jumps
 import ./openings { Opening }
 import ./records { Record }
 import ./reports
@@ -36,7 +37,7 @@ pub fn Readout.begin_drive(edit self, source: Source, is_after_gap: Bool) {
   claim is_after_gap or (identical(@known, old @known) and identical(@arrears, old @arrears))
 
   if is_after_gap {
-    if source.may_follow_stranger { @arrears.note_lost_up_to(Int.max_value()) }
+    if source.may_follow_stranger { @arrears.note_lost_up_to(jumps.any_number) }
     @start_from(source.link.opening)
   }
 
@@ -57,7 +58,7 @@ fn Readout.start_from(edit self, take opening: Opening) {
 pub fn Readout.note_overrun(edit self, given_up: GivenUp) {
   claim identical(@known, old @known) and identical(@arrears, old @arrears)
 
-  @note_unnoted(given_up.reached?.number else setbacks.dive_start)
+  @note_unnoted(records.number_of(given_up.reached))
 }
 
 pub fn Readout.note_arrears(edit self, take more: Arrears) { @arrears.add(more) }

@@ -6,7 +6,7 @@
 // can take both a receipt and a batch, and leave the drive readable.
 import io
 import ./frames
-import ./records { Metres, Position, RecordNumber }
+import ./records { Metres, Position, RecordNumber, number_of }
 import ./space { Write }
 
 const receipt_size = frames.header_size + 16
@@ -17,8 +17,6 @@ pub type Receipt = up_to(Position?) | unreadable
 
 // `at` is the offset of the first.
 pub data Receipts { at: Size, first: Receipt, second: Receipt }
-
-fn number_of(position: Position?) -> Int { position?.number else -1 }
 
 fn Receipt.is_before(self, latest: Position?) -> Bool {
   self is :up_to(saved) and number_of(saved) < number_of(latest)

@@ -16,6 +16,12 @@ pub Position is Shown {
   fn text(self) -> Text { "record {@number} at {@distance} m" }
 }
 
+// This comes before every record's number. Receipts and openings save it, so it can't change.
+pub const dive_start = -1
+
+// A position is none until the dive has a record.
+pub fn number_of(position: Position?) -> Int { position?.number else dive_start }
+
 // A raw value means `raw * gain + offset`, in `unit`.
 pub data Calibration { gain: F64, offset: F64, unit: Text }
 

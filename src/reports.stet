@@ -79,14 +79,10 @@ pub fn print_records(drive: Drive, section: Text?) -> List<Text> {
   var flaws = List<Text>(), has_printed = false
   io.with_stdout(add => {
     var known = read_opening(drive.opening, line => if section is none { add(line) })
-    var previous = drive.opening.boundary()?.number else setbacks.dive_start
-    lost_up_to = drive.opening.setbacks.lost_up_to()
+    var trail = drive.opening.trail()
     flaws = audit.each_record(drive, (record, is_after_loss) => {
-      if is_after_loss or setbacks.skips_lost(previous, record.at.number, lost_up_to) {
-        known.note_loss()
-      }
-
-      previous = record.at.number
+      jump = trail.go_to(record.at.number)
+      if is_after_loss or jump is not none { known.note_loss() }
       known.learn(record)
       if section is some(name) and not is_in_section(record, name, drive, known) { return }
       add(interpreted_line(known, record))
@@ -103,7 +99,7 @@ pub fn print_records(drive: Drive, section: Text?) -> List<Text> {
 
 // Passes on a line for each record in the opening, and returns what's known after them.
 pub fn read_opening(opening: Opening, add: fn(Str) fails io.Error) -> Knowledge {
-  var known = Knowledge(), previous: Int = setbacks.dive_start
+  var known = Knowledge(), previous: Int = records.dive_start
   for (mark, copies) in [("carried", opening.context), ("overlap", opening.overlap)] {
     for record in copies {
       if opening.setbacks.has_loss_between(previous, record.at.number) { known.note_loss() }

@@ -99,7 +99,7 @@ fn Remains.note_loss(edit self, loss: Loss) {
   if @opening.setbacks.losses.last() != loss { @opening.setbacks.losses.push(loss) }
 }
 
-fn Remains.note_loss_at_end(edit self) { @note_loss(@tail.last_number() else setbacks.dive_start) }
+fn Remains.note_loss_at_end(edit self) { @note_loss(@tail.last_number() else records.dive_start) }
 
 // An earlier rescue may have opened the stranger after this drive, so its records are lost there.
 fn Remains.add_stranger(edit self, take tag: Tag) {
@@ -140,7 +140,7 @@ fn Remains.hand_over(self, take next: Tag) -> Remains {
 }
 
 spec fn Remains.ends_in_loss(self) -> Bool {
-  @opening.setbacks.has_loss_after(@tail.last_number() else setbacks.dive_start)
+  @opening.setbacks.has_loss_after(@tail.last_number() else records.dive_start)
 }
 
 fn of_open(drive: Drive, standing: Standing) -> Remains {

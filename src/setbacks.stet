@@ -9,9 +9,7 @@ import ./records { Position }
 pub data GivenUp { number: DriveNumber, tag: Tag, boundary: Position?, reached: Position? }
 
 // A place where records count as lost: the number of the last survivor before it, or `dive_start`.
-pub type Loss = Int where it >= dive_start
-
-pub const dive_start = -1
+pub type Loss = Int where it >= records.dive_start
 
 pub data Setbacks { given_up: List<GivenUp> = [], losses: List<Loss> = [] }
 
@@ -35,12 +33,7 @@ pub fn Setbacks.has_stranger(self, number: Int) -> Bool {
 // The rescues knew of saved records up to this number. Those after a rescue's last survivor are
 // lost.
 pub fn Setbacks.lost_up_to(self) -> Int {
-  @given_up.filter_map(each => each.reached?.number).max() else dive_start
-}
-
-// Says whether going from one record straight to another passes a number that a lost one may have.
-pub fn skips_lost(previous: Int, next: Int, lost_up_to: Int) -> Bool {
-  previous < lost_up_to and previous + 1 < next
+  @given_up.filter_map(each => each.reached?.number).max() else records.dive_start
 }
 
 pub fn Setbacks.has_loss_after(self, number: Int) -> Bool { @losses.any(loss => number <= loss) }

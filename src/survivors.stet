@@ -78,7 +78,7 @@ pub fn replay<E>(drive: Drive, note_loss: fn(Loss) fails E | io.Error | Refused)
       }
       else => {
         has_loss = true
-        note_loss(tail.last_number() else setbacks.dive_start)
+        note_loss(tail.last_number() else records.dive_start)
       }
     }
   })
@@ -88,7 +88,7 @@ pub fn replay<E>(drive: Drive, note_loss: fn(Loss) fails E | io.Error | Refused)
   reach = Reach.of(drive, tail.latest())
   is_unlike_index = drive.index is some(index) and index.sections != listing.sections
   if reach.falls_short() or (is_unlike_index and not has_loss) {
-    note_loss(tail.last_number() else setbacks.dive_start)
+    note_loss(tail.last_number() else records.dive_start)
   }
 
   Survivors { tail, listing, end, reach }
