@@ -5,8 +5,8 @@ import ./drives
 import ./indexes { Span }
 import ./jumps
 import ./labels { Tag }
-import ./records { Position }
-import ./setbacks { GivenUp }
+import ./records { Position, Record }
+import ./setbacks { GivenUp, Loss }
 import ./sets { Source }
 import ./survivors { Reach }
 
@@ -42,23 +42,38 @@ pub fn Rescue.keeps(self, record: Position) -> Bool {
   record.number < first.number
 }
 
+// What a given-up drive had beyond the records that are joined from it.
+pub data Remainder {
+  span: Span? = none,                    // that of the records that are left out
+  changes: List<Record> = [],            // the calibrations and markers among those
+  lost_up_to: Int = records.dive_start,  // the highest number that a lost record there may have had
+  overrun: Loss? = none,                 // where the rescue took the drive to end, if it went on
+}
+
+pub fn Remainder.leave_out(edit self, record: Record, is_after_damage: Bool) {
+  @span = indexes.joined(@span, Span.of(record.at))
+  if record.event is :calibrate(_, _) | :section(_) { @changes.push(record) }
+  if is_after_damage { @lost_up_to = max(@lost_up_to, record.at.number - 1) }
+}
+
+// Takes in what lies beyond the drive's last survivor. That counts even if it's lost.
+pub fn Remainder.note_end(edit self, rescue: Rescue, drive: Link, reach: Reach) {
+  end = reach.end_ashore()
+  if is_before(rescue.given_up.reached, end) or rescue.goes_elsewhere(drive) {
+    @overrun = records.number_of(rescue.given_up.reached)
+  }
+
+  if reach.may_go_further() {
+    @lost_up_to = jumps.any_number
+  } else if end is some(last) and last != reach.found and not rescue.keeps(last) {
+    @lost_up_to = max(@lost_up_to, last.number)
+  }
+}
+
 // Says whether the dive may have got further before the rescue than the given-up drive shows,
 // though that's undamaged. Its records end at `latest`.
 pub fn Rescue.lacks_end(self, drive: Link, latest: Position?) -> Bool {
   is_before(latest, @given_up.reached) or @goes_elsewhere(drive) or @may_skip_drive
-}
-
-// Says whether the given-up drive went further than the rescue knew, even if what it added is lost.
-pub fn Rescue.is_overrun(self, drive: Link, reach: Reach) -> Bool {
-  is_before(@given_up.reached, reach.end_ashore()) or @goes_elsewhere(drive)
-}
-
-// Returns the highest number that the drive's last record may have had, if that's lost and the dive
-// goes on before it.
-pub fn Rescue.highest_lost_number(self, reach: Reach) -> Int? {
-  if reach.may_go_further() { return jumps.any_number }
-  end = try reach.end_ashore()
-  if end != reach.found and not @keeps(end) { end.number } else { none }
 }
 
 fn Rescue.goes_elsewhere(self, drive: Link) -> Bool {

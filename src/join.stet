@@ -1,12 +1,11 @@
 // Rebuilds a dive from its drives.
 import io
-import ./arrears { Arrears }
 import ./audit { Audit, Tally }
-import ./breaks { Rescue }
+import ./breaks { Remainder, Rescue }
 import ./chain { Link }
 import ./drives { Drive }
 import ./gaps { Gap }
-import ./indexes { Span }
+import ./indexes
 import ./messages { Refused }
 import ./ownership
 import ./readouts { Readout }
@@ -199,31 +198,25 @@ fn Printer.print_given_up(
 
   claim if succeeds and result.is_empty() and (old self).is_sure() { @is_sure() }
 
-  var left_out: Span? = none, arrears = Arrears()
-  found = audit.each_record(drive, (record, is_after_loss) => {
+  var remainder = Remainder {}
+  found = audit.each_record(drive, (record, is_after_damage) => {
     if rescue.keeps(record.at) {
-      @print(record, is_after_loss, drive.place, add)
+      @print(record, is_after_damage, drive.place, add)
     } else {
-      left_out = indexes.joined(left_out, Span.of(record.at))
-      arrears.note_left_out(record, is_after_loss)
+      remainder.leave_out(record, is_after_damage)
     }
   }, is_given_up: true)
 
-  prove if found.flaws.is_empty() and (old self).is_sure() { @is_sure() }
-  reach = Reach.of(drive, found.tally.latest(drive))
-  if rescue.is_overrun(Link.of(drive), reach) and edit @readout is some(readout) {
-    readout.note_overrun(rescue.given_up)
+  (link, reach) = (Link.of(drive), Reach.of(drive, found.tally.latest(drive)))
+  var flaws = found.flaws
+  if remainder.span is some(span) { flaws.push(rescue.left_out_message(span)) }
+  is_break = not flaws.is_empty() or rescue.lacks_end(link, reach.found)
+  if edit @readout is some(readout) {
+    remainder.note_end(rescue, link, reach)
+    readout.end_given_up(remainder, is_break)
   }
 
-  prove if found.flaws.is_empty() and (old self).is_sure() { @is_sure() }
-  if rescue.highest_lost_number(reach) is some(end) { arrears.note_lost_up_to(end) }
-  lacks_end = rescue.lacks_end(Link.of(drive), reach.found)
-  var flaws = found.flaws
-  if left_out is some(span) { flaws.push(rescue.left_out_message(span)) }
-  if not lacks_end and flaws.is_empty() { return [] }
-
-  if edit @readout is some(readout) { readout.note_arrears(arrears) }
-  [rescue.break_message(@latest)] + flaws
+  if is_break { [rescue.break_message(@latest)] + flaws } else { [] }
 }
 
 fn Printer.print_drive(edit self, drive: Drive, add: fn([u8]) fails io.Error) -> Audit {
@@ -249,19 +242,19 @@ fn Printer.print_drive(edit self, drive: Drive, add: fn([u8]) fails io.Error) ->
 
   audit.each_record(
     drive,
-    (record, is_after_loss) => @print(record, is_after_loss, drive.place, add),
+    (record, is_after_damage) => @print(record, is_after_damage, drive.place, add),
   )
 }
 
 fn Printer.print(
   edit self,
   record: Record,
-  is_after_loss: Bool,
+  is_after_damage: Bool,
   place: Str,
   add: fn([u8]) fails io.Error,
 ) {
   claim if succeeds { identical(@printed, old @printed + [record]) }
-  claim if succeeds and not is_after_loss and (old self).is_sure() { @is_sure() }
+  claim if succeeds and not is_after_damage and (old self).is_sure() { @is_sure() }
 
   if @latest is some(last) and record.at.number <= last.number {
     fail Refused { message: "{place} has {record.at}, which can't follow record {last.number}" }
@@ -269,7 +262,7 @@ fn Printer.print(
 
   @latest = record.at
   @printed = proof_only(@printed + [record])
-  if edit @readout is some(readout) { return readout.print(record, is_after_loss, add) }
+  if edit @readout is some(readout) { return readout.print(record, is_after_damage, add) }
   add(record.line)
   add("\n")
 }

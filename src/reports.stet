@@ -2,13 +2,13 @@
 import io
 import printf
 import ./audit
-import ./doubts { Knowledge }
+import ./doubts { DriveReader }
 import ./drives { Drive, Stage }
 import ./indexes { Index }
+import ./knowledge { Knowledge }
 import ./messages { announce }
 import ./openings { Opening }
 import ./records { Record }
-import ./setbacks
 
 // Describes a drive without reading its records, and returns the flaws that this shows.
 pub fn print_overview(folder: io.Folder) -> List<Text> {
@@ -42,9 +42,9 @@ fn overview(drive: Drive) -> List<Text> {
   }
 
   for record in opening.current().records() {
-    is_in_doubt = opening.setbacks.has_loss_after(record.at.number)
+    is_in_doubt = doubts.may_be_stale(opening, record)
     if is_in_doubt and record.event is :section(_) { continue }
-    lines.push("in force: {record.printable()}{doubts.mark(is_in_doubt)}")
+    lines.push("in force: {record.printable()}{knowledge.mark(is_in_doubt)}")
   }
 
   if opening.overlap.first() is some(first) { lines.push("overlap: from {first.at}") }
@@ -78,14 +78,14 @@ fn index_lines(index: Index, opening: Opening) -> List<Text> {
 pub fn print_records(drive: Drive, section: Text?) -> List<Text> {
   var flaws = List<Text>(), has_printed = false
   io.with_stdout(add => {
-    var known = read_opening(drive.opening, line => if section is none { add(line) })
-    var trail = drive.opening.trail()
-    flaws = audit.each_record(drive, (record, is_after_loss) => {
-      jump = trail.go_to(record.at.number)
-      if is_after_loss or jump is not none { known.note_loss() }
-      known.learn(record)
-      if section is some(name) and not is_in_section(record, name, drive, known) { return }
-      add(interpreted_line(known, record))
+    var reader = DriveReader(drive.opening, (place, record, known) => if section is none {
+      add("{place}: {interpreted_line(known, record)}")
+    })
+
+    flaws = audit.each_record(drive, (record, is_after_damage) => {
+      reader.learn(record, is_after_damage)
+      if section is some(name) and not is_in_section(record, name, drive, reader.known) { return }
+      add(interpreted_line(reader.known, record))
       has_printed = true
     }).flaws
   })
@@ -95,22 +95,6 @@ pub fn print_records(drive: Drive, section: Text?) -> List<Text> {
   }
 
   flaws
-}
-
-// Passes on a line for each record in the opening, and returns what's known after them.
-pub fn read_opening(opening: Opening, add: fn(Str) fails io.Error) -> Knowledge {
-  var known = Knowledge(), previous: Int = records.dive_start
-  for (mark, copies) in [("carried", opening.context), ("overlap", opening.overlap)] {
-    for record in copies {
-      if opening.setbacks.has_loss_between(previous, record.at.number) { known.note_loss() }
-      known.learn(record)
-      add("{mark}: {interpreted_line(known, record)}")
-      previous = record.at.number
-    }
-  }
-
-  if opening.setbacks.has_loss_after(previous) { known.note_loss() }
-  known
 }
 
 // The index knows of a marker even if that's lost. After a loss, its unnamed entry is no section.

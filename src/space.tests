@@ -1,5 +1,5 @@
-import ./streams { Step, records_of }
 import ./labels
+import ./streams { Step, records_of }
 
 type SmallCapacity = Int where 200 <= it <= 1500
 
