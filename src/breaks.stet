@@ -2,6 +2,7 @@
 import ./audit
 import ./chain { Link }
 import ./drives
+import ./gaps { Gap }
 import ./indexes { Span }
 import ./jumps
 import ./labels { Tag }
@@ -44,10 +45,11 @@ pub fn Rescue.keeps(self, record: Position) -> Bool {
 
 // What a given-up drive had beyond the records that are joined from it.
 pub data Remainder {
-  span: Span? = none,                    // that of the records that are left out
-  changes: List<Record> = [],            // the calibrations and markers among those
+  span: Span? = none,  // that of the records that are left out
+  changes: List<Record> = [],  // the calibrations and markers among those
   lost_up_to: Int = records.dive_start,  // the highest number that a lost record there may have had
-  overrun: Loss? = none,                 // where the rescue took the drive to end, if it went on
+  lacks_end: Bool = false,  // whether the dive may have got further than the drive shows
+  overrun: Loss? = none,  // where the rescue took the drive to end, if it went on
 }
 
 pub fn Remainder.leave_out(edit self, record: Record, is_after_damage: Bool) {
@@ -58,26 +60,16 @@ pub fn Remainder.leave_out(edit self, record: Record, is_after_damage: Bool) {
 
 // Takes in what lies beyond the drive's last survivor. That counts even if it's lost.
 pub fn Remainder.note_end(edit self, rescue: Rescue, drive: Link, reach: Reach) {
-  end = reach.end_ashore()
-  if is_before(rescue.given_up.reached, end) or rescue.goes_elsewhere(drive) {
-    @overrun = records.number_of(rescue.given_up.reached)
-  }
+  (known, end) = (rescue.given_up.reached, reach.end_ashore())
+  goes_elsewhere = drive.next() is some(next) and next != rescue.opened
+  @lacks_end = is_before(reach.found, known) or goes_elsewhere or rescue.may_skip_drive
+  if is_before(known, end) or goes_elsewhere { @overrun = records.number_of(known) }
 
   if reach.may_go_further() {
     @lost_up_to = jumps.any_number
   } else if end is some(last) and last != reach.found and not rescue.keeps(last) {
     @lost_up_to = max(@lost_up_to, last.number)
   }
-}
-
-// Says whether the dive may have got further before the rescue than the given-up drive shows,
-// though that's undamaged. Its records end at `latest`.
-pub fn Rescue.lacks_end(self, drive: Link, latest: Position?) -> Bool {
-  is_before(latest, @given_up.reached) or @goes_elsewhere(drive) or @may_skip_drive
-}
-
-fn Rescue.goes_elsewhere(self, drive: Link) -> Bool {
-  drive.next() is some(next) and next != @opened
 }
 
 fn is_before(first: Position?, second: Position?) -> Bool {
@@ -92,6 +84,24 @@ pub fn Rescue.break_message(self, joined: Position?) -> Text {
   "{cause}: the dive breaks {audit.after(last)}{goes_on}"
 }
 
-pub fn Rescue.left_out_message(self, span: Span) -> Text {
-  "left out of {drives.title(@given_up.number, @given_up.tag)}: {span}"
+// Returns the messages for a given-up drive, which are none unless the dive breaks there.
+pub fn Rescue.flaws(self, damage: [Text], remainder: Remainder, joined: Position?) -> List<Text> {
+  if damage.is_empty() and remainder.span is none and not remainder.lacks_end { return [] }
+
+  var flaws = [@break_message(joined)] + damage
+  if remainder.span is some(span) {
+    flaws.push("left out of {drives.title(@given_up.number, @given_up.tag)}: {span}")
+  }
+
+  flaws
+}
+
+// An absent drive that was given up is a break, and isn't called missing. For each drive's number,
+// `joined_before` has the last record that was printed before that drive.
+pub fn name_gap(gap: Gap, set: [Source], joined_before: Map<Int, Position?>) -> Text {
+  :drive(absent) = gap else return gap.message()
+  later = set[set.partition_point(source => source.link.opening.number < absent.number)..]
+  rescue = rescue_of(absent.number, absent.tag, later) else return gap.message()
+  joined = joined_before.get(later[0].link.opening.number) else panic("each drive had its turn")
+  rescue.break_message(joined)
 }

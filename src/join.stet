@@ -2,7 +2,7 @@
 import io
 import ./breaks
 import ./chain { Link }
-import ./gaps { Gap }
+import ./gaps
 import ./printers { Printer }
 import ./readouts { Readout }
 import ./records { Position }
@@ -33,7 +33,7 @@ pub fn print_dive(paths: [Path], take readout: Readout? = none) -> List<Text> {
     flaws.push("the set isn't complete, since it has a drive that can't be read")
   }
 
-  if printer.readout is some(its) and its.flaw() is some(flaw) { flaws.push(flaw) }
+  if printer.readout?.flaw() is some(flaw) { flaws.push(flaw) }
   flaws
 }
 
@@ -52,7 +52,7 @@ fn print_sources(
 
   // A listing of such a set ends with nothing in doubt, and with just what its records put in
   // force.
-  claim if succeeds and result.is_empty() and (old printer).is_sure() { printer.is_sure() }
+  claim if succeeds and result.is_empty() and (old printer).is_sure_up_to(0) { printer.is_sure() }
 
   // Each drive is printed once, in turn.
   claim before Printer.print_source(_, source, _, _) {
@@ -71,8 +71,7 @@ fn print_sources(
   links = sources.map(source => source.link)
   chain.check(links)
 
-  var flaws = List<Text>(), joined_before = List<Position?>()
-  var flawless: Int? = 0  // the number of the drive that was printed last, unless it had a flaw
+  var flaws = List<Text>(), joined_before = Map<Int, Position?>()
   for i, source in sources {
     invariant Printer.print_source.calls.size == i
     invariant if flaws.is_empty() {
@@ -87,31 +86,16 @@ fn print_sources(
     }
 
     invariant if flaws.is_empty()
-        and (old printer).is_sure()
+        and (old printer).is_sure_up_to(0)
         and every done in 0..i { links[done].opening.number == done + 1 } {
-      flawless == i and printer.is_sure()
+      printer.is_sure_up_to(i)
     }
 
-    joined_before.push(printer.latest)
     number = source.link.opening.number
-    if edit printer.readout is some(readout) {
-      readout.begin_drive(source, is_after_gap: flawless != number - 1)
-    }
-
+    joined_before[number] = printer.latest
     rescue = breaks.rescue_of(number, source.link.tag, sources[i + 1..])
-    found = printer.print_source(source, rescue, add)
-    flawless = if found.is_empty() { number } else { none }
-    flaws += found
+    flaws += printer.print_source(source, rescue, add)
   }
 
-  gaps.missing(links).map(gap => name_gap(gap, sources, joined_before)) + flaws
-}
-
-// A given-up drive isn't called missing. For each source, `joined_before` has the last record that
-// was printed before its turn.
-fn name_gap(gap: Gap, sources: [Source], joined_before: [Position?]) -> Text {
-  :drive(absent) = gap else return gap.message()
-  next = sources.partition_point(source => source.link.opening.number < absent.number)
-  rescue = breaks.rescue_of(absent.number, absent.tag, sources[next..]) else return gap.message()
-  rescue.break_message(joined_before[next])
+  gaps.missing(links).map(gap => breaks.name_gap(gap, sources, joined_before)) + flaws
 }

@@ -13,7 +13,7 @@ import ./sets { Source }
 import ./survivors { Reach }
 
 pub type Printer {
-  pub readout: Readout?,
+  pub readonly readout: Readout?,
   pub readonly latest: Position? = none,
   printed: ProofOnly<List<Record>> = proof_only([]),
 }
@@ -22,6 +22,11 @@ pub type Printer {
 pub fn Printer.new(take readout: Readout?) -> Printer { Printer { readout } }
 
 pub spec fn Printer.is_sure(self) -> Bool { @readout is some(its) and its.is_sure_of(@printed) }
+
+// It's sure, and the drive with this number was the last to be listed.
+pub spec fn Printer.is_sure_up_to(self, number: Int) -> Bool {
+  @is_sure() and @readout?.flawless == number
+}
 
 pub fn Printer.print_source(
   edit self,
@@ -41,6 +46,23 @@ pub fn Printer.print_source(
     any Printer.print_given_up(_, _, given, _) returned flaws { given == its and flaws.is_empty() }
   }
 
+  spec number = source.link.opening.number
+  claim if succeeds and result.is_empty() and (old self).is_sure_up_to(number - 1) {
+    @is_sure_up_to(number)
+  }
+
+  if edit @readout is some(readout) { readout.begin_drive(source) }
+  flaws = @load_and_print(source, rescue, add)
+  if edit @readout is some(readout) { readout.end_drive(source, has_flaw: not flaws.is_empty()) }
+  flaws
+}
+
+fn Printer.load_and_print(
+  edit self,
+  source: Source,
+  rescue: Rescue?,
+  add: fn([u8]) fails io.Error,
+) -> List<Text> {
   claim if succeeds and result.is_empty() and (old self).is_sure() { @is_sure() }
 
   link = source.link
@@ -100,16 +122,13 @@ fn Printer.print_given_up(
     }
   }, is_given_up: true)
 
-  (link, reach) = (Link.of(drive), Reach.of(drive, found.tally.latest(drive)))
-  var flaws = found.flaws
-  if remainder.span is some(span) { flaws.push(rescue.left_out_message(span)) }
-  is_break = not flaws.is_empty() or rescue.lacks_end(link, reach.found)
+  remainder.note_end(rescue, Link.of(drive), Reach.of(drive, found.tally.latest(drive)))
+  flaws = rescue.flaws(found.flaws, remainder, @latest)
   if edit @readout is some(readout) {
-    remainder.note_end(rescue, link, reach)
-    readout.end_given_up(remainder, is_break)
+    readout.end_given_up(remainder, is_break: not flaws.is_empty())
   }
 
-  if is_break { [rescue.break_message(@latest)] + flaws } else { [] }
+  flaws
 }
 
 fn Printer.print_drive(edit self, drive: Drive, add: fn([u8]) fails io.Error) -> Audit {

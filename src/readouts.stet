@@ -12,24 +12,30 @@ pub type Readout {
   section: Text?,  // the only one to print
   reader: SetReader,
   index: Index? = none,  // that of the drive that's being read
+  // the number of the last drive that was read, unless it had a flaw
+  pub readonly flawless: Int? = 0,
   has_printed: Bool = false,
 }
 
 pub spec fn Readout.is_sure_of(self, stream: [Record]) -> Bool { @reader.is_sure_of(stream) }
 
 pub fn Readout.new(take section: Text?) -> Readout {
-  claim result.is_sure_of([])
+  claim result.is_sure_of([]) and result.flawless == 0
 
   Readout { section, reader: SetReader() }
 }
 
 // Gets ready for a drive's records. If any may be absent just before them, the records that were
 // printed can't say what's in force.
-pub fn Readout.begin_drive(edit self, source: Source, is_after_gap: Bool) {
-  claim is_after_gap or identical(@reader, old @reader)
+pub fn Readout.begin_drive(edit self, source: Source) {
+  claim if old @flawless == source.link.opening.number - 1 { identical(@reader, old @reader) }
 
-  if is_after_gap { @reader.start_from(source) }
+  if @flawless != source.link.opening.number - 1 { @reader.start_from(source) }
   @index = corrected_index(source.link, @reader.known.section_name())
+}
+
+pub fn Readout.end_drive(edit self, source: Source, has_flaw: Bool) {
+  @flawless = if has_flaw { none } else { source.link.opening.number }
 }
 
 pub fn Readout.end_given_up(edit self, take remainder: Remainder, is_break: Bool) {
