@@ -1,10 +1,12 @@
 // Takes a dive from drive to drive.
 import ./bays { Bay }
 import ./drives
+import ./folders
 import ./messages { Refused, announce }
 import ./openings { Arrival, Dive, Opening }
 import ./records { Record, RecordNumber }
 import ./recovery
+import ./surveys
 import ./writer { Writer }
 
 // Opens the first drive of a new dive. Recording never does so by itself, since it couldn't tell a
@@ -14,10 +16,25 @@ pub fn start(edit bay: Bay, dive: Dive) {
     identical(first.drive.opening, Opening { dive, number: 1 })
   }
 
-  recovery.check_start(edit bay)
+  check_start(edit bay)
   draft = bay.draft(none, _ => Opening { dive, number: 1 })
     else fail Refused { message: "the bay has no blank drive to start on" }
   announce("opened {draft.commit().title()}")
+}
+
+// Refuses a new dive while the bay has an open drive that the last one may still be on.
+fn check_start(edit bay: Bay) {
+  if not bay.names().any(name => folders.is_open_in_bay(bay.path_of(name)) else true) { return }
+
+  found = surveys.survey(edit bay)
+  found.pass_over_unreadable(edit bay)
+  for drive in found.open {
+    if not found.is_given_up(drive) {
+      fail Refused { message: "{drive.name} is still open: finish its dive first" }
+    }
+
+    bay.pass_over(drive.name, drives.was_given_up(drive.role.number, drive.summary.tag))
+  }
 }
 
 // Ends the bay's dive.

@@ -9,8 +9,10 @@ import ./labels { Tag }
 import ./messages { Refused, announce }
 import ./openings { Opening, Summary, Tail }
 import ./records { Position, Record }
-import ./recovery { Standing }
 import ./setbacks { GivenUp, Loss }
+import ./settling { Verdict }
+import ./strangers { UnreadableDrive }
+import ./surveys
 import ./survivors { Survivors }
 import ./writer { Draft }
 
@@ -34,15 +36,15 @@ pub fn carry_on(edit bay: Bay, path: Path) {
   folder = io.Folder.open_to_read(path)
   _locks = writer.keep_out_recorders(folder)
   drive = drives.load(folder)
-  standing = recovery.check_rescue(edit bay, drive, path)
+  standing = check_rescue(edit bay, drive, path)
   var remains = if drive.is_sealed { after_sealed(drive) } else { of_open(drive, standing) }
 
   // The rescue itself accounts for these two drives, even if the bay doesn't.
-  strangers = standing.strangers.filter(
+  also_lost = standing.strangers.filter(
     other => not [drive.label.tag, remains.tag].any(tag => other.may_be(tag))
   )
 
-  for other in strangers {
+  for other in also_lost {
     // Giving up what may be a blank drive would make the dive incomplete for nothing.
     if other.is_unseen {
       fail Refused { message: "{other.name} can't be looked into: put that right, or take it out" }
@@ -62,8 +64,45 @@ pub fn carry_on(edit bay: Bay, path: Path) {
 
   announce("gave up {drives.title(remains.opening.number, remains.tag)}")
   announce("opened {opened.title()}")
-  for other in strangers {
+  for other in also_lost {
     messages.warn("{other.name} is given up too, with whatever it had")
+  }
+}
+
+// What the bay shows of the drive that a rescue is from. If the drive `is_resumable`, `record`
+// takes it up unless it's damaged.
+data Standing { verdict: Verdict, is_resumable: Bool, strangers: List<UnreadableDrive> }
+
+// Refuses a rescue from the drive at `path` if the bay shows that it isn't its dive's latest, or
+// would be left with two drives to record on.
+fn check_rescue(edit bay: Bay, drive: Drive, path: Path) -> Standing {
+  var found = surveys.survey(edit bay)
+  role = surveys.role_in(drive.opening)
+  others = found.seen.filter(other => not (drive.is_sealed and other.role == role))
+  if settling.overtaker(role, others) is some(other) {
+    fail Refused {
+      message: "{drive.title()} isn't the latest: its dive has gone further on {other.name}",
+    }
+  }
+
+  found.seen.push(surveys.seen_in_dive(drive, drive.place))
+  for other in found.unreadable { bay.pass_over(other.name, other.reason) }
+  var is_in_bay = false
+  for other in found.open {
+    if found.is_given_up(other) { continue }
+    if not io.is_same_file(bay.path_of(other.name), path) {
+      fail Refused { message: "{other.name} is still open, and isn't given up: take it out" }
+    }
+
+    is_in_bay = true
+  }
+
+  verdict = settling.settle(role, drive.index?.ending, found.seen)
+  unknown = strangers.in_bay(found.unreadable, found.seen)
+  Standing {
+    verdict,
+    is_resumable: is_in_bay and verdict is :resume and unknown.is_empty(),
+    strangers: unknown,
   }
 }
 
