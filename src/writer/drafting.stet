@@ -8,7 +8,7 @@ pub type Draft { pub readonly drive: Writer }
 // Writes an opening to a blank drive. `opening_for` is given the drive's size. The drive is refused
 // if `first`, the record that's waiting for it, wouldn't fit as well.
 pub fn draft(path: Path, first: read Record?, opening_for: fn(Size) -> Opening) -> Draft {
-  held = hold(path, :blank)
+  held = hold_blank(path)
   (label, label_end) = drives.read_label(held.file)
 
   // If a whole drive's room hasn't been set aside, its file ends with its last frame.
@@ -68,17 +68,28 @@ fn write_opening(
   }
 }
 
+type BlankFile =
+  | unreserved  // It ends with its last frame, as on a file system without `fallocate`.
+  | fresh       // It has its full length, and is as `prepare` left it.
+  | drafted     // It has its full length, and some or all of an earlier draft.
+
+fn BlankFile.of(file: io.File, label: Label, label_end: Size) -> BlankFile {
+  if file.size() < label.capacity { return :unreserved }
+  after_label = file.read_exact(label_end, receipts.room) else return :drafted
+  if after_label.all(byte => byte == 0) { :fresh } else { :drafted }
+}
+
 // Sets aside a blank drive's room, and erases what may follow its frames. No crash may leave it
 // with a length that looks like an unfinished copy's.
 fn make_room(file: io.File, label: Label, label_end: Size) {
-  if file.size() < label.capacity {
-    file.resize(label_end)
-  } else if file.read_exact(label_end, receipts.room)?.all(byte => byte == 0) is some(true) {
-    return reserve(file, label.capacity)
-  } else {
-    // A draft stays until it's written over. It may be all that shows a handoff wasn't committed.
-    file.resize(drives.end_of_blank(file, label, label_end))
-    file.resize(label.capacity)
+  match BlankFile.of(file, label, label_end) {
+    :fresh => return reserve(file, label.capacity)
+    :unreserved => file.resize(label_end)
+    :drafted => {
+      // A draft stays until it's written over. It may be all that shows a handoff wasn't committed.
+      file.resize(drives.end_of_blank(file, label, label_end))
+      file.resize(label.capacity)
+    }
   }
 
   reserve(file, label.capacity)

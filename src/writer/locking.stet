@@ -9,14 +9,24 @@ const lock_wait = 2s
 // A drive that this run alone may change.
 type Held { folder: io.Folder, lock: io.Lock, file: io.File }
 
-fn hold(path: Path, stage: Stage) -> Held {
-  proved require stage is not :sealed
-
-  (folder, lock) = lock_at(path, stage)
-  if stage is :open { undo_partial_seal(folder) }
-  if stage is :blank and folder.is_open_for_writing(stage.file_name) is some(true) {
+// A blank drive may still be being copied into the bay.
+fn hold_blank(path: Path) -> Held {
+  (folder, lock) = lock_at(path, :blank)
+  if folder.is_open_for_writing(Stage.blank.file_name) is some(true) {
     fail Refused { message: "another program is writing to it" }
   }
+
+  hold(folder, lock, :blank)
+}
+
+fn hold_open(path: Path) -> Held {
+  (folder, lock) = lock_at(path, :open)
+  undo_partial_seal(folder)
+  hold(folder, lock, :open)
+}
+
+fn hold(take folder: io.Folder, take lock: io.Lock, stage: Stage) -> Held {
+  proved require stage is not :sealed
 
   file = folder.open_to_write(stage.file_name, create: false)
   lock_file(file, :exclusive)

@@ -24,7 +24,7 @@ pub fn resume(path: Path) -> Writer {
 
   claim before write_receipt(_, _, _, _) { io.File.sync returned _ }
 
-  held = hold(path, :open) catch io.Error(cause) {
+  held = hold_open(path) catch io.Error(cause) {
     if cause.reason is :other { fail ReadFailure { cause } }
     fail cause
   }
