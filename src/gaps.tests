@@ -1,4 +1,4 @@
-import ./indexes { Ending, Index, Listing, Stored }
+import ./indexes { Ending, Index, IndexBuilder, Stored }
 import ./openings { Dive, Opening }
 
 // A drive of a generated dive, with the distance of each of its records. These may fall.
@@ -24,16 +24,16 @@ fn links_of(dive: [List<Position>]) -> List<Link> {
   var links = List<Link>()
   var opening = Opening { dive: Dive { id: 1, name: "d", overlap: 2 }, number: 1 }
   for positions in dive {
-    var listing = Listing.empty(), tail = opening.tail()
+    var builder = IndexBuilder.empty(), tail = opening.tail()
     for at in positions {
       record = records.parse("{at.number} {at.distance} section a")
-      listing.enter(record, "", Stored { offset: 0, size: 1 })
+      builder.enter(record, "", Stored { offset: 0, size: 1 })
       tail.push(record)
     }
 
-    (number, span) = (opening.number, listing.span())
+    (number, span) = (opening.number, builder.span())
     ending: Ending = if number == dive.size { :finished } else { :handoff(tag_of(number + 1)) }
-    index = Index { sections: listing.sections, ending }
+    index = Index { sections: builder.sections, ending }
     links.push(Link { place: "", tag: tag_of(number), opening, index, span })
     opening = opening.next(Summary { number, tag: tag_of(number), span }, tail, 1000)
   }

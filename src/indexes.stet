@@ -105,16 +105,16 @@ pub fn new_entry(sections: [Section], record: Record, carried: Str) -> Text? {
 // header counts as part of its first record.
 pub data Stored { offset: Size, size: Size }
 
-// The sections of a drive that's being recorded.
-pub type Listing {
+// Gathers the sections of a drive that's being recorded, for its index.
+pub type IndexBuilder {
   pub readonly sections: List<Section> = [],
   pub readonly records: ProofOnly<List<Record>> = proof_only([]),
 }
   claim lists(@sections, @records)
 
-pub fn Listing.empty() -> Listing { Listing {} }
+pub fn IndexBuilder.empty() -> IndexBuilder { IndexBuilder {} }
 
-pub fn Listing.enter(edit self, record: Record, carried: Str, stored: Stored) {
+pub fn IndexBuilder.enter(edit self, record: Record, carried: Str, stored: Stored) {
   claim identical(@records, old @records + [record])
 
   span = Span.of(record.at)
@@ -129,7 +129,7 @@ pub fn Listing.enter(edit self, record: Record, carried: Str, stored: Stored) {
   @records = proof_only(@records + [record])
 }
 
-pub fn Listing.span(self) -> Span? {
+pub fn IndexBuilder.span(self) -> Span? {
   claim describes(result, @records) by { span_describes(@sections, @records) }
 
   span_of(@sections)

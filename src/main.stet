@@ -132,7 +132,7 @@ fn record(bay: Path, options: Record) -> Outcome {
       options.wait else forever,
     )
     session.run()
-    if session.bad_lines > 0 { Outcome.flawed } else { Outcome.done }
+    if session.flawed_lines > 0 { Outcome.flawed } else { Outcome.done }
   }) catch Stopped(reason) {
     match reason {
       :out_of_drives => Outcome.out_of_drives

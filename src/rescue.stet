@@ -201,12 +201,12 @@ fn of_open(drive: Drive, standing: Standing) -> Remains {
 
 fn replayed(drive: Drive) -> Remains {
   var losses = List<Loss>()
-  Survivors { tail, listing, reach, .. } = survivors.replay(drive, loss => losses.push(loss))
+  Survivors { tail, builder, reach, .. } = survivors.replay(drive, loss => losses.push(loss))
   var remains = Remains {
     opening: drive.opening,
     tag: drive.label.tag,
     tail,
-    span: listing.span(),
+    span: builder.span(),
     reached: reach.end_aboard(),
   }
 

@@ -26,7 +26,9 @@ pub type Session {
   has_gone_back: Bool = false,  // whether it has sent a record that's too old to compare
   unconfirmed: Span? = none,    // such records that no exact repeat has yet shown to be resent
   skipped: Int = 0,
-  pub readonly bad_lines: Int = 0,
+
+  // Each of these was reported. It was left out, or else recorded as a malformed calibration.
+  pub readonly flawed_lines: Int = 0,
 }
 
 // Why a session ended before its input did. All that it had taken is saved.
@@ -111,7 +113,7 @@ fn Session.store(edit self, take record: Record) {
   }
 
   if record.event is :calibrate(sensor, none) {
-    @bad_lines += 1
+    @flawed_lines += 1
     reason = "expected calibrate SENSOR GAIN OFFSET UNIT"
     warn("line {@line_number} leaves {sensor} uncalibrated: {reason}")
   }
@@ -136,13 +138,13 @@ fn Session.wait_to_add(edit self, record: Record) {
 }
 
 fn Session.refuse(edit self, reason: Str) {
-  @bad_lines += 1
+  @flawed_lines += 1
   warn("line {@line_number} isn't recorded: {reason}")
 }
 
 fn Session.report_unconfirmed(edit self) {
   span = @unconfirmed.take() else return
-  @bad_lines += span.count
+  @flawed_lines += span.count
   warn("not recorded, and may be new: {span}")
 }
 

@@ -1,6 +1,6 @@
 // Decides what fits on a drive, and where in its file each frame goes.
 import ./frames
-import ./indexes { Ending, Index, Listing, Stored }
+import ./indexes { Ending, Index, IndexBuilder, Stored }
 import ./records { Record }
 
 // A closed file ends with the offset of its index.
@@ -14,35 +14,39 @@ pub type Space {
   pub readonly capacity: Size,
   pub readonly end: Size,        // where the next frame goes
   pub readonly batch: List<u8>,  // the lines that have been admitted, and aren't in a frame yet
-  pub readonly listing: Listing,
+  pub readonly index: IndexBuilder,
   pub readonly index_room: Int,
   largest_section: Size,
   pub readonly written: ProofOnly<List<Record>>,  // the records in the frames before `end`
   pub readonly waiting: ProofOnly<List<Record>> = proof_only([]),  // those in the batch
 }
   claim @batch == records.lines_of(@waiting) and @batch.is_empty() == @waiting.is_empty()
-  claim identical(@listing.records, @written + @waiting)
+  claim identical(@index.records, @written + @waiting)
   claim @index_room
-    == empty_index_room + @listing.sections.sum(each => indexes.section_overhead + each.name.size)
+    == empty_index_room + @index.sections.sum(each => indexes.section_overhead + each.name.size)
 
   // Room for the closing index is always held back.
   claim @end + framed_size(@batch) + @index_room <= @capacity
 
-  claim every each in @listing.sections { each.size <= @largest_section }
-  claim @largest_section == 0 or any each in @listing.sections { each.size == @largest_section }
+  claim every each in @index.sections { each.size <= @largest_section }
+  claim @largest_section == 0 or any each in @index.sections { each.size == @largest_section }
 
 fn framed_size(batch: [u8]) -> Int {
   if batch.is_empty() { 0 } else { frames.header_size + batch.size }
 }
 
 // Returns the space of a file whose frames reach `end`, or none if its index wouldn't fit.
-pub fn Space.of(capacity: Size, end: Size, take listing: Listing = Listing.empty()) -> Space? {
-  sections = listing.sections
+pub fn Space.of(
+  capacity: Size,
+  end: Size,
+  take index: IndexBuilder = IndexBuilder.empty(),
+) -> Space? {
+  sections = index.sections
   index_room = empty_index_room + sections.sum(each => indexes.section_overhead + each.name.size)
   if end + index_room > capacity { return none }
   largest_section = sections.map(each => each.size).max() else 0
-  written = listing.records
-  Space { capacity, end, batch: [], listing, index_room, largest_section, written }
+  written = index.records
+  Space { capacity, end, batch: [], index, index_room, largest_section, written }
 }
 
 // The bytes that are neither used nor held back.
@@ -54,7 +58,7 @@ pub fn Space.give_up_free(edit self) { @capacity -= @free() }
 // The bytes that this record would take, with any that it adds to the index. `carried` names the
 // section that the drive began in.
 pub fn Space.cost(self, record: Record, carried: Str) -> Int {
-  entry = if indexes.new_entry(@listing.sections, record, carried) is some(name) {
+  entry = if indexes.new_entry(@index.sections, record, carried) is some(name) {
     indexes.section_overhead + name.size
   } else {
     0
@@ -78,12 +82,12 @@ pub fn Space.admit(edit self, record: Record, carried: Str) -> Bool {
 
   if @cost(record, carried) > @free() { return false }
   stored = @place_for(record)
-  if indexes.new_entry(@listing.sections, record, carried) is some(name) {
+  if indexes.new_entry(@index.sections, record, carried) is some(name) {
     @index_room += indexes.section_overhead + name.size
   }
 
-  @listing.enter(record, carried, stored)
-  @largest_section = max(@largest_section, @listing.sections[@listing.sections.size - 1].size)
+  @index.enter(record, carried, stored)
+  @largest_section = max(@largest_section, @index.sections[@index.sections.size - 1].size)
   @batch.extend(record.line)
   @batch.push('\n')
   @waiting = proof_only(@waiting + [record])
@@ -124,8 +128,7 @@ pub fn Space.closing(self, key: u64, ending: Ending) -> Write {
   claim result.bytes.size == @index_room
   claim result.at == @end and result.at + result.bytes.size <= @capacity
 
-  var bytes =
-    frames.encode(:index, key, @end, Index { sections: @listing.sections, ending }.encode())
+  var bytes = frames.encode(:index, key, @end, Index { sections: @index.sections, ending }.encode())
   bytes.put_le64(u64(@end))
   Write { at: @end, bytes }
 }
@@ -133,11 +136,10 @@ pub fn Space.closing(self, key: u64, ending: Ending) -> Write {
 // At a section marker, says whether to change drives now so as not to split the new section. Its
 // size isn't known yet, so it's taken to be a quarter larger than any on this drive.
 pub fn Space.prefers_change(self) -> Bool {
-  claim if not @listing.sections.is_empty() {
+  claim if not @index.sections.is_empty() {
     result
-      == (2 * @free() < @capacity and any each in @listing.sections {
-        @free() < each.size * 5 / 4 + indexes.section_overhead
-      })
+      == (2 * @free() < @capacity
+        and any each in @index.sections { @free() < each.size * 5 / 4 + indexes.section_overhead })
   }
 
   // However large its sections are, no drive goes ashore early while it's half empty.
@@ -145,7 +147,7 @@ pub fn Space.prefers_change(self) -> Bool {
 
   // If the drive stays, a section like any on it won't be split, unless it needs over half a drive.
   claim if not result {
-    every each in @listing.sections {
+    every each in @index.sections {
       needed = each.size + indexes.section_overhead
       needed <= @free() or 2 * needed > @capacity
     }

@@ -10,7 +10,7 @@
 //   remembers. A closed drive can't have a torn receipt. The order of records is left to `join`.
 import io
 import ./drives { Drive }
-import ./indexes { Listing }
+import ./indexes { IndexBuilder }
 import ./messages { Refused }
 import ./openings { Tail }
 import ./ownership
@@ -55,25 +55,25 @@ pub fn Reach.end_ashore(self) -> Position? { @by_index else @by_receipts else @f
 pub fn Reach.may_go_further(self) -> Bool { @is_open_ended and not @has_index }
 
 // What a drive's surviving records leave to go on from. `end` is where its last whole batch ends.
-pub data Survivors { tail: Tail, listing: Listing, end: Size, reach: Reach }
+pub data Survivors { tail: Tail, builder: IndexBuilder, end: Size, reach: Reach }
 
 // Takes a drive's records as its recorder did, and passes on each place where some are lost.
 // `record` refuses the drive at the first, and `rescue` notes them all.
 pub fn replay<E>(drive: Drive, note_loss: fn(Loss) fails E | io.Error | Refused) -> Survivors {
   carried = drive.opening.section_name() else ""
-  var listing = Listing.empty(), tail = drive.opening.tail(), has_loss = false
+  var builder = IndexBuilder.empty(), tail = drive.opening.tail(), has_loss = false
   end = drive.scan(found => {
     invariant identical(
       tail.stream,
-      drive.opening.context + drive.opening.overlap + listing.records,
+      drive.opening.context + drive.opening.overlap + builder.records,
     )
     invariant tail.limit == drive.opening.dive.overlap
     invariant tail.recent.size == min(tail.stream.size - drive.opening.context.size, tail.limit)
-    invariant ownership.may_own(drive.opening, listing.records)
+    invariant ownership.may_own(drive.opening, builder.records)
 
     match take found {
       :record(record, stored) if tail.classify(record) is :fresh => {
-        listing.enter(record, carried, stored)
+        builder.enter(record, carried, stored)
         tail.push(record)
       }
       else => {
@@ -86,10 +86,10 @@ pub fn replay<E>(drive: Drive, note_loss: fn(Loss) fails E | io.Error | Refused)
   // An index is only written after the last batch is on the disk, so then that can't be torn. If it
   // differs, and nothing else shows why, the loss is taken to be at the end.
   reach = Reach.of(drive, tail.latest())
-  is_unlike_index = drive.index is some(index) and index.sections != listing.sections
+  is_unlike_index = drive.index is some(index) and index.sections != builder.sections
   if reach.falls_short() or (is_unlike_index and not has_loss) {
     note_loss(tail.last_number() else records.dive_start)
   }
 
-  Survivors { tail, listing, end, reach }
+  Survivors { tail, builder, end, reach }
 }

@@ -39,13 +39,13 @@ pub type Writer {
   claim @tail.limit == @opening.dive.overlap
   claim @tail.recent.size == min(@tail.stream.size - @opening.context.size, @tail.limit)
   claim @space.capacity <= @label.capacity
-  claim ownership.may_own(@opening, @space.listing.records)
+  claim ownership.may_own(@opening, @space.index.records)
 
   // Every record that counts as written has a receipt, unless an earlier release opened the drive.
   claim if @receipts is some(its) { its.guard((@opening.overlap + @space.written).last()?.at) }
 
 // The drive's own records, with any that are waiting to be written.
-pub spec fn Writer.owned(self) -> [Record] { @space.listing.records }
+pub spec fn Writer.owned(self) -> [Record] { @space.index.records }
 
 // The latest record that's in the drive's file.
 pub spec fn Writer.last_written(self) -> Record? { (@opening.overlap + @space.written).last() }
@@ -93,7 +93,7 @@ pub fn Writer.flush(edit self) {
 }
 
 pub fn Writer.summary(self) -> Summary {
-  Summary { number: @opening.number, tag: @label.tag, span: @space.listing.span() }
+  Summary { number: @opening.number, tag: @label.tag, span: @space.index.span() }
 }
 
 // `next` takes over from this drive, and can name it by its true distances if it goes missing.

@@ -30,8 +30,8 @@ pub fn resume(path: Path) -> Writer {
   }
 
   drive = drives.load(held.folder) catch io.Error(cause) { fail ReadFailure { cause } }
-  Survivors { tail, listing, end, .. } = survivors.replay(drive, _ => fail needs_rescue(drive))
-  var space = Space.of(drive.label.capacity, end, listing)
+  Survivors { tail, builder, end, .. } = survivors.replay(drive, _ => fail needs_rescue(drive))
+  var space = Space.of(drive.label.capacity, end, builder)
     else fail Refused { message: "{drive.title()} holds more than its label allows" }
 
   // What follows the last batch is erased, without ever giving up the blocks that the index needs.
