@@ -60,6 +60,10 @@ pub fn Remainder.leave_out(edit self, record: Record, is_after_damage: Bool) {
 
 // Takes in what lies beyond the drive's last survivor. That counts even if it's lost.
 pub fn Remainder.note_end(edit self, rescue: Rescue, drive: Link, reach: Reach) {
+  claim if not @lacks_end and rescue.given_up.reached is some(reached) {
+    reach.found is some(latest) and latest.number >= reached.number
+  }
+
   (known, end) = (rescue.given_up.reached, reach.end_ashore())
   goes_elsewhere = drive.next() is some(next) and next != rescue.opened
   @lacks_end = is_before(reach.found, known) or goes_elsewhere or rescue.may_skip_drive
@@ -86,6 +90,8 @@ pub fn Rescue.break_message(self, joined: Position?) -> Text {
 
 // Returns the messages for a given-up drive, which are none unless the dive breaks there.
 pub fn Rescue.flaws(self, damage: [Text], remainder: Remainder, joined: Position?) -> List<Text> {
+  claim if result.is_empty() { damage.is_empty() and not remainder.lacks_end }
+
   if damage.is_empty() and remainder.span is none and not remainder.lacks_end { return [] }
 
   var flaws = [@break_message(joined)] + damage

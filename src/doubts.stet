@@ -146,9 +146,8 @@ fn SetReader.go_to_start(edit self, opening: Opening) {
 // Takes in how a given-up drive ends. If the dive breaks there, the source may not have resent all
 // that the drive had saved.
 pub fn SetReader.end_given_up(edit self, take remainder: Remainder, is_break: Bool) {
-  claim every stream: List<Record> {
-    if (old self).is_sure_of(stream) and not is_break { @is_sure_of(stream) }
-  }
+  claim identical(@known, old @known)
+  claim is_break or (@trail == old @trail and identical(@ahead, old @ahead))
 
   if remainder.overrun is some(loss) { @keep_loss(loss) }
   if not is_break { return }

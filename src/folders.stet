@@ -55,5 +55,5 @@ pub fn may_be_in_dive(path: Path) -> Bool {
   stage is some(:open | :sealed)
 }
 
-// A bay's listing leaves that folder out, but `dive join bay/*` names it.
+// `Bay.names` leaves that folder out, but `dive join bay/*` names it.
 fn is_lost_and_found(path: Path) -> Bool { path.display().contains(lost_and_found) }

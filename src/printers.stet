@@ -122,8 +122,10 @@ fn Printer.print_given_up(
     }
   }, is_given_up: true)
 
+  prove if found.flaws.is_empty() and (old self).is_sure() { @is_sure() }
   remainder.note_end(rescue, Link.of(drive), Reach.of(drive, found.tally.latest(drive)))
   flaws = rescue.flaws(found.flaws, remainder, @latest)
+  prove if flaws.is_empty() and (old self).is_sure() { @is_sure() }
   if edit @readout is some(readout) {
     readout.end_given_up(remainder, is_break: not flaws.is_empty())
   }
