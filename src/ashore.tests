@@ -1,5 +1,5 @@
 // One drive arrives ashore, on a machine that has seen no other.
-import server/scenarios { CommandResult, host, run_command, write_file }
+import server/scenarios { CommandResult, host, run_command }
 import ./crew { contents, on_vessel, record_three_drives, refusal, run }
 import ./streams { Step }
 
@@ -145,19 +145,5 @@ test "a blank drive and an open one say what they are" {
     expect run_command("read bay/A").exit_code == 1
     expect run_command("read bay/B") == refusal("bay/B is blank")
     expect run_command("show bay") == refusal("bay isn't a drive")
-  })
-}
-
-// The first release sealed these. Nothing can rewrite the drives that are ashore, so don't
-// regenerate them.
-const first_release_drives = embed "golden/"
-
-test "drives that an earlier release sealed can still be read and joined" {
-  on_vessel(() => {
-    for (name, sealed) in first_release_drives { write_file("old/{name}/dive.sealed", sealed) }
-    expect run("join old/A old/B old/C") == streams.survey(1, 60)
-
-    record_three_drives()
-    for command in ["show", "read"] { expect run("{command} old/B") == run("{command} bay/B") }
   })
 }

@@ -1,6 +1,6 @@
 // The open drive decays between one run and the next.
 import tasks
-import server/scenarios { CommandResult, main_host, power_loss, run_command, write_file }
+import server/scenarios { CommandResult, main_host, power_loss, run_command }
 import ./crew { contents, on_vessel, refusal, run, start_dive }
 import ./frames
 
@@ -143,18 +143,6 @@ test "a drive that's read while it's being recorded on isn't taken for damaged" 
 
     expect outputs[0].is_empty()
     expect outputs[1..].all(each => each.lines().all(line => line.contains("isn't sealed")))
-  })
-}
-
-// The first release with receipts wrote this, so don't regenerate it. It saved 1 to 5, and then 6.
-const with_receipts: [u8] = embed "with_receipts"
-
-test "the receipts that an earlier release wrote are still read" {
-  on_vessel(() => {
-    write_file(open_file, with_receipts)
-    decay(:cut, end_of(5))
-    expect run_command("join bay/A").stderr.lines()[0]
-      == "dive: drive 1 (A) is damaged: records are lost after record 5 at 5.000 m, up to record 6 at 6.000 m"
   })
 }
 

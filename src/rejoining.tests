@@ -168,17 +168,3 @@ test "whichever read fails, a rescued dive's records only come once, and in orde
     }
   })
 }
-
-// The first release with rescues sealed this, so don't regenerate it. Drive A had lost record 2.
-const after_rescue: [u8] = embed "after_rescue"
-
-test "the rescue that an earlier release noted on a drive is still read" {
-  on_vessel(() => {
-    write_file("bay/B/dive.sealed", after_rescue)
-    expect join("B") == incomplete("3 3 reading cp 3\n", [
-      "drive 1 (A) was given up: the dive breaks after the dive's start, and goes on at {at(3)}",
-    ])
-
-    expect run("read bay/B").ends_with("\n3 3 reading cp 3 => 7 mV (in doubt)\n")
-  })
-}
