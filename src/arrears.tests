@@ -1,6 +1,7 @@
 // After a rescue, the source resends only some of what the given-up drive had.
 import server/scenarios { run_command }
 import ./crew { move_file, on_vessel, run }
+import ./damage
 import ./receipts
 
 with scenarios
@@ -84,7 +85,7 @@ test "whatever is resent, no wrong value is unmarked, and no record is in a wron
     // A rescue from B itself has the source resend just what's lost from its end.
     var resent = "", survives = 0
     for i, each in on_b {
-      if each.is_lost { crew.corrupt("bay/B/dive.open", saved[i]) } else { survives = i + 1 }
+      if each.is_lost { damage.flip_text("bay/B/dive.open", saved[i]) } else { survives = i + 1 }
     }
 
     for i, each in on_b {
@@ -139,9 +140,9 @@ test "a mislaid drive that has lost its end and a receipt may have had any calib
   on_vessel(() => {
     open_b()
     for line in ["4 4 calibrate cp 2 0 mV\n", "6 6 calibrate cp 3 0 mV\n"] { record(line) }
-    crew.corrupt("bay/B/dive.open", "6 6 ")
-    first_receipt = crew.contents("bay/B/dive.open").find_bytes("DIVR") else panic("no receipt")
-    crew.damage("bay/B/dive.open", first_receipt + each(0, receipts.room / 2), is_cut: false)
+    damage.flip_text("bay/B/dive.open", "6 6 ")
+    first_receipt = damage.offset_of("bay/B/dive.open", "DIVR")
+    damage.decay("bay/B/dive.open", :flipped, first_receipt + each(0, receipts.room / 2))
     rescue_from("bay/A")
     record("4 4 calibrate cp 2 0 mV\n7 7 reading cp 10\n")
     expect run_command("read bay/A shelf/B bay/C").stdout.ends_with(" => 20 mV (in doubt)\n")

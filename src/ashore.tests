@@ -1,6 +1,7 @@
 // One drive arrives ashore, on a machine that has seen no other.
 import server/scenarios { CommandResult, host, run_command }
 import ./crew { contents, on_vessel, record_three_drives, refusal, run }
+import ./damage
 import ./streams { Step }
 
 with scenarios
@@ -104,7 +105,7 @@ test "damage is named by distance, and the rest is still read" {
       ("35 35", "after record 32 at 32.000 m, up to record 42 at 42.000 m"),
     )
 
-    crew.corrupt("bay/B/dive.sealed", text)
+    damage.flip_text("bay/B/dive.sealed", text)
     result = run_ashore("read", "B")
     expect result.stderr == "dive: drive 2 (B) is damaged: records are lost {lost}\n"
     expect result.exit_code == 1 and result.stdout.lines().size == 5 + 10
@@ -114,7 +115,7 @@ test "damage is named by distance, and the rest is still read" {
 test "a sealed drive whose index is damaged isn't shown as if it had no sections" {
   on_vessel(() => {
     record_three_drives()
-    crew.corrupt("bay/A/dive.sealed", "DIVX")
+    damage.flip_text("bay/A/dive.sealed", "DIVX")
     expect run_ashore("show", "A") == CommandResult {
       exit_code: 1,
       stdout: "drive 1 (A) of dive line-7, sealed\n",
@@ -131,7 +132,8 @@ test "damage never changes what's printed of a drive without a warning" (
     record_three_drives()
     command = each("show", "read", "read --section J4")
     intact = run_ashore(command, "B")
-    crew.damage("bay/B/dive.sealed", position, is_cut)
+    path = "bay/B/dive.sealed"
+    damage.decay(path, if is_cut { :cut } else { :flipped }, Int(position) % contents(path).size)
     result = run_ashore(command, "B")
     expect result == intact or (result.exit_code != 0 and result.stderr.contains("is damaged"))
   })

@@ -1,6 +1,7 @@
 // A blank drive is prepared elsewhere, and copied into the bay a piece at a time.
-import server/scenarios { main_host, run_command, start_command, wait, write_file }
+import server/scenarios { run_command, start_command, wait, write_file }
 import ./crew { contents, on_vessel, run, start_dive }
+import ./damage
 import ./frames
 import ./streams { survey }
 
@@ -11,8 +12,7 @@ const copied_file = "bay/B/dive.blank"
 // Writes the rest of the file as a copier would, which has it open whatever it has been renamed to.
 fn complete_copy(whole: [u8], copied: Int) {
   path = crew.file_names().first_where(each => each.starts_with("bay/B/")) else panic("B is gone")
-  completed = contents(path)[..copied] + whole[copied..]
-  main_host().edit_disk(disk => disk.write_file(path, completed))
+  damage.overwrite(path, contents(path)[..copied] + whole[copied..])
 }
 
 test "a full drive waits until a blank one has all been copied in" {
@@ -46,7 +46,7 @@ fn blank_file(is_drafted: Bool) -> (List<u8>, Int) {
 
   whole = contents("shelf/B/dive.blank")
   last_frame = whole.find_bytes("DIVO") else 0
-  (whole, last_frame + frames.header_size + crew.payload_at(whole, last_frame).size)
+  (whole, last_frame + frames.header_size + damage.payload_at(whole, last_frame).size)
 }
 
 table Taker | command: Str {

@@ -1,5 +1,6 @@
 import server/scenarios { CommandResult, main_host, run_command, start_command, wait, write_file }
 import ./crew { interrupt_handoff, move_file, on_vessel, refusal, run, start_dive }
+import ./damage
 import ./streams { survey }
 
 with scenarios
@@ -96,7 +97,7 @@ test "a drive whose handoff is undone on a full disk still has room for its inde
 test "undoing a handoff doesn't erase a damaged last batch" {
   on_vessel(() => {
     interrupt_handoff("dive.blank")
-    crew.corrupt("bay/A/dive.open", "22 22")
+    damage.flip_text("bay/A/dive.open", "22 22")
     expect run_command("record bay") == crew.needs_rescue("drive 1 (A)")
   })
 }
@@ -104,7 +105,7 @@ test "undoing a handoff doesn't erase a damaged last batch" {
 test "a closed drive that's damaged isn't sealed, and doesn't stop the dive" {
   on_vessel(() => {
     interrupt_handoff("dive.open")
-    crew.corrupt("bay/A/dive.open", "22 22")
+    damage.flip_text("bay/A/dive.open", "22 22")
     expect run_command("record bay", survey(23, 25)) == CommandResult {
       stdout: "recording on drive 2 (B)\nsaved 22\nsaved 25\n",
       stderr: "dive: passing over A: drive 1 (A) is damaged, so it's left as it is\n",
@@ -120,7 +121,7 @@ test "a dive's last drive that was closed is sealed, unless it's damaged" {
     _ = run("record bay", survey(1, 22)) + run("finish bay")
     move_file("bay/A/dive.sealed", "bay/A/dive.open")
     if each(true, false) {
-      crew.corrupt("bay/A/dive.open", "22 22")
+      damage.flip_text("bay/A/dive.open", "22 22")
       expect run_command("finish bay") == refusal("drive 1 (A) is damaged, so it's left as it is")
     } else {
       expect run_command("record bay", survey(23, 25))
@@ -135,7 +136,7 @@ test "a drive that has lost its index doesn't take back a dive that went on with
     move_file("bay/A/dive.open", "shelf/A/dive.open")
     _ = run("record bay", survey(23, 30)) + run("finish bay")
     move_file("shelf/A/dive.open", "bay/A/dive.open")
-    crew.corrupt("bay/A/dive.open", "DIVX")
+    damage.flip_text("bay/A/dive.open", "DIVX")
     expect run_command("{each("finish", "record")} bay")
       == refusal("A is open, but its dive has gone further on B: take one out")
   })

@@ -1,16 +1,12 @@
 // Steps for the tests that run the real program on a simulated machine.
-import bytes
 import file_details
 import server/scenarios {
   CommandResult, main_host, read_file_bytes, remove_file, run_command, write_file,
 }
 import system { Disk, Fs }
 import unix { FileControl, FileInfo }
-import ./frames
-import ./labels { Label }
+import ./damage
 import ./main
-import ./receipts
-import ./records
 import ./streams
 
 pub fn on_vessel(scene: fn()) { scenarios.run(main.main, autostart: false, scene) }
@@ -83,54 +79,6 @@ pub fn file_names() -> List<Text> {
 
 pub fn all_files() -> List<(Text, List<u8>)> { file_names().map(path => (path, contents(path))) }
 
-// Changes the first byte of `text` in the file, as a failing disk might.
-pub fn corrupt(path: Str, text: Str) {
-  var damaged = contents(path)
-  at = damaged.find_bytes(text) else panic("{path} doesn't have {text}")
-  damaged[at] ^= 1
-  main_host().edit_disk(disk => disk.write_file(path, damaged))
-}
-
-// Changes one byte of the file, or cuts it short there. The position wraps around.
-pub fn damage(path: Str, position: Int, is_cut: Bool) {
-  var damaged = contents(path)
-  at = position % damaged.size
-  if is_cut { damaged.truncate(at) } else { damaged[at] ^= 1 }
-  main_host().edit_disk(disk => disk.write_file(path, damaged))
-}
-
-// Changes some text in a batch, and gives that new checksums, as only a faulty program would.
-pub fn rewrite_batch(path: Str, text: Str, replacement: Str) {
-  require replacement.size == text.size
-
-  file = contents(path)
-  var at = file.find_bytes(text) else panic("{path} doesn't have {text}")
-  while not file[at..].starts_with(frames.Kind.batch.magic) { at -= 1 }
-  frame = frames.encode(:batch, key_of(file), at, payload_at(file, at).replace(text, replacement))
-  rewritten = file[..at] + frame + file[at + frame.size..]
-  main_host().edit_disk(disk => disk.write_file(path, rewritten))
-}
-
-// Leaves the file as a crash would that tore the batch with `text`, so that it got no receipt.
-// `previous` is the line of the record before that batch.
-pub fn tear_batch(path: Str, text: Str, previous: Str) {
-  file = contents(path)
-  at = frames.header_size + payload_at(file, 0).size
-  (_, earlier) = receipts.initial(key_of(file), at, records.parse(previous).at)
-  torn = file[..at] + earlier + file[at + earlier.size..]
-  main_host().edit_disk(disk => disk.write_file(path, torn))
-  corrupt(path, text)
-}
-
-fn key_of(file: [u8]) -> u64 {
-  (bytes.try_decode<Label>(payload_at(file, 0)) else panic("the file has no label")).tag.id
-}
-
-pub fn payload_at(file: [u8], at: Int) -> [u8] {
-  size = file.le32(at + 4) else panic("there's no frame at {at}")
-  file[at + frames.header_size..][..size]
-}
-
 // Records a survey of 60 records on drives A to C, a section at a time, and finishes it.
 pub fn record_three_drives() {
   start_dive("ABC", 1250)
@@ -177,7 +125,7 @@ pub fn make_read_only(path: Path) {
 pub fn interrupt_handoff(file_of_b: Str) {
   start_dive("ABC", 1200)
   _ = run("record bay", streams.survey(1, 23))
-  tear_batch("bay/B/dive.open", "DIVB", previous: "22 22 reading cp 22")
+  damage.tear_batch("bay/B/dive.open", "DIVB", previous: "22 22 reading cp 22")
   move_file("bay/A/dive.sealed", "bay/A/dive.open")
   if file_of_b != "dive.open" { move_file("bay/B/dive.open", "bay/B/{file_of_b}") }
 }
@@ -186,7 +134,7 @@ pub fn interrupt_handoff(file_of_b: Str) {
 pub fn mislay_b_in_handoff() {
   record_onto_b()
   _ = run("record bay", streams.survey(31, 33))
-  tear_batch("bay/C/dive.open", "DIVB", previous: "32 32 reading cp 32")
+  damage.tear_batch("bay/C/dive.open", "DIVB", previous: "32 32 reading cp 32")
   move_file("bay/C/dive.open", "bay/C/dive.blank")
   move_file("bay/B/dive.sealed", "shelf/B/dive.open")
 }

@@ -1,6 +1,7 @@
 // What `read` prints of the records that follow lost ones.
 import server/scenarios { CommandResult, run_command }
 import ./crew { on_vessel, run, start_dive }
+import ./damage
 import ./streams { Name, Step }
 
 with scenarios
@@ -21,7 +22,7 @@ test "after damage, a value is in doubt, and a record is in the section that the
       "6 13 reading cp 10\n",
     ])
 
-    crew.corrupt(sealed_file, "4 12 ")
+    damage.flip_text(sealed_file, "4 12 ")
     j1 = "2 0 section J1\n3 1 reading cp 10 => 10 mV\n"
     j2 = "6 13 reading cp 10 => 10 mV (in doubt)\n"
     (option, stdout) =
@@ -88,10 +89,10 @@ test "whichever batches are lost, no wrong value is unmarked, and no record is i
     record_batches(inputs)
     intact = run("read bay/A")
     for i, batch in batches {
-      if batch.is_lost { crew.corrupt(sealed_file, inputs[i]) }
+      if batch.is_lost { damage.flip_text(sealed_file, inputs[i]) }
     }
 
-    if not has_index { crew.corrupt(sealed_file, "DIVX") }
+    if not has_index { damage.flip_text(sealed_file, "DIVX") }
     expect run_command("read bay/A").stdout
       .lines()
       .all(line => line.ends_with(" (in doubt)") or intact.lines().has(line))
@@ -113,7 +114,7 @@ test "whichever batches are lost, no wrong value is unmarked, and no record is i
 test "what a drive carries is in doubt too, once its first records are lost" {
   on_vessel(() => {
     crew.record_three_drives()
-    crew.corrupt("bay/B/dive.sealed", "25 25")
+    damage.flip_text("bay/B/dive.sealed", "25 25")
     expect run_command("read bay/B").stdout.lines()[4..7] == [
       "overlap: 22 22 reading cp 22 => 45 mV",
       "33 33 section J4",
@@ -192,7 +193,7 @@ test "a rescued overlap is in doubt from just where each loss was" {
       _ = run("record bay", batch)
     }
 
-    for lost in ["3 3 ", "7 7 "] { crew.corrupt("bay/A/dive.open", lost) }
+    for lost in ["3 3 ", "7 7 "] { damage.flip_text("bay/A/dive.open", lost) }
     _ = run("rescue bay bay/A")
     expect run_command("read bay/B").stdout.lines().filter(line => line.contains("reading")) == [
       "overlap: 2 2 reading cp 1 => 1 mV",
@@ -214,8 +215,8 @@ test "giving up an open drive only adds doubt if it's damaged" {
     end = each(End.all)
     match end {
       :whole => {}
-      :torn => crew.tear_batch("bay/B/dive.open", "30 30", previous: "27 27 reading cp 27")
-      :lost => crew.corrupt("bay/B/dive.open", "30 30")
+      :torn => damage.tear_batch("bay/B/dive.open", "30 30", previous: "27 27 reading cp 27")
+      :lost => damage.flip_text("bay/B/dive.open", "30 30")
     }
 
     crew.move_file("bay/B/dive.open", "shelf/B/dive.open")

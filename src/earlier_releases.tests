@@ -2,6 +2,7 @@
 // drives that are ashore, so never regenerate the files in earlier_releases/.
 import server/scenarios { run_command, write_file }
 import ./crew { on_vessel, run }
+import ./damage
 import ./streams { survey }
 
 with scenarios
@@ -44,10 +45,10 @@ test "a drive without receipts still drops a torn end, and still notices damage 
   on_vessel(() => {
     write_file("bay/A/dive.open", open_a)
     if each(true, false) {
-      crew.corrupt("bay/A/dive.open", "22 22")
+      damage.flip_text("bay/A/dive.open", "22 22")
       expect run("record bay") == "recording on drive 1 (A)\nsaved 12\n"
     } else {
-      crew.corrupt("bay/A/dive.open", "12 12")
+      damage.flip_text("bay/A/dive.open", "12 12")
       expect run_command("record bay") == crew.needs_rescue("drive 1 (A)")
     }
   })
@@ -58,7 +59,7 @@ test "a drive that an earlier release prepared gets receipts" {
     write_file("bay/A/dive.open", open_a)
     write_file("bay/B/dive.blank", blank_b)
     _ = run("record bay", survey(23, 30))
-    crew.corrupt("bay/B/dive.open", "30 30")
+    damage.flip_text("bay/B/dive.open", "30 30")
     expect run_command("finish bay") == crew.needs_rescue("drive 2 (B)")
   })
 }
@@ -70,7 +71,7 @@ test "a drive without receipts can be rescued, and an end that it loses afterwar
     _ = run("rescue bay old/A") + run("record bay", survey(23, 25)) + run("finish bay")
     expect run("join old/A bay/B") == survey(1, 25)
 
-    crew.corrupt("old/A/dive.open", "22 22")
+    damage.flip_text("old/A/dive.open", "22 22")
     expect run_command("join old/A bay/B") == crew.incomplete(survey(1, 12) + survey(23, 25), [
       "drive 1 (A) was given up: the dive breaks after record 12 at 12.000 m, and goes on at record 23 at 23.000 m",
     ])

@@ -1,5 +1,6 @@
 import server/scenarios { CommandResult, run_command, write_file }
 import ./crew { contents, incomplete, join, on_vessel, record_three_drives, refusal, run }
+import ./damage
 import ./streams { Step, survey }
 
 with scenarios
@@ -72,7 +73,7 @@ test "the drives in a long gap that none remembers are named as one stretch" {
     ]
 
     // Without its index, B may have lost records too, so only its start is certain.
-    crew.corrupt("bay/B/dive.sealed", "DIVX")
+    damage.flip_text("bay/B/dive.sealed", "DIVX")
     expect join("ABL").stderr.lines()[0]
       == "dive: missing drive 3: everything after record 1 at 0.000 m and before record 4 at 30.000 m"
   })
@@ -112,12 +113,12 @@ test "a copy of an open drive that was recorded on elsewhere is refused" {
 test "records with good checksums are still checked against the index, and for their order" {
   on_vessel(() => {
     record_three_drives()
-    crew.rewrite_batch("bay/B/dive.sealed", "25 25 reading", "25 99 reading")
+    damage.rewrite_batch("bay/B/dive.sealed", "25 25 reading", "25 99 reading")
     result = join("ABC")
     expect result.stderr == "dive: drive 2 (B) is damaged: its records don't match its index\n"
     expect result.exit_code == 1
 
-    crew.rewrite_batch("bay/B/dive.sealed", "23 23 section", "22 23 section")
+    damage.rewrite_batch("bay/B/dive.sealed", "23 23 section", "22 23 section")
     refused = refusal("bay/B has record 22 at 23.000 m, which can't follow record 22")
     expect join("ABC") == CommandResult { ..refused, stdout: survey(1, 22) }
   })
@@ -140,7 +141,8 @@ test "no changed byte or lost end passes for a complete dive" (
 ) {
   on_vessel(() => {
     record_three_drives()
-    crew.damage("bay/{drive.name.upper_ascii()}/dive.sealed", position, is_cut)
+    path = "bay/{drive.name.upper_ascii()}/dive.sealed"
+    damage.decay(path, if is_cut { :cut } else { :flipped }, Int(position) % contents(path).size)
     result = join("ABC")
     expect result.exit_code == 1 and result.stderr.contains("is damaged")
     expect result.stdout.lines().all(line => survey(1, 60).lines().has(line))

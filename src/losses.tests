@@ -2,6 +2,7 @@
 import tasks
 import server/scenarios { CommandResult, main_host, power_loss, run_command }
 import ./crew { contents, on_vessel, refusal, run, start_dive }
+import ./damage { Decay, decay, offset_of }
 import ./frames
 
 with scenarios
@@ -12,31 +13,12 @@ fn readings(first: Int, last: Int) -> Text {
   List.filled_by(last - first + 1, i => first + i).map(n => "{n} {n} reading cp {n}\n").join("")
 }
 
-type Decay = flipped | zeroed | cut
-
-// Flips a bit of the byte at this offset, or loses all the bytes from there on.
-fn decay(how: Decay, at: Int) {
-  var file = contents(open_file)
-  if at >= file.size { return }
-  match how {
-    :flipped => file[at] ^= 1
-    :zeroed => for i in at..file.size { file[i] = 0 }
-    :cut => file.truncate(at)
-  }
-
-  main_host().edit_disk(disk => disk.write_file(open_file, file))
-}
-
-fn offset_of(text: Str) -> Int {
-  contents(open_file).find_bytes(text) else panic("the drive doesn't have {text}")
-}
-
 test "the loss of an open drive's last saved records is noticed, and named by distance" {
   on_vessel(() => {
     start_dive("A", 4000)
     _ = run("record bay", readings(1, 50))
     expect run("record bay", readings(51, 100)).ends_with("saved 100\n")
-    decay(each(Decay.all), offset_of("51 51 "))
+    decay(open_file, each(Decay.all), offset_of(open_file, "51 51 "))
 
     damaged = contents(open_file)
     for command in ["record bay", "finish bay"] {
@@ -76,7 +58,7 @@ fn save_batches(batches: [BatchSize]) -> Int {
 
 fn end_of(number: Int) -> Int {
   line = readings(number, number)
-  offset_of(line) + line.size
+  offset_of(open_file, line) + line.size
 }
 
 test "however an open drive decays, the dive is whole or doesn't pass for it" (
@@ -86,7 +68,10 @@ test "however an open drive decays, the dive is whole or doesn't pass for it" (
   on_vessel(() => {
     saved = save_batches(batches)
     used = end_of(saved)
-    for (how, position) in decays.first_items(3) { decay(how, Int(position) % (used + 20)) }
+    for (how, position) in decays.first_items(3) {
+      at = Int(position) % (used + 20)
+      if at < contents(open_file).size { decay(open_file, how, at) }
+    }
 
     damaged = contents(open_file)
     finished = run_command("finish bay")
@@ -105,8 +90,8 @@ test "whatever else has decayed, the loss of the last batch is noticed" {
   on_vessel(() => {
     last = save_batches(List.filled(each(1, 2), 1))
     batch = end_of(last) - readings(last, last).size - frames.header_size
-    decay(:flipped, 4 * each(0..offset_of("DIVB") / 4))
-    decay(:zeroed, batch)
+    decay(open_file, :flipped, 4 * each(0..offset_of(open_file, "DIVB") / 4))
+    decay(open_file, :zeroed, batch)
     expect run_command("finish bay").exit_code == 2
     expect run_command("join bay/A").stderr.contains("is damaged")
   })
@@ -122,7 +107,7 @@ test "a crash isn't damage, and no record is reported as saved before its loss w
     if each(false, true) { output += run("record bay") }
 
     power_loss()
-    decay(:zeroed, end_of(1) - if output.contains("saved 2") { 0 } else { 1 })
+    decay(open_file, :zeroed, end_of(1) - if output.contains("saved 2") { 0 } else { 1 })
     expect run_command("finish bay") == crew.needs_rescue("drive 1 (A)")
   })
 }
@@ -167,8 +152,11 @@ test "taking up an undamaged drive is no more work for its unused room" {
         for number in 1..=2 { _ = run("record {bay}", readings(number, number)) }
       }
 
-      if history is :batch_torn { crew.tear_batch(file, "2 2 ", previous: "1 1 reading cp 1") }
-      if history is :receipt_torn { crew.corrupt(file, "DIVR") }
+      if history is :batch_torn {
+        damage.tear_batch(file, "2 2 ", previous: "1 1 reading cp 1")
+      }
+
+      if history is :receipt_torn { damage.flip_text(file, "DIVR") }
       operations_of("{command} {bay}")
     })
 

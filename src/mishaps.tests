@@ -1,6 +1,7 @@
 // Generated dives with one rescue after another, checked against a plain model.
 import server/scenarios { CommandResult, run_command }
 import ./crew { on_vessel, run }
+import ./damage
 import ./streams { Name, Step }
 
 with scenarios
@@ -65,7 +66,7 @@ fn Voyage.end_drive(edit self, is_given_up: Bool) {
   @drives[at].is_given_up = is_given_up
   for (numbers, is_lost) in replace(edit @open, []) {
     if is_lost and is_given_up {
-      crew.corrupt("{folder(at)}/dive.open", @text_of(numbers))
+      damage.flip_text("{folder(at)}/dive.open", @text_of(numbers))
       @drives[at].is_damaged = true
       @known.push(none)
     } else {

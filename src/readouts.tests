@@ -1,6 +1,7 @@
 // Reads several drives as one listing.
 import server/scenarios { CommandResult, run_command }
 import ./crew { join, move_file, on_vessel, run, run_on }
+import ./damage
 
 with scenarios
 
@@ -47,7 +48,7 @@ test "a listing has the records, warnings, refusals and exit code of a join" {
   on_vessel(() => {
     crew.record_three_drives()
     crew.start_dive("DE", 1000)
-    if each(true, false) { crew.corrupt("bay/B/dive.sealed", "25 25") }
+    if each(true, false) { damage.flip_text("bay/B/dive.sealed", "25 25") }
     for names in ["ABC", "AC", "AXC", "CB", "BE", "DE", "ABBC", "DBC", "EE", "XY"] {
       result = run_on("read", names)
       raw = result.stdout.lines().map(line => "{line.cut_text(" => ").0}\n").join("")
@@ -107,11 +108,11 @@ test "after a drive that's missing or damaged, the next one's opening gives the 
     expect values("AC") == ["10 mV", "20 mV"]
     expect values("CD") == ["20 mV"]
 
-    crew.corrupt("bay/B/dive.sealed", "7 7 ")
+    damage.flip_text("bay/B/dive.sealed", "7 7 ")
     expect values("ABC") == ["10 mV", "10 mV (in doubt)", "20 mV"]
 
     // Nothing on B comes after the loss now.
-    crew.corrupt("bay/B/dive.sealed", "8 8 ")
+    damage.flip_text("bay/B/dive.sealed", "8 8 ")
     expect values("ABC") == ["10 mV", "20 mV"]
   })
 }
@@ -136,10 +137,10 @@ test "a section whose marker is lost is still found by the index, and by the nex
     change_to("C", 9)
     expect section("J2", "AC") == [9]
 
-    crew.corrupt("bay/B/dive.sealed", "6 6 ")
+    damage.flip_text("bay/B/dive.sealed", "6 6 ")
     expect (section("J1", "ABC"), section("J2", "ABC")) == ([3, 4, 5], [7, 8, 9])
 
-    crew.corrupt("bay/B/dive.sealed", "DIVX")
+    damage.flip_text("bay/B/dive.sealed", "DIVX")
     expect (section("J1", "ABC"), section("J2", "ABC")) == ([3, 4, 5], [9])
   })
 }
@@ -153,7 +154,7 @@ test "a mislaid drive gives the section that the next one's index calls unknown"
     expect (section("J2", "ABC"), section("", "ABC")) == ([6, 7, 8, 9, 10], [1, 2])
     expect (section("J1", "AC"), section("", "AC")) == ([3, 4], [1, 2])
 
-    crew.corrupt("bay/C/dive.sealed", "9 9 ")
+    damage.flip_text("bay/C/dive.sealed", "9 9 ")
     expect section("J2", "ABC") == [6, 7, 8, 10]
   })
 }
@@ -177,7 +178,7 @@ test "a mislaid drive's calibration is in doubt once it has lost its end, or the
     record(["12 12 reading cp 10\n"])
     expect values("ABD") == ["10 mV", "20 mV", "20 mV (in doubt)"]
 
-    crew.corrupt("bay/B/dive.open", "8 8 ")
+    damage.flip_text("bay/B/dive.open", "8 8 ")
     expect values("ABCD") == ["10 mV", "20 mV (in doubt)", "20 mV (in doubt)"]
   })
 }
@@ -185,10 +186,10 @@ test "a mislaid drive's calibration is in doubt once it has lost its end, or the
 test "a given-up drive's damage adds no doubt to what its rescue found" {
   on_vessel(() => {
     recalibrate_on_b()
-    crew.corrupt("bay/B/dive.open", "6 6 ")
+    damage.flip_text("bay/B/dive.open", "6 6 ")
     rescue_from("shelf/B")
     record(["9 9 reading cp 10\n"])
-    crew.corrupt("bay/B/dive.open", "7 7 ")
+    damage.flip_text("bay/B/dive.open", "7 7 ")
     expect values("ABC") == ["10 mV", "10 mV (in doubt)", "20 mV"]
   })
 }
@@ -214,7 +215,7 @@ test "what was added to a given-up drive is never missed, though the rescue note
     expect values("ABD")[2..] == ["30 mV (in doubt)"]
     expect section("J2", "ABD") == [6, 7, 8, 9]
 
-    crew.corrupt("bay/B/dive.open", "9 9 ")
+    damage.flip_text("bay/B/dive.open", "9 9 ")
     expect values("ABCD")[2..] == ["20 mV (in doubt)", "20 mV (in doubt)"]
     expect values("ABD")[2..] == ["20 mV (in doubt)"]
     expect section("J2", "ABCD") == [6, 7, 8]

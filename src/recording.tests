@@ -2,6 +2,7 @@ import server/scenarios {
   CommandResult, becomes_true, main_host, power_loss, run_command, start_command,
 }
 import ./crew { contents, on_vessel, refusal, run, start_dive }
+import ./damage
 
 with scenarios
 
@@ -84,7 +85,7 @@ test "a torn last batch is dropped" {
   on_vessel(() => {
     start_dive("A", 1000)
     for number in 1..=2 { _ = run("record bay", readings(number, number)) }
-    crew.tear_batch("bay/A/dive.open", "2 0 reading", previous: "1 0 reading cp 1")
+    damage.tear_batch("bay/A/dive.open", "2 0 reading", previous: "1 0 reading cp 1")
     expect run("record bay", readings(2, 3)) == "recording on drive 1 (A)\nsaved 1\nsaved 3\n"
   })
 }
@@ -93,7 +94,7 @@ test "damage isn't taken for a torn end, which would erase the records after it"
   on_vessel(() => {
     start_dive("A", 1000)
     for number in 1..=2 { _ = run("record bay", readings(number, number)) }
-    crew.corrupt("bay/A/dive.open", "1 0 reading")
+    damage.flip_text("bay/A/dive.open", "1 0 reading")
     before = contents("bay/A/dive.open")
     expect run_command("record bay") == crew.needs_rescue("drive 1 (A)")
     expect contents("bay/A/dive.open") == before
@@ -104,7 +105,7 @@ test "a drive whose records are out of order isn't recorded on" {
   on_vessel(() => {
     start_dive("A", 1000)
     _ = run("record bay", readings(1, 3))
-    crew.rewrite_batch("bay/A/dive.open", "3 0 reading", "2 0 reading")
+    damage.rewrite_batch("bay/A/dive.open", "3 0 reading", "2 0 reading")
     expect run_command("record bay") == crew.needs_rescue("drive 1 (A)")
   })
 }

@@ -1,6 +1,7 @@
 // Joins dives that were rescued.
 import server/scenarios { CommandResult, run_command, write_file }
 import ./crew { incomplete, join, move_file, on_vessel, record_onto_b, run }
+import ./damage
 import ./streams { survey }
 
 with scenarios
@@ -72,7 +73,7 @@ test "a set is complete with all of an undamaged given-up drive, and breaks with
 test "a given-up drive's damage is still reported, even if its records were resent" {
   on_vessel(() => {
     record_onto_b()
-    crew.corrupt("bay/B/dive.open", "30 30")
+    damage.flip_text("bay/B/dive.open", "30 30")
     rescue("B", "X", survey(28, 35))
     expect join("ABX") == incomplete(survey(1, 35), [
       breaks(27, 28),
@@ -95,7 +96,7 @@ test "a second rescue can take back records from both given-up drives" {
   on_vessel(() => {
     record_onto_b()
     rescue("A", "X", survey(29, 32), is_finished: false)
-    crew.corrupt("bay/X/dive.open", "32 32")
+    damage.flip_text("bay/X/dive.open", "32 32")
     rescue("X", "Y", survey(26, 35))
     expect join("ABY") == incomplete(survey(1, 35), [
       breaks(25, 26, "drive 3 (X)"),
@@ -136,7 +137,7 @@ test "a given-up drive that has fewer records than the rescue knew of doesn't co
     record_onto_b()
     old_copy = crew.contents("bay/B/dive.open")
     _ = run("record bay", survey(31, 32))
-    if each(true, false) { crew.corrupt("bay/B/dive.open", "32 32") }
+    if each(true, false) { damage.flip_text("bay/B/dive.open", "32 32") }
     rescue("B", "X", survey(33, 35))
     write_file("bay/B/dive.open", old_copy)
     expect join("ABX") == incomplete(survey(1, 30) + survey(33, 35), [breaks(30, 33)])

@@ -1,6 +1,7 @@
 // The open drive fails, and the crew carries the dive on.
 import server/scenarios { CommandResult, run_command, start_command, wait, write_file }
 import ./crew { all_files, contents, move_file, on_vessel, record_onto_b, refusal, run }
+import ./damage
 import ./streams { survey }
 
 with scenarios
@@ -31,7 +32,7 @@ test "the source is told the last record that survives, and the damaged drive is
   on_vessel(() => {
     record_onto_b()
     (text, last) = each(("24 24", 30), ("27 27", 30), ("30 30", 27))
-    crew.corrupt("bay/B/dive.open", text)
+    damage.flip_text("bay/B/dive.open", text)
     before = all_files().filter(((path, _)) => not path.starts_with("bay/C/"))
     expect run("rescue bay bay/B") == gave_up_b
     expect before.all(file => all_files().has(file))
@@ -77,7 +78,7 @@ test "a drive that's blank, unreadable, sealed and damaged, or the dive's last i
       ),
     )
 
-    crew.corrupt("bay/B/dive.sealed", text)
+    damage.flip_text("bay/B/dive.sealed", text)
     expect_refusal("spare bay/B", message)
   })
 }
@@ -142,7 +143,7 @@ const passing_over_b = "dive: passing over B: drive 2 (B) was given up\n"
 test "a given-up drive is passed over while a drive in the bay remembers it" {
   on_vessel(() => {
     record_onto_b()
-    if each(true, false) { crew.corrupt("bay/B/dive.open", "27 27") }
+    if each(true, false) { damage.flip_text("bay/B/dive.open", "27 27") }
     before = contents("bay/B/dive.open")
     _ = run("rescue bay bay/B")
     for (command, stdout) in [
@@ -166,13 +167,13 @@ test "a new dive passes over an unreadable open drive only if it was given up" {
   on_vessel(() => {
     record_onto_b()
     frame = each("DIVL", "DIVO")
-    crew.corrupt("bay/B/dive.open", frame)
+    damage.flip_text("bay/B/dive.open", frame)
     expect run_command("rescue bay bay/A").stdout == gave_up_b
     expect run_command("finish bay").exit_code == 0
     expect run_command("start bay line-8")
       == CommandResult { stdout: "opened drive 1 (D)\n", stderr: passing_over_b }
 
-    crew.corrupt("bay/D/dive.open", frame)
+    damage.flip_text("bay/D/dive.open", frame)
     part = if frame == "DIVL" { "label" } else { "opening" }
     expect run_command("start bay line-9").stderr
       == passing_over_b + crew.unreadable("D", part).stderr
@@ -223,7 +224,7 @@ test "doubt outlasts the memory of a rescue, and many rescues don't fill a small
       _ = run("record bay{n}", "{n} 0 reading cp 1\n") + run("prepare bay{n + 1}/D --size 1200")
       if n <= 20 {
         _ = run("record bay{n}", "{n + 1} 0 section lost\n")
-        crew.corrupt("bay{n}/D/dive.open", "lost")
+        damage.flip_text("bay{n}/D/dive.open", "lost")
       }
 
       _ = run("rescue bay{n + 1} bay{n}/D")

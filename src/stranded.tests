@@ -1,6 +1,7 @@
 // A handoff is interrupted, and then one of its drives fails.
 import server/scenarios { CommandResult, remove_file, run_command, write_file }
 import ./crew { contents, incomplete, interrupt_handoff, move_file, on_vessel, run }
+import ./damage { offset_of }
 import ./streams { survey }
 
 with scenarios
@@ -8,7 +9,7 @@ with scenarios
 test "a drive that's damaged before its handoff was committed is rescued" {
   on_vessel(() => {
     interrupt_handoff("dive.blank")
-    crew.corrupt("bay/A/dive.open", "22 22")
+    damage.flip_text("bay/A/dive.open", "22 22")
     before = contents("bay/A/dive.open")
     expect run_command("record bay") == crew.needs_rescue("drive 1 (A)")
     expect run("rescue bay bay/A") == "gave up drive 1 (A)\nopened drive 2 (B)\n"
@@ -63,25 +64,16 @@ type NewDrive = drafted | drafted_and_lost | opened_and_lost | opened_and_unread
 
 // Changes a byte of A's receipts or records. The position wraps around.
 fn damage_a(position: Int) {
-  file = contents("bay/A/dive.open")
-  (receipts, opening, batch, index) = (
-    offset_of("DIVR", file),
-    offset_of("DIVO", file),
-    offset_of("DIVB", file),
-    offset_of("DIVX", file),
-  )
-
+  path = "bay/A/dive.open"
+  (receipts, opening) = (offset_of(path, "DIVR"), offset_of(path, "DIVO"))
+  (batch, index) = (offset_of(path, "DIVB"), offset_of(path, "DIVX"))
   places = List.filled_by(index, at => at).filter(at => receipts <= at < opening or at >= batch)
-  crew.damage("bay/A/dive.open", places[position % places.size], is_cut: false)
-}
-
-fn offset_of(magic: Str, file: [u8]) -> Int {
-  file.find_bytes(magic) else panic("the file has no {magic}")
+  damage.decay(path, :flipped, places[position % places.size])
 }
 
 test "whatever fails after a handoff stops, the refusals lead on, and hide no loss" (
   new_drive: NewDrive,
-  damage: u16?,
+  flipped: u16?,
   has_dead_drive: Bool,
 ) {
   on_vessel(() => {
@@ -92,17 +84,17 @@ test "whatever fails after a handoff stops, the refusals lead on, and hide no lo
     if is_opened {
       _ = run("record bay", survey(24, 30))
     } else {
-      crew.tear_batch("bay/B/dive.open", "DIVB", previous: "22 22 reading cp 22")
+      damage.tear_batch("bay/B/dive.open", "DIVB", previous: "22 22 reading cp 22")
     }
 
     move_file("bay/A/dive.sealed", "bay/A/dive.open")
     match new_drive {
       :drafted => move_file("bay/B/dive.open", "bay/B/dive.blank")
       :drafted_and_lost | :opened_and_lost => remove_file("bay/B/dive.open")
-      :opened_and_unreadable => crew.corrupt("bay/B/dive.open", "DIVO")
+      :opened_and_unreadable => damage.flip_text("bay/B/dive.open", "DIVO")
     }
 
-    if damage is some(position) { damage_a(position) }
+    if flipped is some(position) { damage_a(position) }
     if has_dead_drive { write_file("bay/X/dive.open", "decayed") }
 
     saved = if is_opened { 30 } else { 22 }
@@ -118,7 +110,7 @@ test "a kill leaves a rescue in mid-handoff done or not begun" {
   set_time_limit(300s)
   on_vessel(() => {
     interrupt_handoff("dive.blank")
-    crew.corrupt("bay/A/dive.open", "22 22")
+    damage.flip_text("bay/A/dive.open", "22 22")
     _ = simulate(only: [:crash], () => run_command("rescue bay bay/A"))
     if not crew.file_names().has("bay/B/dive.open") {
       expect run("rescue bay bay/A") == "gave up drive 1 (A)\nopened drive 2 (B)\n"

@@ -4,6 +4,7 @@ import system { Disk, Fs }
 import unix { FileControl, FileInfo }
 import server/scenarios { main_host, run_command, write_file }
 import ./crew { all_files, contents, move_file, on_vessel, run }
+import ./damage
 import ./frames
 import ./streams { recalibrated, survey }
 
@@ -28,7 +29,7 @@ const commands: List<Text> = [
 test "a given-up drive doesn't take the dive back from one that can't be read" {
   on_vessel(() => {
     rescue_onto_c()
-    crew.corrupt("bay/C/dive.open", "line-7")
+    damage.flip_text("bay/C/dive.open", "line-7")
     move_file("shelf/B/dive.open", "bay/B/dive.open")
     before = all_files()
     for command in commands {
@@ -84,9 +85,9 @@ fn History.set_up(self) -> (Text, Text) {
 fn make_unreadable(drive: Str, is_label: Bool, position: Int) {
   path = "bay/{drive}/dive.open"
   file = contents(path)
-  at = if is_label { 0 } else { file.find_bytes("DIVO") else panic("{path} has no opening") }
-  size = frames.header_size + crew.payload_at(file, at).size
-  crew.damage(path, at + position % size, is_cut: false)
+  at = if is_label { 0 } else { damage.offset_of(path, "DIVO") }
+  size = frames.header_size + damage.payload_at(file, at).size
+  damage.decay(path, :flipped, at + position % size)
 }
 
 test "an unreadable open drive stops every command, unless the dive is known to have left it" (
@@ -140,7 +141,7 @@ test "a folder that can't be looked into may be the open drive, but a link out o
 test "a set with an unreadable drive isn't complete, and a second rescue's values stay in doubt" {
   on_vessel(() => {
     rescue_onto_c()
-    crew.corrupt("bay/C/dive.open", "line-7")
+    damage.flip_text("bay/C/dive.open", "line-7")
     _ = run_command("rescue bay bay/A")
     expect run_command("record bay", recalibrated(201, 210)).exit_code == 0
     expect run_command("finish bay").exit_code == 0
