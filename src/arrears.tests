@@ -1,38 +1,28 @@
 // After a rescue, the source resends only some of what the given-up drive had.
 import server/scenarios { run_command }
-import ./crew { move_file, on_vessel, run }
+import ./crew { on_vessel, record, rescue_from, run }
 import ./damage
 import ./receipts
+import ./streams { filler, readings }
 
 with scenarios
 
-fn record(input: Str) {
-  expect run_command("record bay --wait 0s", input).exit_code == 0
-}
-
-// A drive only has room for one of these.
-fn filler(number: Int) -> Text { "{number} {number} close filler {"x".repeat(4000)}\n" }
+// A drive of this size has room for one filler, beside the one in its overlap.
+const drive_size = 11_000
 
 // Leaves A sealed with record 1, and B open with record 2.
 fn open_b() {
   crew.start_dive("A", 6000)
-  crew.prepare("B", 11_000)
-  record(filler(1) + filler(2))
-}
-
-// Gives up B for C, and leaves B on the shelf.
-fn rescue_from(drive: Str) {
-  crew.prepare("C", 11_000)
-  move_file("bay/B/dive.open", "shelf/B/dive.open")
-  _ = run("rescue bay {drive}")
+  crew.prepare("B", drive_size)
+  record([filler(1) + filler(2)])
 }
 
 test "a value is in doubt if the resend stopped short of a mislaid drive's later calibration" {
   on_vessel(() => {
     open_b()
-    record("4 4 calibrate cp 2 0 mV\n6 6 calibrate cp 3 0 mV\n")
-    rescue_from("bay/A")
-    record("4 4 calibrate cp 2 0 mV\n7 7 reading cp 10\n")
+    record(["4 4 calibrate cp 2 0 mV\n6 6 calibrate cp 3 0 mV\n"])
+    rescue_from("bay/A", drive_size)
+    record(["4 4 calibrate cp 2 0 mV\n7 7 reading cp 10\n"])
     expect run_command("read bay/A shelf/B bay/C").stdout
       .ends_with("\n7 7 reading cp 10 => 20 mV (in doubt)\n")
   })
@@ -58,13 +48,8 @@ data Saved { kind: Kind, is_lost: Bool, is_resent: Bool }
 
 type OnB = List<Saved> where 3 <= it.size <= 10
 
-fn readings(first: Int) -> Text { "{first} 0 reading a 1\n{first + 1} 0 reading b 1\n" }
-
-// Records the whole stream on one/A, which shows what each record truly means.
-fn record_on_one_drive(stream: Str) {
-  _ = run("prepare one/A --size 32K") + run("start one line-7")
-  expect run_command("record one", stream).exit_code == 0
-  _ = run("finish one")
+fn read_both_sensors(first: Int) -> Text {
+  readings(first, first, "a") + readings(first + 1, first + 1, "b")
 }
 
 test "whatever is resent, no wrong value is unmarked, and no record is in a wrong section" (
@@ -75,12 +60,12 @@ test "whatever is resent, no wrong value is unmarked, and no record is in a wron
   set_time_limit(120s)
   spacing = if has_spaced_numbers { 2 } else { 1 }
   saved = List.filled_by(on_b.size, i => on_b[i].kind.line(3 + i * spacing))
-  later = filler(100) + readings(101)
-  last = filler(200) + filler(201) + readings(202)
+  later = filler(100) + read_both_sensors(101)
+  last = filler(200) + filler(201) + read_both_sensors(202)
   stream = filler(1) + filler(2) + saved.join("") + later + last
   on_vessel(() => {
     open_b()
-    for line in saved { record(line) }
+    record(saved)
 
     // A rescue from B itself has the source resend just what's lost from its end.
     var resent = "", survives = 0
@@ -92,9 +77,9 @@ test "whatever is resent, no wrong value is unmarked, and no record is in a wron
       if each.is_resent and (is_mislaid or i >= survives) { resent += saved[i] }
     }
 
-    rescue_from(if is_mislaid { "bay/A" } else { "shelf/B" })
+    rescue_from(if is_mislaid { "bay/A" } else { "shelf/B" }, drive_size)
     crew.prepare("D", 24_000)
-    record(resent + later + last)
+    record([resent + later + last])
     expect run("finish bay").starts_with("sealed drive 4 (D)")
 
     // Without a mislaid drive, nothing shows what it had.
@@ -103,7 +88,7 @@ test "whatever is resent, no wrong value is unmarked, and no record is in a wron
       sets += ["bay/C", "bay/D", "bay/A bay/C bay/D", "bay/A bay/D"]
     }
 
-    record_on_one_drive(stream)
+    _ = crew.record_on_one_drive(stream)
     right = run("read one/A")
     for drives in sets {
       for line in run_command("read {drives}").stdout.lines() {
@@ -125,10 +110,10 @@ test "a resend of all that a mislaid drive had adds no doubt, even if its number
   on_vessel(() => {
     open_b()
     saved = "4 4 calibrate cp 2 0 mV\n6 6 section J1\n8 8 calibrate cp 3 0 mV\n10 10 reading cp 1\n"
-    record(saved)
-    rescue_from("bay/A")
+    record([saved])
+    rescue_from("bay/A", drive_size)
     crew.prepare("D", 24_000)
-    record(saved + filler(20) + filler(30) + "40 40 reading cp 10\n")
+    record([saved + filler(20) + filler(30) + "40 40 reading cp 10\n"])
     for drives in ["bay/A shelf/B bay/C bay/D", "bay/A shelf/B bay/D"] {
       expect run_command("read {drives} --section J1").stdout
         .ends_with("\n40 40 reading cp 10 => 30 mV\n")
@@ -139,12 +124,12 @@ test "a resend of all that a mislaid drive had adds no doubt, even if its number
 test "a mislaid drive that has lost its end and a receipt may have had any calibration" {
   on_vessel(() => {
     open_b()
-    for line in ["4 4 calibrate cp 2 0 mV\n", "6 6 calibrate cp 3 0 mV\n"] { record(line) }
+    record(["4 4 calibrate cp 2 0 mV\n", "6 6 calibrate cp 3 0 mV\n"])
     damage.flip_text("bay/B/dive.open", "6 6 ")
     first_receipt = damage.offset_of("bay/B/dive.open", "DIVR")
     damage.decay("bay/B/dive.open", :flipped, first_receipt + each(0, receipts.room / 2))
-    rescue_from("bay/A")
-    record("4 4 calibrate cp 2 0 mV\n7 7 reading cp 10\n")
+    rescue_from("bay/A", drive_size)
+    record(["4 4 calibrate cp 2 0 mV\n7 7 reading cp 10\n"])
     expect run_command("read bay/A shelf/B bay/C").stdout.ends_with(" => 20 mV (in doubt)\n")
   })
 }

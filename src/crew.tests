@@ -18,6 +18,13 @@ pub fn run(arguments: Str, input: Str = "") -> Text {
   result.stdout
 }
 
+// Saves each batch in a run of its own, which may warn.
+pub fn record(batches: [Text]) {
+  for batch in batches {
+    expect run_command("record bay --wait 0s", batch).exit_code == 0
+  }
+}
+
 // Records input that begins with record `first`, and that may repeat what's saved. The only warning
 // allowed is the one for going back past an overlap of 2.
 pub fn resend(first: Int, input: Str) -> Text {
@@ -89,6 +96,15 @@ pub fn record_three_drives() {
   _ = run("finish bay")
 }
 
+// Records a whole dive on one/A, which shows what each record truly means. Returns any warnings.
+pub fn record_on_one_drive(stream: Str) -> Text {
+  _ = run("prepare one/A --size 32K") + run("start one line-7")
+  result = run_command("record one", stream)
+  expect result.exit_code == 0
+  _ = run("finish one")
+  result.stderr
+}
+
 // Leaves A sealed with records 1 to 22, B open with 23 to 30 in three batches, and C to E blank.
 pub fn record_onto_b() {
   start_dive("AB", 1200)
@@ -97,6 +113,13 @@ pub fn record_onto_b() {
   }
 
   prepare("CDE", 1400)
+}
+
+// Puts B on the shelf, and gives it up for a new drive C by a rescue from `drive`.
+pub fn rescue_from(drive: Str, size_of_c: Int) {
+  prepare("C", size_of_c)
+  move_file("bay/B/dive.open", "shelf/B/dive.open")
+  _ = run("rescue bay {drive}")
 }
 
 pub fn move_file(from: Str, to: Str) {

@@ -4,14 +4,11 @@ import server/scenarios { CommandResult, main_host, power_loss, run_command }
 import ./crew { contents, on_vessel, refusal, run, start_dive }
 import ./damage { Decay, decay, offset_of }
 import ./frames
+import ./streams { readings }
 
 with scenarios
 
 const open_file = "bay/A/dive.open"
-
-fn readings(first: Int, last: Int) -> Text {
-  List.filled_by(last - first + 1, i => first + i).map(n => "{n} {n} reading cp {n}\n").join("")
-}
 
 test "the loss of an open drive's last saved records is noticed, and named by distance" {
   on_vessel(() => {

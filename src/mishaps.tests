@@ -236,8 +236,7 @@ test "a complete set reads as its stream does from one drive, however it was res
     voyage.record(Batch { size: 8, is_lost: false })
     expect run_command("finish bay").exit_code == 0
 
-    _ = run("prepare one/A --size 32K") + run("start one line-7")
-    _ = run("record one", voyage.lines[..voyage.sent].join("\n") + "\n") + run("finish one")
+    expect crew.record_on_one_drive(voyage.lines[..voyage.sent].join("\n") + "\n") == ""
     for option in ["", "--section="] + Name.all.map(name => "--section={name.name}") {
       whole = run_command("read one/A {option}")
       expect crew.run_on("read {option}".trim(), names)

@@ -1,7 +1,8 @@
 // Reads several drives as one listing.
 import server/scenarios { CommandResult, run_command }
-import ./crew { join, move_file, on_vessel, run, run_on }
+import ./crew { join, move_file, on_vessel, record, run, run_on }
 import ./damage
+import ./streams { filler }
 
 with scenarios
 
@@ -57,34 +58,25 @@ test "a listing has the records, warnings, refusals and exit code of a join" {
   })
 }
 
-fn record(batches: [Text]) {
-  for batch in batches {
-    expect run_command("record bay --wait 0s", batch).exit_code == 0
-  }
-}
-
-// A drive only has room for one of these.
-fn filler(number: Int) -> Text { "{number} {number} close filler {"x".repeat(2000)}\n" }
+// A drive of this size only has room for one filler.
+const drive_size = 5500
 
 // Hands over to a new drive, whose first record is a filler.
 fn change_to(name: Str, number: Int) {
-  crew.prepare(name, 3500)
+  crew.prepare(name, drive_size)
   expect run_command("record bay --wait 0s", filler(number)).stdout.contains("sealed")
 }
 
 // Leaves A sealed, and B open with a new section and a new calibration, each in a batch of its own.
 fn recalibrate_on_b() {
-  crew.start_dive("A", 3500)
+  crew.start_dive("A", drive_size)
   record([filler(1), "2 2 calibrate cp 1 0 mV\n3 3 section J1\n4 4 reading cp 10\n"])
   change_to("B", 5)
   record(["6 6 section J2\n", "7 7 calibrate cp 2 0 mV\n", "8 8 reading cp 10\n"])
 }
 
-// Gives up B for C, and then puts B back.
-fn rescue_from(drive: Str) {
-  crew.prepare("C", 3500)
-  move_file("bay/B/dive.open", "shelf/B/dive.open")
-  _ = run("rescue bay {drive}")
+fn rescue_and_put_b_back(drive: Str) {
+  crew.rescue_from(drive, drive_size)
   move_file("shelf/B/dive.open", "bay/B/dive.open")
 }
 
@@ -103,7 +95,7 @@ test "after a drive that's missing or damaged, the next one's opening gives the 
     recalibrate_on_b()
     change_to("C", 9)
     record(["10 10 reading cp 10\n"])
-    crew.prepare("D", 3500)
+    crew.prepare("D", drive_size)
     expect values("ABC") == ["10 mV", "20 mV", "20 mV"]
     expect values("AC") == ["10 mV", "20 mV"]
     expect values("CD") == ["20 mV"]
@@ -120,7 +112,7 @@ test "after a drive that's missing or damaged, the next one's opening gives the 
 test "a mislaid drive that completes the set calibrates the later drives, with nothing in doubt" {
   on_vessel(() => {
     recalibrate_on_b()
-    rescue_from("bay/A")
+    rescue_and_put_b_back("bay/A")
     record([filler(9), "10 10 reading cp 10\n"])
     change_to("D", 11)
     record(["12 12 reading cp 10\n"])
@@ -148,7 +140,7 @@ test "a section whose marker is lost is still found by the index, and by the nex
 test "a mislaid drive gives the section that the next one's index calls unknown" {
   on_vessel(() => {
     recalibrate_on_b()
-    rescue_from("bay/A")
+    rescue_and_put_b_back("bay/A")
     record(["9 9 reading cp 10\n", "10 10 reading cp 10\n", "11 11 section J3\n"])
     _ = run_command("finish bay")
     expect (section("J2", "ABC"), section("", "ABC")) == ([6, 7, 8, 9, 10], [1, 2])
@@ -162,7 +154,7 @@ test "a mislaid drive gives the section that the next one's index calls unknown"
 test "after a break, a mislaid drive's calibration is used, but is in doubt until there's another" {
   on_vessel(() => {
     recalibrate_on_b()
-    rescue_from("bay/A")
+    rescue_and_put_b_back("bay/A")
     record(["8 8 reading cp 10\n9 9 calibrate cp 3 0 mV\n10 10 reading cp 10\n"])
     expect values("ABC") == ["10 mV", "20 mV (in doubt)", "30 mV"]
     expect (section("J1", "ABC"), section("J2", "ABC")) == ([3, 4, 5], [6, 7])
@@ -172,7 +164,7 @@ test "after a break, a mislaid drive's calibration is used, but is in doubt unti
 test "a mislaid drive's calibration is in doubt once it has lost its end, or the next is missing" {
   on_vessel(() => {
     recalibrate_on_b()
-    rescue_from("bay/A")
+    rescue_and_put_b_back("bay/A")
     record([filler(9), "10 10 reading cp 10\n"])
     change_to("D", 11)
     record(["12 12 reading cp 10\n"])
@@ -187,7 +179,7 @@ test "a given-up drive's damage adds no doubt to what its rescue found" {
   on_vessel(() => {
     recalibrate_on_b()
     damage.flip_text("bay/B/dive.open", "6 6 ")
-    rescue_from("shelf/B")
+    rescue_and_put_b_back("shelf/B")
     record(["9 9 reading cp 10\n"])
     damage.flip_text("bay/B/dive.open", "7 7 ")
     expect values("ABC") == ["10 mV", "10 mV (in doubt)", "20 mV"]
@@ -197,7 +189,7 @@ test "a given-up drive's damage adds no doubt to what its rescue found" {
 // Gives up B for C, and then records the input on B too, in a bay of its own.
 fn overrun_b(input: Str) {
   recalibrate_on_b()
-  rescue_from("shelf/B")
+  rescue_and_put_b_back("shelf/B")
   move_file("bay/B/dive.open", "alone/B/dive.open")
   _ = run("record alone", input)
   move_file("alone/B/dive.open", "bay/B/dive.open")
@@ -246,7 +238,7 @@ test "a calibration that an opening missed is in doubt, even if the rescue is fo
 test "whichever read fails, a listing has no wrong value unmarked" {
   on_vessel(() => {
     recalibrate_on_b()
-    rescue_from("bay/A")
+    rescue_and_put_b_back("bay/A")
     record([filler(9), "10 10 reading cp 10\n"])
     change_to("D", 11)
     record(["12 12 reading cp 10\n"])

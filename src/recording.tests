@@ -3,12 +3,9 @@ import server/scenarios {
 }
 import ./crew { contents, on_vessel, refusal, run, start_dive }
 import ./damage
+import ./streams { readings }
 
 with scenarios
-
-fn readings(first: Int, last: Int) -> Text {
-  List.filled_by(last - first + 1, i => "{first + i} 0 reading cp 1\n").join("")
-}
 
 test "records are saved as they arrive, and outlast a power cut" {
   on_vessel(() => {
@@ -57,7 +54,7 @@ test "records that the source sends again are skipped" {
 test "a bad line is reported, and recording goes on" {
   on_vessel(() => {
     start_dive("A", 1000)
-    input = readings(1, 4) + "noise\n4 0 reading cp 2\n" + readings(1, 1) + readings(7, 7)
+    input = readings(1, 4) + "noise\n4 4 reading cp 2\n" + readings(1, 1) + readings(7, 7)
     expect run_command("record bay", input + "8 0 reading cp 10") == CommandResult {
       exit_code: 1,
       stdout: "recording on drive 1 (A)\nsaved 7\n",
@@ -85,7 +82,7 @@ test "a torn last batch is dropped" {
   on_vessel(() => {
     start_dive("A", 1000)
     for number in 1..=2 { _ = run("record bay", readings(number, number)) }
-    damage.tear_batch("bay/A/dive.open", "2 0 reading", previous: "1 0 reading cp 1")
+    damage.tear_batch("bay/A/dive.open", "2 2 reading", previous: "1 1 reading cp 1")
     expect run("record bay", readings(2, 3)) == "recording on drive 1 (A)\nsaved 1\nsaved 3\n"
   })
 }
@@ -94,7 +91,7 @@ test "damage isn't taken for a torn end, which would erase the records after it"
   on_vessel(() => {
     start_dive("A", 1000)
     for number in 1..=2 { _ = run("record bay", readings(number, number)) }
-    damage.flip_text("bay/A/dive.open", "1 0 reading")
+    damage.flip_text("bay/A/dive.open", "1 1 reading")
     before = contents("bay/A/dive.open")
     expect run_command("record bay") == crew.needs_rescue("drive 1 (A)")
     expect contents("bay/A/dive.open") == before
@@ -105,7 +102,7 @@ test "a drive whose records are out of order isn't recorded on" {
   on_vessel(() => {
     start_dive("A", 1000)
     _ = run("record bay", readings(1, 3))
-    damage.rewrite_batch("bay/A/dive.open", "3 0 reading", "2 0 reading")
+    damage.rewrite_batch("bay/A/dive.open", "3 3 reading", "2 3 reading")
     expect run_command("record bay") == crew.needs_rescue("drive 1 (A)")
   })
 }

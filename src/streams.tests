@@ -33,6 +33,17 @@ pub fn records_of(steps: [Step]) -> List<Record> {
   lines_of(steps).map(line => records.parse(line))
 }
 
+// Records `first` to `last`, all of them readings. Record n is at n metres, and reads n.
+pub fn readings(first: Int, last: Int, sensor: Str = "cp") -> Text {
+  List
+    .filled_by(last - first + 1, i => first + i)
+    .map(n => "{n} {n} reading {sensor} {n}\n")
+    .join("")
+}
+
+// A record of some 4,000 bytes that changes nothing, for making the recorder change drives.
+pub fn filler(number: Int) -> Text { "{number} {number} close filler {"x".repeat(4000)}\n" }
+
 // Records `first` to `last` of a plain survey. It begins with a calibration and an observation that
 // stays open, and from record 3 on it has a marker every `section_length` records. Record n is at n
 // metres.

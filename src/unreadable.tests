@@ -210,8 +210,7 @@ test "however a dive is rescued past an unreadable drive, that drive's loss is n
     expect run_command("record bay", input).exit_code == 0
     expect run_command("finish bay").exit_code == 0
 
-    _ = run("prepare one/A --size 16K") + run("start one line-7")
-    _ = run("record one", recalibrated(1, 210)) + run("finish one")
+    expect crew.record_on_one_drive(recalibrated(1, 210)) == ""
     right = run("read one/A").lines().map(line => copy line)
 
     // Without C, only a rescue that came across it can know of it.
