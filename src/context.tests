@@ -1,4 +1,4 @@
-import ./streams { Step, records_of }
+import ./tests/helpers/streams { Step, records_of }
 
 fn after_lines(lines: [Str]) -> Context { Context.after(lines.map(line => records.parse(line))) }
 

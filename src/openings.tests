@@ -1,4 +1,4 @@
-import ./streams { Step, records_of }
+import ./tests/helpers/streams { Step, records_of }
 
 const first = Opening { dive: Dive { id: 1, name: "d", overlap: 3 }, number: 1 }
 const ended = Summary { number: 1, tag: Tag { id: 2, name: "A" }, span: none }

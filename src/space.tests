@@ -1,5 +1,5 @@
 import ./labels
-import ./streams { Step, records_of }
+import ./tests/helpers/streams { Step, records_of }
 
 type SmallCapacity = Int where 200 <= it <= 1500
 

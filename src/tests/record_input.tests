@@ -1,9 +1,10 @@
+// What `record` saves of its input, and what it says of the rest.
 import server/scenarios {
   CommandResult, becomes_true, main_host, power_loss, run_command, start_command,
 }
-import ./crew { contents, on_vessel, refusal, run, start_dive }
-import ./damage
-import ./streams { readings }
+import ./helpers/crew { contents, on_vessel, refusal, run, start_dive }
+import ./helpers/damage
+import ./helpers/streams { readings }
 
 with scenarios
 

@@ -1,7 +1,7 @@
 // The source goes back further than the overlap, so the recorder can't compare what it sends.
 import server/scenarios { CommandResult, main_host, run_command, start_command, wait }
-import ./crew { on_vessel, run, start_dive }
-import ./streams { survey }
+import ./helpers/crew { on_vessel, run, start_dive }
+import ./helpers/streams { survey }
 
 with scenarios
 

@@ -1,5 +1,5 @@
 // Generated inspection streams, for the other tests.
-import ./records { Record }
+import ../../records { Record }
 
 // There are few names, so that records often concern the same sensor or observation.
 pub type Name = a | b | c

@@ -1,8 +1,8 @@
 // The open drive fails, and the crew carries the dive on.
 import server/scenarios { CommandResult, run_command, start_command, wait, write_file }
-import ./crew { all_files, contents, move_file, on_vessel, record_onto_b, refusal, run }
-import ./damage
-import ./streams { survey }
+import ./helpers/crew { all_files, contents, move_file, on_vessel, record_onto_b, refusal, run }
+import ./helpers/damage
+import ./helpers/streams { survey }
 
 with scenarios
 

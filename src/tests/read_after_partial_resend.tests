@@ -1,9 +1,9 @@
 // After a rescue, the source resends only some of what the given-up drive had.
 import server/scenarios { run_command }
-import ./crew { on_vessel, record, rescue_from, run }
-import ./damage
-import ./receipts
-import ./streams { filler, readings }
+import ../receipts
+import ./helpers/crew { on_vessel, record, rescue_from, run }
+import ./helpers/damage
+import ./helpers/streams { filler, readings }
 
 with scenarios
 

@@ -1,8 +1,8 @@
 // A handoff is interrupted, and then one of its drives fails.
 import server/scenarios { CommandResult, remove_file, run_command, write_file }
-import ./crew { contents, incomplete, interrupt_handoff, move_file, on_vessel, run }
-import ./damage { offset_of }
-import ./streams { survey }
+import ./helpers/crew { contents, incomplete, interrupt_handoff, move_file, on_vessel, run }
+import ./helpers/damage { offset_of }
+import ./helpers/streams { survey }
 
 with scenarios
 

@@ -1,9 +1,9 @@
 // Drives that earlier releases wrote still have to go on, read and join. Nothing can rewrite the
 // drives that are ashore, so never regenerate the files in earlier_releases/.
 import server/scenarios { run_command, write_file }
-import ./crew { on_vessel, run }
-import ./damage
-import ./streams { survey }
+import ./helpers/crew { on_vessel, run }
+import ./helpers/damage
+import ./helpers/streams { survey }
 
 with scenarios
 

@@ -1,8 +1,8 @@
 // What `read` prints of the records that follow lost ones.
 import server/scenarios { CommandResult, run_command }
-import ./crew { on_vessel, run, start_dive }
-import ./damage
-import ./streams { Name, Step }
+import ./helpers/crew { on_vessel, run, start_dive }
+import ./helpers/damage
+import ./helpers/streams { Name, Step }
 
 with scenarios
 

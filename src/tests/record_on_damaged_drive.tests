@@ -1,10 +1,10 @@
 // The open drive decays between one run and the next.
 import tasks
 import server/scenarios { CommandResult, main_host, power_loss, run_command }
-import ./crew { contents, on_vessel, refusal, run, start_dive }
-import ./damage { Decay, decay, offset_of }
-import ./frames
-import ./streams { readings }
+import ../frames
+import ./helpers/crew { contents, on_vessel, refusal, run, start_dive }
+import ./helpers/damage { Decay, decay, offset_of }
+import ./helpers/streams { readings }
 
 with scenarios
 

@@ -1,7 +1,8 @@
+// When and where `record` changes drives.
 import server/scenarios { CommandResult, run_command, start_command, wait, write_file }
-import ./crew { contents, file_names, on_vessel, run, start_dive }
-import ./receipts
-import ./streams { survey }
+import ../receipts
+import ./helpers/crew { contents, file_names, on_vessel, run, start_dive }
+import ./helpers/streams { survey }
 
 with scenarios
 

@@ -1,8 +1,8 @@
 // Generated dives with one rescue after another, checked against a plain model.
 import server/scenarios { CommandResult, run_command }
-import ./crew { on_vessel, run }
-import ./damage
-import ./streams { Name, Step }
+import ./helpers/crew { on_vessel, run }
+import ./helpers/damage
+import ./helpers/streams { Name, Step }
 
 with scenarios
 

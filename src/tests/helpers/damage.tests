@@ -1,11 +1,11 @@
 // Spoils a drive's file, as a failing disk, a crash or a faulty program might.
 import bytes
 import server/scenarios { main_host }
+import ../../frames
+import ../../labels { Label }
+import ../../receipts
+import ../../records
 import ./crew { contents }
-import ./frames
-import ./labels { Label }
-import ./receipts
-import ./records
 
 pub fn offset_of(path: Str, text: Str) -> Int {
   contents(path).find_bytes(text) else panic("{path} doesn't have {text}")

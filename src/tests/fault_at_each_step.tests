@@ -1,8 +1,8 @@
 // Tries a kill, a power cut and a failing disk at each of the recorder's file operations.
 import tasks
 import server/scenarios { main_host, power_loss, remove_file, run_command }
-import ./crew { contents, file_names, move_file, on_vessel, run, start_dive }
-import ./streams { survey }
+import ./helpers/crew { contents, file_names, move_file, on_vessel, run, start_dive }
+import ./helpers/streams { survey }
 
 with scenarios
 

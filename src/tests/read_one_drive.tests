@@ -1,8 +1,8 @@
 // One drive arrives ashore, on a machine that has seen no other.
 import server/scenarios { CommandResult, host, run_command }
-import ./crew { contents, on_vessel, record_three_drives, refusal, run }
-import ./damage
-import ./streams { Step }
+import ./helpers/crew { contents, on_vessel, record_three_drives, refusal, run }
+import ./helpers/damage
+import ./helpers/streams { Step }
 
 with scenarios
 

@@ -5,8 +5,8 @@ import server/scenarios {
 }
 import system { Disk, Fs }
 import unix { FileControl, FileInfo }
+import ../../main
 import ./damage
-import ./main
 import ./streams
 
 pub fn on_vessel(scene: fn()) { scenarios.run(main.main, autostart: false, scene) }

@@ -1,7 +1,8 @@
+// Joins dives that were never rescued, with drives missing or damaged.
 import server/scenarios { CommandResult, run_command, write_file }
-import ./crew { contents, incomplete, join, on_vessel, record_three_drives, refusal, run }
-import ./damage
-import ./streams { Step, survey }
+import ./helpers/crew { contents, incomplete, join, on_vessel, record_three_drives, refusal, run }
+import ./helpers/damage
+import ./helpers/streams { Step, survey }
 
 with scenarios
 

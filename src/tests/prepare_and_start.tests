@@ -1,5 +1,6 @@
+// Makes blank drives, and begins a dive on one.
 import server/scenarios { main_host, run_command, write_file }
-import ./crew { contents, file_names, on_vessel, refusal }
+import ./helpers/crew { contents, file_names, on_vessel, refusal }
 
 with scenarios
 

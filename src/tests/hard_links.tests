@@ -1,8 +1,8 @@
 // A hard link keeps the name that a drive's file had, while the drive goes on to later stages.
 import tasks
 import server/scenarios { main_host, run_command, start_command, wait }
-import ./crew { link_to_backup, on_vessel, refusal, run, start_dive }
-import ./streams { survey }
+import ./helpers/crew { link_to_backup, on_vessel, refusal, run, start_dive }
+import ./helpers/streams { survey }
 
 with scenarios
 

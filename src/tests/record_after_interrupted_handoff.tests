@@ -1,7 +1,8 @@
+// A crash or a full disk has stopped the recorder, mostly in mid-handoff, and the crew runs again.
 import server/scenarios { CommandResult, main_host, run_command, start_command, wait, write_file }
-import ./crew { interrupt_handoff, move_file, on_vessel, refusal, run, start_dive }
-import ./damage
-import ./streams { survey }
+import ./helpers/crew { interrupt_handoff, move_file, on_vessel, refusal, run, start_dive }
+import ./helpers/damage
+import ./helpers/streams { survey }
 
 with scenarios
 

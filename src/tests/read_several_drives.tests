@@ -1,8 +1,8 @@
 // Reads several drives as one listing.
 import server/scenarios { CommandResult, run_command }
-import ./crew { join, move_file, on_vessel, record, run, run_on }
-import ./damage
-import ./streams { filler }
+import ./helpers/crew { join, move_file, on_vessel, record, run, run_on }
+import ./helpers/damage
+import ./helpers/streams { filler }
 
 with scenarios
 

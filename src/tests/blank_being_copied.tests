@@ -1,9 +1,9 @@
 // A blank drive is prepared elsewhere, and copied into the bay a piece at a time.
 import server/scenarios { run_command, start_command, wait, write_file }
-import ./crew { contents, on_vessel, run, start_dive }
-import ./damage
-import ./frames
-import ./streams { survey }
+import ../frames
+import ./helpers/crew { contents, on_vessel, run, start_dive }
+import ./helpers/damage
+import ./helpers/streams { survey }
 
 with scenarios
 

@@ -3,10 +3,10 @@ import file_details
 import system { Disk, Fs }
 import unix { FileControl, FileInfo }
 import server/scenarios { main_host, run_command, write_file }
-import ./crew { all_files, contents, move_file, on_vessel, run }
-import ./damage
-import ./frames
-import ./streams { recalibrated, survey }
+import ../frames
+import ./helpers/crew { all_files, contents, move_file, on_vessel, run }
+import ./helpers/damage
+import ./helpers/streams { recalibrated, survey }
 
 with scenarios
 

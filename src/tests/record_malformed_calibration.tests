@@ -1,7 +1,7 @@
 // The source sends a calibration that's malformed after its sensor.
 import server/scenarios { CommandResult, run_command }
-import ./crew { on_vessel, run }
-import ./streams
+import ./helpers/crew { on_vessel, run }
+import ./helpers/streams
 
 with scenarios
 

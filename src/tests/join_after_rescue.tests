@@ -1,8 +1,8 @@
 // Joins dives that were rescued.
 import server/scenarios { CommandResult, run_command, write_file }
-import ./crew { incomplete, join, move_file, on_vessel, record_onto_b, run }
-import ./damage
-import ./streams { survey }
+import ./helpers/crew { incomplete, join, move_file, on_vessel, record_onto_b, run }
+import ./helpers/damage
+import ./helpers/streams { survey }
 
 with scenarios
 
