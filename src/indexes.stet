@@ -117,15 +117,33 @@ pub fn IndexBuilder.empty() -> IndexBuilder { IndexBuilder {} }
 pub fn IndexBuilder.enter(edit self, record: Record, carried: Str, stored: Stored) {
   claim identical(@records, old @records + [record])
 
-  span = Span.of(record.at)
-  if new_entry(@sections, record, carried) is some(name) {
-    @sections.push(Section { name, offset: stored.offset, size: stored.size, span })
-  } else {
-    edit latest = @sections[@sections.size - 1]
-    latest.size += stored.size
-    latest.span = joined(latest.span, span)
-  }
+  name = new_entry(@sections, record, carried) else return @extend_last(record, stored)
+  @sections.push(Section {
+    name,
+    offset: stored.offset,
+    size: stored.size,
+    span: Span.of(record.at),
+  })
 
+  @records = proof_only(@records + [record])
+}
+
+// Adds the record to the last section even if it's a marker, which is quicker where only the whole
+// span is wanted.
+pub fn IndexBuilder.enter_unsplit(edit self, record: Record, stored: Stored) {
+  claim identical(@records, old @records + [record])
+
+  if @sections.is_empty() { return @enter(record, "", stored) }
+  @extend_last(record, stored)
+}
+
+fn IndexBuilder.extend_last(edit self, record: Record, stored: Stored) {
+  require not @sections.is_empty()
+  claim identical(@records, old @records + [record])
+
+  edit latest = @sections[@sections.size - 1]
+  latest.size += stored.size
+  latest.span = joined(latest.span, Span.of(record.at))
   @records = proof_only(@records + [record])
 }
 

@@ -201,7 +201,8 @@ fn of_open(drive: Drive, standing: Standing) -> Remains {
 
 fn replayed(drive: Drive) -> Remains {
   var losses = List<Loss>()
-  Survivors { tail, builder, reach, .. } = survivors.replay(drive, loss => losses.push(loss))
+  Survivors { tail, builder, reach, .. } =
+    survivors.replay(drive, loss => losses.push(loss), only_needs_span: true)
   var remains = Remains {
     opening: drive.opening,
     tag: drive.label.tag,

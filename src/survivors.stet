@@ -58,8 +58,14 @@ pub fn Reach.may_go_further(self) -> Bool { @is_open_ended and not @has_index }
 pub data Survivors { tail: Tail, builder: IndexBuilder, end: Size, reach: Reach }
 
 // Takes a drive's records as its recorder did, and passes on each place where some are lost.
-// `record` refuses the drive at the first, and `rescue` notes them all.
-pub fn replay<E>(drive: Drive, note_loss: fn(Loss) fails E | io.Error | Refused) -> Survivors {
+// `record` refuses the drive at the first, and `rescue` notes them all. A caller that
+// `only_needs_span` of the builder is spared its sections, unless there's an index to compare.
+pub fn replay<E>(
+  drive: Drive,
+  note_loss: fn(Loss) fails E | io.Error | Refused,
+  only_needs_span: Bool = false,
+) -> Survivors {
+  needs_sections = not only_needs_span or drive.index is not none
   carried = drive.opening.section_name() else ""
   var builder = IndexBuilder.empty(), tail = drive.opening.tail(), has_loss = false
   end = drive.scan(found => {
@@ -73,7 +79,12 @@ pub fn replay<E>(drive: Drive, note_loss: fn(Loss) fails E | io.Error | Refused)
 
     match take found {
       :record(record, stored) if tail.classify(record) is :fresh => {
-        builder.enter(record, carried, stored)
+        if needs_sections {
+          builder.enter(record, carried, stored)
+        } else {
+          builder.enter_unsplit(record, stored)
+        }
+
         tail.push(record)
       }
       else => {
