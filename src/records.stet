@@ -74,8 +74,19 @@ fn parse_up_to_sensor(bytes: [u8]) -> (Position, Event)? {
   if event is :calibrate(_, _) { (at, event) } else { none }
 }
 
+// A calibration has the most words that mean anything.
+const max_words = 7
+
 fn parse_text(line: Str) -> (Position, Event) {
-  words = line.words().list()
+  // Allocating a list for each line would take much of the time to read a drive.
+  var buffer: [Str; max_words] = [""; max_words], count = 0
+  for word in line.words() {
+    if count == max_words { break }
+    buffer[count] = word
+    count += 1
+  }
+
+  words = buffer[..count]
   [number, distance, kind, name, ..] = words else fail Malformed.too_short
   at = Position {
     number: parse_number(number) else fail Malformed.bad_number,

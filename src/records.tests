@@ -13,6 +13,13 @@ test "a distance is rounded to the millimetre, and the line is kept as it came" 
   expect parse(line).line == line.bytes
 }
 
+test "a remark of any length changes nothing that a record means" (remark_words: u8) {
+  line = each("1 0 section J1", "2 0 calibrate cp 1.5 -3 mV", "3 0 reading cp 7", "4 0 open dent")
+  remarked = line + " 9".repeat(remark_words)
+  expect (parse(remarked).at, parse(remarked).event) == (parse(line).at, parse(line).event)
+  expect parse(remarked).line == remarked.bytes
+}
+
 test "a malformed line is refused, with the reason" {
   expect parse([0xff]) fails :not_text
   expect parse("1 0 section a\n2 0 section b") fails :not_text
